@@ -1,0 +1,28 @@
+// What the leader writes down each evening.
+import ./units { DailyKm, Liters }
+
+// `drag` and `pace` are first guesses at how a surface compares with firm snow.
+pub table Surface | label: Str  | drag: F64 | pace: F64 {
+  ice             | "Blue ice"  | 0.8       | 1.1
+  firm            | "Firm snow" | 1.0       | 1.0
+  sastrugi        | "Sastrugi"  | 1.25      | 0.75
+  soft            | "Soft snow" | 1.5       | 0.6
+}
+
+pub type Heading = outbound | homeward
+pub data Drive { km: DailyKm, surface: Surface, heading: Heading }
+
+// A halt is a day spent in camp for any reason but weather, such as repairs or unloading.
+pub type Activity = drive(Drive) | storm | halt
+
+// A depot that gave back less than was left in it. A depot is known by the day it was laid.
+pub data ShortPickup { laid_on: Int, recovered: Liters }
+
+pub data Entry {
+  activity: Activity,
+  burned: Liters,
+  left_in_depot: Liters = 0,
+  delivered: Liters = 0,
+  short_pickups: List<ShortPickup> = [],
+  note: Text = "",
+}
