@@ -1,6 +1,29 @@
-// Entries for the tests to share.
+// A plan and entries for the tests to share.
+import time
 import ./entry { Drive, Entry, Surface }
+import ./plan { Guesses, Leg, Plan }
 import ./units { DailyKm, Liters }
+
+// The numbers are round so that answers can be worked out by hand. The loaded convoy weighs as much
+// as 100,000 L of fuel, and hauling it for a day on firm snow burns 5% of that.
+pub fn small_plan() -> Plan {
+  Plan {
+    name: "Test run",
+    base: "Coast",
+    departure: time.Date { year: 2026, month: 12, day: 1 },
+    loaded: 50_000,
+    dry_tonnes: 40,
+    requested: 20_000,
+    route: [
+      Leg { to: "Ridge", km: 100, surface: :firm },
+      Leg { to: "Dome", km: 200, surface: :firm },
+    ],
+    margin_percent: 10,
+    storm_days_in_hand: 3,
+    station_days: 2,
+    guesses: Guesses { drive_km: 100, drive_liters: 5100, camp_liters: 100, storm_liters: 200 },
+  }
+}
 
 pub fn out(km: DailyKm, burned: Liters, surface: Surface = :firm, depot: Liters = 0) -> Entry {
   Entry {

@@ -1,0 +1,70 @@
+// A plan and its evenings' entries. Only those are saved, and the ledger is worked out from them,
+// so a correction to one day carries through all the days after it.
+import json { Json }
+import ./convoy { Convoy, Refusal }
+import ./entry { Entry }
+import ./plan { Plan }
+
+pub data Day { entry: Entry, morning: Convoy, evening: Convoy }
+
+// The first day that couldn't have happened, and why.
+pub data Conflict { day: Int, refusal: Refusal }
+
+pub type Logbook {
+  pub readonly plan: Plan,
+  pub readonly days: List<Day>,
+  pub readonly convoy: Convoy,
+}
+  // The ledger's totals are those of the plan and the entries.
+  claim @convoy.loaded == @plan.loaded and @convoy.day == @days.size
+  claim @convoy.burned == @days.sum(day => day.entry.burned)
+  claim @convoy.delivered == @days.sum(day => day.entry.delivered)
+
+pub fn Logbook.new(take plan: Plan) -> Logbook {
+  convoy = Convoy(plan.station_km(), plan.loaded)
+  Logbook { plan, days: [], convoy }
+}
+
+pub fn Logbook.of(plan: Plan, entries: [Entry]) -> Logbook fails Conflict {
+  claim if succeeds { result.plan == plan and result.entries() == entries }
+
+  var log = Logbook(plan)
+  for entry in entries { log.add(entry) }
+  log
+}
+
+pub fn Logbook.entries(self) -> List<Entry> { @days.map(day => day.entry) }
+
+fn Logbook.add(edit self, entry: Entry) {
+  evening = @convoy.after(entry) catch refusal { fail Conflict { day: @days.size + 1, refusal } }
+  @days.push(Day { entry, morning: @convoy, evening })
+  @convoy = evening
+}
+
+// The log with `entry` for the given day, which is one that's logged already or else the next.
+pub fn Logbook.with_entry(self, day: Int, entry: Entry) -> Logbook fails Conflict {
+  require 1 <= day <= @days.size + 1
+
+  var entries = @entries()
+  if day > entries.size { entries.push(entry) } else { entries[day - 1] = entry }
+  Logbook.of(@plan, entries)
+}
+
+// The log as it stood on an earlier evening.
+pub fn Logbook.through(self, day: Size) -> Logbook {
+  Logbook.of(@plan, @entries()[..min(day, @days.size)]) catch _ {
+    panic("these days were accepted before")
+  }
+}
+
+pub data SavedLog { plan: Plan, entries: List<Entry> }
+SavedLog is Json
+
+// Reading a log replays it, so one that was edited by hand can't break the ledger.
+pub Logbook is StandIn {
+  fn stand_in(self) -> SavedLog { SavedLog { plan: @plan, entries: @entries() } }
+
+  fn from_stand_in(take saved: SavedLog) -> Logbook? {
+    Logbook.of(saved.plan, saved.entries) catch _ { return none }
+  }
+}
