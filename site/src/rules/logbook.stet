@@ -1,11 +1,21 @@
 // A plan and its evenings' entries. Only those are saved, and the ledger is worked out from them,
 // so a correction to one day carries through all the days after it.
 import json { Json }
-import ./convoy { Convoy, Refusal }
+import ./convoy { Convoy, Depot, Refusal }
 import ./entry { Entry }
 import ./plan { Plan }
 
 pub data Day { entry: Entry, morning: Convoy, evening: Convoy }
+
+// The depots that the convoy came back to on this day, as it left them.
+pub fn Day.depots_reached(self) -> List<Depot> {
+  var reached = List<Depot>()
+  for i, depot in @morning.depots {
+    if @morning.reaches(depot, @entry.activity) { reached.push(@evening.depots[i]) }
+  }
+
+  reached
+}
 
 // The first day that couldn't have happened, and why.
 pub data Conflict { day: Int, refusal: Refusal }

@@ -1,0 +1,130 @@
+// Learns the convoy's consumption and pace from its log.
+//
+// A day's drive burns what a day in camp does, plus an amount in proportion to the distance and to
+// the weight that's hauled. That proportion is learned for each surface. Since it's per unit of
+// weight, what's learned from heavy sleds still holds for light ones.
+import ./entry { Activity, Drive, Surface }
+import ./logbook { Day, Logbook }
+import ./plan { Plan }
+
+// Weights are counted in liters of fuel, which weighs 0.8 kg a liter.
+pub const liters_per_tonne = 1250
+
+// Until the log says otherwise, one storm day is expected for this many days of driving.
+const drives_per_storm = 10.0
+
+// `burn` is in liters for each kilometer and each liter's weight.
+pub data SurfaceRate { burn: F64, km_per_day: F64, days_logged: Int }
+
+pub data Rates {
+  surfaces: List<SurfaceRate>,
+  storm_liters: F64,
+  camp_liters: F64,
+  storms_per_drive: F64,
+  halts_per_drive: F64,
+}
+
+pub fn Rates.on(self, surface: Surface) -> SurfaceRate { @surfaces[Int(surface)] }
+
+// One day's drive. `weight` is the mean over its distance, and `liters` leaves out the camp's
+// share.
+pub data Haul { day: Int, surface: Surface, km: F64, weight: F64, liters: F64, is_full_day: Bool }
+
+pub fn dry_weight(plan: Plan) -> Int { plan.dry_tonnes * liters_per_tonne }
+pub fn full_weight(plan: Plan) -> Int { dry_weight(plan) + plan.loaded }
+
+pub fn learn(log: Logbook) -> Rates {
+  camp_liters = mean_burn(log, :halt, log.plan.guesses.camp_liters)
+  logged = hauls(log, camp_liters)
+
+  Rates {
+    surfaces: Surface.all.map(surface => learn_surface(log.plan, logged, surface)),
+    storm_liters: mean_burn(log, :storm, log.plan.guesses.storm_liters),
+    camp_liters,
+    storms_per_drive: (1.0 + days_lost(log, :storm)) / (drives_per_storm + F64(logged.size)),
+    halts_per_drive: days_lost(log, :halt) / (drives_per_storm + F64(logged.size)),
+  }
+}
+
+// The plan's figure counts as one day, so that a single odd day doesn't take over.
+fn mean_burn(log: Logbook, activity: Activity, guess: Int) -> F64 {
+  entries = log.entries().filter(entry => entry.activity == activity)
+  F64(guess + entries.sum(entry => entry.burned)) / F64(1 + entries.size)
+}
+
+// Days at the station are planned for, so they say nothing about delays on the trail.
+fn days_lost(log: Logbook, activity: Activity) -> F64 {
+  F64(log.days.count(day => day.entry.activity == activity and not day.evening.is_at_station()))
+}
+
+pub fn hauls(log: Logbook, camp_liters: F64) -> List<Haul> {
+  log.days.filter_map(day => {
+    :drive(drive) = day.entry.activity else return none
+    Haul {
+      day: day.evening.day,
+      surface: drive.surface,
+      km: F64(drive.km),
+      weight: F64(dry_weight(log.plan) + day.morning.aboard) + weight_picked_up(day, drive),
+      liters: max(F64(day.entry.burned) - camp_liters, 0.0),
+      is_full_day: not day.evening.is_at_station() and not day.evening.is_home(),
+    }
+  })
+}
+
+// A depot's fuel is only hauled for the part of the drive that came after it.
+fn weight_picked_up(day: Day, drive: Drive) -> F64 {
+  F64(day.depots_reached().sum(depot => depot.recovered * (depot.km - day.evening.km)))
+    / F64(drive.km)
+}
+
+pub fn planned_rate(plan: Plan, surface: Surface) -> SurfaceRate {
+  guesses = plan.guesses
+  liters_per_km = F64(guesses.drive_liters - guesses.camp_liters) / F64(guesses.drive_km)
+
+  SurfaceRate {
+    burn: liters_per_km * surface.drag / F64(full_weight(plan)),
+    km_per_day: F64(guesses.drive_km) * surface.pace,
+    days_logged: 0,
+  }
+}
+
+// What a drive took, and what the plan would have said. Each is 1 for an ordinary planned day.
+data Sample { surface: Surface, actual: F64, planned: F64 }
+
+fn fuel_sample(plan: Plan, haul: Haul) -> Sample {
+  rate = planned_rate(plan, haul.surface)
+  one_day = rate.burn * rate.km_per_day * F64(full_weight(plan))
+  planned = rate.burn * haul.km * haul.weight
+  Sample { surface: haul.surface, actual: haul.liters / one_day, planned: planned / one_day }
+}
+
+fn pace_sample(plan: Plan, haul: Haul) -> Sample {
+  one_day = planned_rate(plan, haul.surface).km_per_day
+  Sample { surface: haul.surface, actual: haul.km / one_day, planned: 1.0 }
+}
+
+fn learn_surface(plan: Plan, logged: [Haul], surface: Surface) -> SurfaceRate {
+  planned = planned_rate(plan, surface)
+  fuel = logged.map(haul => fuel_sample(plan, haul))
+
+  // A day that ended early because the convoy had arrived would make it look slow.
+  pace = logged.filter(haul => haul.is_full_day).map(haul => pace_sample(plan, haul))
+
+  SurfaceRate {
+    burn: planned.burn * correction(fuel, surface),
+    km_per_day: planned.km_per_day * correction(pace, surface),
+    days_logged: logged.count(haul => haul.surface == surface),
+  }
+}
+
+// What to multiply the plan's figure by. If the plan has been too hopeful on the other surfaces, it
+// probably is on this one too, so their record is the starting point.
+fn correction(samples: [Sample], surface: Surface) -> F64 {
+  elsewhere = blend(1.0, samples.filter(sample => sample.surface != surface))
+  blend(elsewhere, samples.filter(sample => sample.surface == surface))
+}
+
+// The ratio of actual to planned, in which `start` counts as one day.
+fn blend(start: F64, samples: [Sample]) -> F64 {
+  (start + samples.sum(sample => sample.actual)) / (1.0 + samples.sum(sample => sample.planned))
+}
