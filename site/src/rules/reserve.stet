@@ -1,0 +1,120 @@
+// Follows the fuel forward along a course, and works backward to the least that's needed for it.
+// Carrying fuel burns fuel, so that isn't just a sum.
+import ./units { Km, max_liters }
+
+pub const million = 1_000_000
+
+pub type Millionths = Int where 0 <= it < million
+pub type Amount = Int where it >= 0
+
+// Up to a day of the trip that's still to come. Hauling burns `share` of the convoy's weight,
+// living burns `upkeep` liters, and at the end there's `pickup` waiting in depots.
+pub data Stretch {
+  to_km: Km,
+  minutes: Amount,
+  share: Millionths,
+  upkeep: Amount,
+  pickup: Amount = 0,
+}
+
+// The end of a stretch. `on_arrival` is the fuel aboard before anything is picked up there, and is
+// negative if it ran out.
+pub data Point { km: Km, minutes: Amount, on_arrival: Int, pickup: Amount }
+
+// The fuel that's left at the end of a stretch, with the burn rounded up.
+pub spec fn left_after(stretch: Stretch, dry_weight: Int, aboard: Int) -> Int {
+  aboard - stretch.upkeep - ((dry_weight + max(aboard, 0)) * stretch.share + million - 1) / million
+}
+
+// Whether the fuel stays at or above `floor` from stretch number `from` to the end. A depot's fuel
+// is added only after the stretch that leads to it has been paid for.
+pub spec fn is_enough(
+  course: [Stretch],
+  from: Int,
+  dry_weight: Int,
+  floor: Int,
+  aboard: Int,
+) -> Bool {
+  if from < 0 or from >= course.size { return aboard >= floor }
+  left = left_after(course[from], dry_weight, aboard)
+  left >= floor and is_enough(course, from + 1, dry_weight, floor, left + course[from].pickup)
+}
+
+pub fn follow(course: [Stretch], dry_weight: Amount, start: Int) -> List<Point> {
+  claim result.size == course.size
+  claim every i, point in result {
+    point.km == course[i].to_km and point.pickup == course[i].pickup
+  }
+
+  // The fuel on arrival has the depots before that point in it, and no others.
+  claim every i, point in result {
+    before = if i == 0 { start } else { result[i - 1].on_arrival + result[i - 1].pickup }
+    point.on_arrival == left_after(course[i], dry_weight, before)
+  }
+
+  claim every floor: Int {
+    if is_enough(course, 0, dry_weight, floor, start) {
+      every point in result { point.on_arrival >= floor }
+    }
+  }
+
+  var points = List<Point>(), aboard = start, minutes = 0
+  for i, stretch in course {
+    invariant every floor: Int {
+      if is_enough(course, 0, dry_weight, floor, start) {
+        is_enough(course, i, dry_weight, floor, aboard)
+          and every point in points { point.on_arrival >= floor }
+      }
+    }
+
+    weight = dry_weight + max(aboard, 0)
+    aboard -= stretch.upkeep + (weight * stretch.share).ceil_div(million)
+    minutes += stretch.minutes
+    points.push(Point { km: stretch.to_km, minutes, on_arrival: aboard, pickup: stretch.pickup })
+    aboard += stretch.pickup
+  }
+
+  points
+}
+
+// Any amount of fuel, without an Int's limit, which adding a depot could otherwise pass.
+spec data Fuel { liters: Int }
+
+// The least fuel to start the course with. It's none if that's more than any convoy could load.
+pub fn least_needed(course: [Stretch], dry_weight: Amount, floor: Amount) -> Amount? {
+  claim if result is some(least) {
+    every aboard: Int {
+      is_enough(course, 0, dry_weight, floor, aboard) == (aboard >= least)
+    }
+  }
+
+  var needed = floor
+  for i, stretch in reverse course {
+    invariant every fuel: Fuel {
+      is_enough(course, i, dry_weight, floor, fuel.liters) == (fuel.liters >= needed)
+    }
+
+    at_end = max(needed - stretch.pickup, floor)
+    prove every fuel: Fuel {
+      is_enough(course, i, dry_weight, floor, fuel.liters)
+        == (left_after(stretch, dry_weight, fuel.liters) >= at_end)
+    } by {
+      next = Fuel { liters: left_after(stretch, dry_weight, fuel.liters) + stretch.pickup }
+      prove is_enough(course, i + 1, dry_weight, floor, next.liters) == (next.liters >= needed)
+    }
+
+    needed = needed_before(stretch, dry_weight, at_end)
+    if needed > max_liters { return none }
+  }
+
+  needed
+}
+
+fn needed_before(stretch: Stretch, dry_weight: Amount, at_end: Amount) -> Amount {
+  claim every fuel: Fuel {
+    (left_after(stretch, dry_weight, fuel.liters) >= at_end) == (fuel.liters >= result)
+  }
+
+  kept = million - stretch.share
+  ((at_end + stretch.upkeep) * million + dry_weight * stretch.share).ceil_div(kept)
+}
