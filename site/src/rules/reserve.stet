@@ -58,6 +58,11 @@ pub fn follow(course: [Stretch], dry_weight: Amount, start: Int) -> List<Point> 
     }
   }
 
+  // Without depots, the fuel never rises.
+  claim if course.all(stretch => stretch.pickup == 0) {
+    every point in result { point.on_arrival <= start }
+  }
+
   var points = List<Point>(), aboard = start, minutes = 0
   for i, stretch in course {
     invariant every floor: Int {

@@ -1,0 +1,113 @@
+// Cuts the trip that's still to come into stretches, and prices each from what's been learned.
+import ./convoy { Depot }
+import ./entry { Surface }
+import ./learning { Rates }
+import ./logbook { Logbook }
+import ./reserve { Amount, Stretch, million }
+import ./units { Km }
+
+pub const minutes_per_day = 1440
+
+// `ground` has the surface of each kilometer. Every burn is raised by `margin_percent`.
+pub data Trail { ground: List<Surface>, rates: Rates, margin_percent: Int = 0 }
+
+// The surface is as it was last logged where the convoy has driven, and as planned elsewhere.
+pub fn ground(log: Logbook) -> List<Surface> {
+  var surfaces = log.plan.route.flat_map(leg => List.filled(leg.km, leg.surface))
+  for day in log.days {
+    :drive(drive) = day.entry.activity else continue
+    (from, to) = (day.morning.km, day.evening.km)
+    for km in min(from, to)..max(from, to) { surfaces[km] = drive.surface }
+  }
+
+  surfaces
+}
+
+pub fn Trail.outward(self, from: Km) -> List<Stretch> {
+  claim every stretch in result { stretch.pickup == 0 }
+
+  var course = List<Stretch>(), km = from
+  while km < @ground.size {
+    surface = @ground[km]
+    limit = min(km + @day_km(surface), @ground.size)
+    var end = km + 1
+    while end < limit and @ground[end] == surface { end += 1 }
+    course.push(@drive(surface, end - km, end))
+    km = end
+  }
+
+  course
+}
+
+// The first stretch is the stay in camp before leaving, which may take no time.
+pub fn Trail.homeward(self, from: Km, stay_days: Amount, depots: [Depot]) -> List<Stretch> {
+  // The course goes all the way home, and passes no place twice.
+  claim result.size >= 1 and result[0].to_km == from and result[result.size - 1].to_km == 0
+  claim every i in 1..result.size { result[i].to_km < result[i - 1].to_km }
+
+  // Fuel is picked up only at the very kilometer where it's waiting.
+  claim every stretch in result {
+    stretch.pickup == depots.sum(depot => if depot.is_waiting and depot.km == stretch.to_km {
+      depot.left
+    } else {
+      0
+    })
+  }
+
+  var course: List<Stretch> = [
+    Stretch { ..@stay(from, stay_days), pickup: waiting_at(depots, from) },
+  ]
+  var km = from
+  while km > 0 {
+    invariant course.size >= 1 and course[course.size - 1].to_km == km
+    invariant every i in 1..course.size { course[i].to_km < course[i - 1].to_km }
+
+    end = @next_stop_homeward(km, depots)
+    course.push(Stretch { ..@drive(@ground[end], km - end, end), pickup: waiting_at(depots, end) })
+    km = end
+  }
+
+  course
+}
+
+// A stretch ends after a day's drive, at a change of surface or at a depot.
+fn Trail.next_stop_homeward(self, from: Km, depots: [Depot]) -> Km {
+  surface = @ground[from - 1]
+  limit = max(from - @day_km(surface), 0)
+  var end = from - 1
+  while end > limit and @ground[end - 1] == surface and waiting_at(depots, end) == 0 { end -= 1 }
+  end
+}
+
+fn waiting_at(depots: [Depot], km: Km) -> Amount {
+  depots.sum(depot => if depot.is_waiting and depot.km == km { depot.left } else { 0 })
+}
+
+fn Trail.day_km(self, surface: Surface) -> Int { max(rounded(@rates.on(surface).km_per_day), 1) }
+
+// Each drive bears its share of the storms and halts that are expected.
+fn Trail.drive(self, surface: Surface, km: Int, to_km: Km) -> Stretch {
+  rate = @rates.on(surface)
+  drives = F64(km) / rate.km_per_day
+  camp_days = drives * (1.0 + @rates.halts_per_drive)
+  storm_days = drives * @rates.storms_per_drive
+
+  Stretch {
+    to_km,
+    minutes: rounded((camp_days + storm_days) * F64(minutes_per_day)),
+    // A stretch that would burn the convoy's whole weight can't be driven with any load.
+    share: min(@with_margin(rate.burn * F64(km * million)), million - 1),
+    upkeep: @with_margin(camp_days * @rates.camp_liters + storm_days * @rates.storm_liters),
+  }
+}
+
+fn Trail.stay(self, km: Km, days: Amount) -> Stretch {
+  upkeep = @with_margin(F64(days) * @rates.camp_liters)
+  Stretch { to_km: km, minutes: days * minutes_per_day, share: 0, upkeep }
+}
+
+fn Trail.with_margin(self, burn: F64) -> Amount {
+  rounded(burn * F64(100 + @margin_percent) / 100.0)
+}
+
+pub fn rounded(amount: F64) -> Amount { amount.round().to_int() else panic("every rate is finite") }

@@ -1,0 +1,83 @@
+import ./entry { Entry }
+import ./fixtures { back, halt, out, small_plan, storm }
+import ./plan { Plan }
+
+fn forecast(entries: [Entry], plan: Plan = small_plan()) -> Forecast {
+  Forecast.of(Logbook.of(plan, entries))
+}
+
+fn levels(points: [Point]) -> List<Int> { points.map(point => point.on_arrival) }
+
+// Three days that go just as the plan says, and end at the station with 35,452 L.
+const to_plan: List<Entry> = [out(100, 5100), out(100, 4845), out(100, 4603)]
+
+test "before the first entry, the forecast is the plan's" {
+  ahead = forecast([])
+
+  // Each day burns 5% of the weight and 120 L, and both are 10% more on the way home.
+  expect levels(ahead.way_out) == [44_880, 40_016, 35_395]
+  expect levels(ahead.handover.way_home) == [10_405, 6950, 3685, 600]
+  expect (ahead.handover.reserve, ahead.handover.offer) == (10_625, 24_770)
+  expect (ahead.arrival_day(), ahead.home_day(), ahead.outlook()) == (4, 10, :sound)
+}
+
+test "a storm delays the arrival and shrinks the offer" {
+  expect forecast([storm(200)]).arrival_day() == 5
+  expect forecast([storm(200)]).handover.offer < forecast([]).handover.offer - 200
+}
+
+test "the suggested depot raises the offer, and a larger one lowers it again" {
+  bare = forecast([out(100, 5100)])
+  right = forecast([out(100, 5100, depot: bare.worth_leaving())])
+  large = forecast([out(100, 5100, depot: bare.worth_leaving() + 1000)])
+
+  // The last day home starts with 3,683 L, and burns 5.5% of 53,683 and 130 L more.
+  expect bare.worth_leaving() == 3083 and right.worth_leaving() == 0
+  expect bare.handover.offer < right.handover.offer and large.handover.offer < right.handover.offer
+  expect large.handover.tightest().km == 100
+}
+
+test "a depot that's out of reach doesn't save the convoy" {
+  ahead = forecast([out(100, 5100, depot: 36_000)])
+  expect ahead.handover.offer == 0 and ahead.outlook() == :dry_homeward(200)
+  expect ahead.last_safe_km() == 200
+}
+
+test "handing over the offer leaves just the reserve, and one liter more doesn't" {
+  offer = forecast(to_plan + [halt(100)]).handover.offer
+  exact = forecast(to_plan + [halt(100, offer)])
+  expect exact.handover.offer == 0 and exact.outlook() == :sound
+  expect forecast(to_plan + [halt(100, offer + 1)]).outlook() == :thin
+}
+
+test "the reserve covers what's left of the stay, which a storm doesn't shorten" {
+  stays = [[halt(100)], [storm(200)]].map(it => forecast(to_plan + it).handover.way_home[0].minutes)
+  expect stays == [1440, 2880]
+}
+
+test "a convoy that has turned back offers nothing and never arrives" {
+  ahead = forecast([out(100, 5100), back(40, 2000)])
+  expect ahead.handover.offer == 0 and ahead.arrival_day() is none
+  expect ahead.handover.way_home.map(point => point.km) == [60, 0]
+  expect forecast([out(100, 5100), back(100, 2000)]).outlook() == :finished
+}
+
+test "too small a load runs out before the station" {
+  expect forecast([], Plan { ..small_plan(), loaded: 6000 }).outlook() == :dry_outbound(200)
+}
+
+test "any log that's accepted can be projected, and its offer is safe" (
+  plan: Plan,
+  entries: List<Entry>,
+) {
+  var log = Logbook(plan)
+  for entry in entries {
+    log = log.with_entry(log.days.size + 1, entry) catch _ { continue }
+  }
+
+  ahead = Forecast.of(log)
+  expect ahead.handover.offer == 0 or ahead.outlook() == :sound
+  expect ahead.worth_leaving() <= log.convoy.aboard
+  expect (ahead.last_safe_km() else log.convoy.km) >= log.convoy.km
+  expect plan.date_of(ahead.home_day()) >= plan.date_of(log.convoy.day)
+}

@@ -1,0 +1,56 @@
+// Divides the fuel that reaches the station between the station and the way home.
+import ./reserve { Amount, Point, Stretch, follow, is_enough, least_needed, left_after }
+
+// `available` is the fuel aboard where the way home begins. `floor` is what has to stay aboard at
+// every point of it, and `reserve` is the least that achieves that.
+pub type Handover {
+  pub readonly available: Int,
+  pub readonly floor: Amount,
+  pub readonly reserve: Amount?,
+  pub readonly offer: Amount,
+  pub readonly way_home: List<Point>,
+}
+  // The amount offered to the station never eats into the projected return reserve.
+  claim @offer == 0 or (@reserve is some(kept) and @available - @offer >= kept)
+  // Nobody is told to give fuel away and then shown running low on the way home.
+  claim @offer == 0 or every point in @way_home { point.on_arrival >= @floor }
+  claim @way_home.size >= 1
+
+pub fn Handover.new(
+  course: [Stretch],
+  dry_weight: Amount,
+  floor: Amount,
+  available: Int,
+  can_deliver: Bool,
+) -> Handover {
+  require course.size >= 1
+
+  claim result.available == available and result.floor == floor
+
+  // The way home starts from what's left once the offer has been taken.
+  claim result.way_home[0].on_arrival == left_after(course[0], dry_weight, available - result.offer)
+
+  // The station is offered all that can be spared, since one more liter would be too much.
+  claim if can_deliver and result.reserve is not none {
+    not is_enough(course, 0, dry_weight, floor, available - result.offer - 1)
+  }
+
+  claim can_deliver or result.offer == 0
+
+  needed = least_needed(course, dry_weight, floor)
+  offer = if can_deliver and needed is some(kept) and available > kept {
+    available - kept
+  } else {
+    0
+  }
+
+  way_home = follow(course, dry_weight, available - offer)
+  Handover { available, floor, reserve: needed, offer, way_home }
+}
+
+pub fn Handover.tightest(self) -> Point {
+  claim @way_home.has(result)
+  claim every point in @way_home { result.on_arrival <= point.on_arrival }
+
+  @way_home.min_by(point => point.on_arrival) else panic("the way home has a start")
+}
