@@ -1,4 +1,3 @@
-import ./entry { Entry }
 import ./fixtures { back, out, small_plan }
 import ./learning { learn }
 

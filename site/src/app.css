@@ -1,0 +1,9 @@
+main, .answers, .workings {
+  display: grid;
+  grid-template-columns: minmax(0, 1fr);
+  align-content: start;
+  gap: 1rem;
+}
+
+main { max-width: 84rem; margin: 0 auto; padding: 0.75rem clamp(0.75rem, 3vw, 2rem) 3rem }
+.alert { margin: 0 }

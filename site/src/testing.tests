@@ -1,0 +1,17 @@
+// Steps that the page tests share.
+import json
+import test_tabs { BrowserTab, css, open_tab }
+import ./rules/entry { Entry }
+import ./rules/fixtures { small_plan }
+import ./rules/logbook { Logbook }
+import ./rules/plan { Plan }
+
+pub fn open_log(entries: [Entry], plan: Plan = small_plan()) -> BrowserTab {
+  tab = open_tab("/")
+  tab.store(:unsent, "traverse", "\{\"log\":{json.encode(Logbook.of(plan, entries))}}")
+  tab.reload()
+  tab
+}
+
+// Burned, delivered, in depots and still aboard.
+pub fn books(tab: BrowserTab) -> List<Text> { tab.texts(css("#balance dd")) }

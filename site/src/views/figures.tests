@@ -1,0 +1,47 @@
+import test_tabs { css }
+import ../rules/fixtures { back, halt, out, small_plan }
+import ../rules/plan { Plan }
+import ../testing { books, open_log }
+
+with test_tabs
+
+// rules/forecast.tests shows where these numbers come from.
+test "the three figures are the forecast's" {
+  tab = open_log([])
+  expect tab.texts(css("#arrival > *")) == [
+    "Arrival at Dome",
+    "Dec 4",
+    "300 km and 4 days to go, allowing for storms. Home about Dec 10.",
+  ]
+  expect tab.texts(css("#offer > *"))
+    == ["Can hand over", "24,770 L", "4,770 L above the request. The return reserve is 10,625 L."]
+  expect tab.texts(css("#tightest dd"))
+    == ["600 L", "On reaching Coast, about Dec 10. That's 3.0 storm days."]
+  expect tab.count(css("#warning")) == 0
+}
+
+test "a depot that can't be reached is the tightest point, however full it is" {
+  tab = open_log([out(100, 5100, depot: 36_000)])
+  expect tab.texts(css("#offer .value")) == ["0 L"]
+  expect tab.has_text(css("#offer"), "20,000 L short of the request.")
+
+  // 8,900 L falls to 5,837 and 2,927 going out, and to 2,707, -322 and -3,202 coming back.
+  expect tab.texts(css("#tightest dd"))
+    == ["3,202 L short", "On reaching the depot at Ridge, about Dec 9."]
+  expect tab.texts(css("#warning"))
+    == ["The fuel runs out on the way home, by km 200. To keep the reserve, turn back by km 200."]
+}
+
+test "no arrival is promised if the fuel won't get there" {
+  tab = open_log([], Plan { ..small_plan(), loaded: 6000 })
+  expect tab.texts(css("#arrival .value")) == ["Out of range"]
+  expect tab.has_text(css("#warning"), "Load more fuel before setting out.")
+}
+
+test "a finished traverse shows what happened" {
+  tab = open_log([out(300, 15_000), halt(100, 20_000), back(300, 9000)])
+  expect tab.texts(css(".figures dt")) == ["Arrived at Dome", "Handed over", "Came home with"]
+  expect tab.texts(css(".figures .value")) == ["Dec 1", "20,000 L", "5,900 L"]
+  expect books(tab) == ["24,100 L", "20,000 L", "0 L", "5,900 L"]
+  expect tab.attribute(css(".bar .account-delivered"), "style") == "width: 40%;"
+}
