@@ -4,23 +4,58 @@
 
 :root {
   --radius: 10px;
-  --page: light-dark(#f1f6fa, #0e1620);
-  --panel: light-dark(#fff, #16212e);
+  --page: #f1f6fa;
+  --panel: #fff;
 
-  /* Each place that fuel can be has one color throughout the page. */
-  --aboard: light-dark(#1c6fb0, #6db7f0);
-  --burned: light-dark(#98a5b3, #5d6c7d);
-  --delivered: light-dark(#14805e, #4fcf9f);
-  --depot: light-dark(#e08a0b, #f3b24a);
+  /* Each place that fuel can be has one color throughout the page, and so does each surface. */
+  --aboard: #1c6fb0;
+  --burned: #98a5b3;
+  --delivered: #14805e;
+  --depot: #e08a0b;
+
+  --ice: #1fb3cf;
+  --firm: #4674bd;
+  --sastrugi: #8b57c4;
+  --soft: #dd6b93;
+
+  --sky-high: #a9cdec;
+  --sky-middle: #d9e0f2;
+  --sky-low: #ffe3cc;
+  --far-hills: #cdd3ea;
+  --near-hills: #aebbdc;
+  --sunlit-hills: #fdeee6;
+  --steel: #17293d;
   --tractor: #d1402a;
 }
 
-body { background: var(--page) }
+@media screen and (prefers-color-scheme: dark) {
+  :root {
+    --page: #0e1620;
+    --panel: #16212e;
+    --aboard: #6db7f0;
+    --burned: #5d6c7d;
+    --delivered: #4fcf9f;
+    --depot: #f3b24a;
+    --ice: #52d2ea;
+    --firm: #7ea5ea;
+    --sastrugi: #bb92ec;
+    --soft: #f09ab9;
+    --sky-high: #0f1c38;
+    --sky-middle: #2c3563;
+    --sky-low: #a8667a;
+    --far-hills: #454b75;
+    --near-hills: #323c62;
+    --sunlit-hills: #8a6f8c;
+    --steel: #8698ad;
+  }
+}
 
-[data-surface="ice"] { --surface: light-dark(#1fb3cf, #52d2ea) }
-[data-surface="firm"] { --surface: light-dark(#4674bd, #7ea5ea) }
-[data-surface="sastrugi"] { --surface: light-dark(#8b57c4, #bb92ec) }
-[data-surface="soft"] { --surface: light-dark(#dd6b93, #f09ab9) }
+html, body { background: var(--page) }
+
+[data-surface="ice"] { --surface: var(--ice) }
+[data-surface="firm"] { --surface: var(--firm) }
+[data-surface="sastrugi"] { --surface: var(--sastrugi) }
+[data-surface="soft"] { --surface: var(--soft) }
 
 .panel {
   display: grid;

@@ -1,9 +1,12 @@
 // A tractor convoy's evening log, which projects how much of its fuel will reach the station.
+import widgets/tooltips
 import ./store
 import ./views/balance { Balance }
 import ./views/figures { Figures, warning }
+import ./views/masthead { Masthead }
 
 view Page() {
+  <Masthead/>
   <main>
     <div class="answers">
       if warning(store.ahead) is some(trouble) {
@@ -15,4 +18,5 @@ view Page() {
       <Balance convoy={store.ahead.log.convoy}/>
     </div>
   </main>
+  <tooltips.Tooltips/>
 }

@@ -15,3 +15,6 @@ pub fn open_log(entries: [Entry], plan: Plan = small_plan()) -> BrowserTab {
 
 // Burned, delivered, in depots and still aboard.
 pub fn books(tab: BrowserTab) -> List<Text> { tab.texts(css("#balance dd")) }
+
+// Unlike `has_text`, this takes a no-break space for a plain one.
+pub fn words_in(tab: BrowserTab, selector: Str) -> Text { tab.texts(css(selector)).join(" | ") }

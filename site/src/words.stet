@@ -2,8 +2,9 @@
 import locale
 import ./rules/plan { Plan }
 
-pub fn liters(amount: Int) -> Text { "{amount.with_commas()} L" }
-pub fn kilometers(km: Int) -> Text { "{km.with_commas()} km" }
+// A no-break space keeps each number on the same line as its unit.
+pub fn liters(amount: Int) -> Text { "{amount.with_commas()}\u{a0}L" }
+pub fn kilometers(km: Int) -> Text { "{km.with_commas()}\u{a0}km" }
 pub fn days(count: Int) -> Text { count.with_noun("day", "days") }
 
 pub fn date(plan: Plan, day: Int) -> Text { locale.date(plan.date_of(day), :month_and_day) }

@@ -1,7 +1,7 @@
 import test_tabs { css }
 import ../rules/fixtures { back, halt, out, small_plan }
 import ../rules/plan { Plan }
-import ../testing { books, open_log }
+import ../testing { books, open_log, words_in }
 
 with test_tabs
 
@@ -23,7 +23,7 @@ test "the three figures are the forecast's" {
 test "a depot that can't be reached is the tightest point, however full it is" {
   tab = open_log([out(100, 5100, depot: 36_000)])
   expect tab.texts(css("#offer .value")) == ["0 L"]
-  expect tab.has_text(css("#offer"), "20,000 L short of the request.")
+  expect words_in(tab, "#offer").contains("20,000 L short of the request.")
 
   // 8,900 L falls to 5,837 and 2,927 going out, and to 2,707, -322 and -3,202 coming back.
   expect tab.texts(css("#tightest dd"))
