@@ -1,0 +1,45 @@
+// What the leader might want to know while filling in a day's entry.
+import ./course { ground, rounded }
+import ./entry { Activity, Entry, Heading, Surface }
+import ./forecast { Forecast }
+import ./learning { dry_weight, learn }
+import ./logbook { Logbook }
+import ./units { Liters }
+
+// In each of these, `before` is the log up to the previous evening.
+pub fn surface_ahead(before: Logbook, heading: Heading) -> Surface {
+  convoy = before.convoy
+  next_km = if heading == :outbound { convoy.km } else { convoy.km - 1 }
+  ground(before)[next_km.clamp(0, convoy.station_km - 1)]
+}
+
+pub fn expected_burn(before: Logbook, activity: Activity) -> Int {
+  rates = learn(before)
+  weight = dry_weight(before.plan) + before.convoy.aboard
+
+  rounded(match activity {
+    :drive(drive) => rates.camp_liters + rates.on(drive.surface).burn * F64(drive.km * weight)
+    :storm => rates.storm_liters
+    :halt => rates.camp_liters
+  })
+}
+
+pub fn forecast_after(before: Logbook, entry: Entry) -> Forecast? {
+  Forecast.of(before.with_entry(before.days.size + 1, entry) catch _ { return none })
+}
+
+// What could be handed over on the day of this entry, whatever the entry says was.
+pub fn offer_on_the_day(before: Logbook, entry: Entry) -> Int? {
+  forecast_after(before, Entry { ..entry, delivered: 0 })?.handover.offer
+}
+
+// Leaving `liters` in tonight's camp would add `gain` to the offer.
+pub data DepotIdea { liters: Liters, gain: Int }
+
+pub fn depot_idea(before: Logbook, entry: Entry) -> DepotIdea? {
+  without = try forecast_after(before, Entry { ..entry, left_in_depot: 0 })
+  liters = try Liters.of(without.worth_leaving())
+  with_depot = try forecast_after(before, Entry { ..entry, left_in_depot: liters })
+  gain = with_depot.handover.offer - without.handover.offer
+  if gain > 0 { DepotIdea { liters, gain } } else { none }
+}
