@@ -79,3 +79,6 @@ html, body { background: var(--page) }
   border-radius: 3px;
   background: var(--surface);
 }
+
+/* On the right, they would cover the button that logs a day. */
+.toasts { --toasts-inset: auto auto 1rem 1rem }

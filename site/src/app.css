@@ -7,3 +7,12 @@ main, .answers, .workings {
 
 main { max-width: 84rem; margin: 0 auto; padding: 0.75rem clamp(0.75rem, 3vw, 2rem) 3rem }
 .alert { margin: 0 }
+
+@media screen and (width >= 66rem) {
+  main { grid-template-columns: minmax(0, 1fr) 22rem; grid-template-rows: auto 1fr }
+  aside { grid-area: 1 / 2 / 3 }
+}
+
+@media print {
+  aside { display: none }
+}

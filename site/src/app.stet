@@ -1,9 +1,12 @@
 // A tractor convoy's evening log, which projects how much of its fuel will reach the station.
+import widgets/dialog
+import widgets/toasts
 import widgets/tooltips
 import ./store
 import ./views/balance { Balance }
 import ./views/figures { Figures, warning }
 import ./views/masthead { Masthead }
+import ./views/tonight { Tonight }
 
 view Page() {
   <Masthead/>
@@ -14,9 +17,12 @@ view Page() {
       }
       <Figures ahead={store.ahead}/>
     </div>
+    <aside><Tonight/></aside>
     <div class="workings">
       <Balance convoy={store.ahead.log.convoy}/>
     </div>
   </main>
+  <dialog.ConfirmDialog/>
+  <toasts.ToastList/>
   <tooltips.Tooltips/>
 }

@@ -3,6 +3,7 @@ import json { Json }
 import locale
 import storage
 import time
+import ./rules/entry { Entry }
 import ./rules/forecast { Forecast }
 import ./rules/logbook { Logbook }
 import ./sample { sample_log }
@@ -19,3 +20,7 @@ pub live log = @slot.value.log
 pub live ahead = Forecast.of(@log)
 
 pub fn today() -> time.Date { locale.local_date(Clock.now()) else time.date(Clock.now()) }
+
+pub fn write_entry(day: Int, entry: Entry) {
+  @slot.change(saved => saved.log = saved.log.with_entry(day, entry))
+}

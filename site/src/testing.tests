@@ -18,3 +18,9 @@ pub fn books(tab: BrowserTab) -> List<Text> { tab.texts(css("#balance dd")) }
 
 // Unlike `has_text`, this takes a no-break space for a plain one.
 pub fn words_in(tab: BrowserTab, selector: Str) -> Text { tab.texts(css(selector)).join(" | ") }
+
+pub fn log_drive(tab: BrowserTab, day: Int, km: Str, burned: Str) {
+  tab.type("Distance (km)", km)
+  tab.type("Fuel drawn (L)", burned)
+  tab.click("Log day {day}")
+}

@@ -1,5 +1,7 @@
 // How quantities, dates and places are written on the page.
 import locale
+import ./rules/convoy { Refusal }
+import ./rules/logbook { Conflict }
 import ./rules/plan { Plan }
 
 // A no-break space keeps each number on the same line as its unit.
@@ -11,4 +13,27 @@ pub fn date(plan: Plan, day: Int) -> Text { locale.date(plan.date_of(day), :mont
 
 pub fn place(plan: Plan, km: Int) -> Text {
   plan.waypoints().first_where(waypoint => waypoint.km == km)?.name else "km {km.with_commas()}"
+}
+
+// A change can be refused because of another day than the one that's being written.
+pub fn explain(conflict: Conflict, writing_day: Int? = none) -> Text {
+  why = reason(conflict.refusal)
+  if conflict.day == writing_day {
+    why
+  } else {
+    "That would make day {conflict.day} impossible. {why}"
+  }
+}
+
+fn reason(refusal: Refusal) -> Text {
+  match refusal {
+    :already_home => "The convoy is already home."
+    :already_at_station => "The convoy is already at the station."
+    :still_at_base => "The convoy hasn't left the base."
+    :not_at_station => "Fuel can only be handed over at the station."
+    :not_enough_fuel(available) => "The convoy has only {liters(available)} within reach."
+    :depot_not_reached(laid_on) => "The depot from day {laid_on} isn't reached on that day."
+    :more_than_depot_holds(depot) =>
+      "The depot from day {depot.laid_on} holds only {liters(depot.left)}."
+  }
 }

@@ -1,0 +1,196 @@
+// The form for one day's entry, whether it's new or being corrected.
+import widgets/dialog
+import ../rules/convoy { Convoy }
+import ../rules/entry { Activity, Drive, Entry, Heading, ShortPickup, Surface }
+import ../rules/hints
+import ../rules/logbook { Logbook }
+import ../rules/units { DailyKm, Liters }
+import ../store
+import ../words { liters, place }
+import ./preview { Preview }
+
+table Kind | label: Str   | heading: Heading? {
+  outbound | "Drove on"   | :outbound
+  homeward | "Drove back" | :homeward
+  storm    | "Storm"      | none
+  halt     | "Halt"       | none
+}
+
+fn kind_of(activity: Activity) -> Kind {
+  match activity {
+    :drive(drive) => if drive.heading == :outbound { :outbound } else { :homeward }
+    :storm => :storm
+    :halt => :halt
+  }
+}
+
+fn likely_kind(convoy: Convoy) -> Kind {
+  if convoy.heading == :homeward { return :homeward }
+  if convoy.is_at_station() { :halt } else { :outbound }
+}
+
+fn drive_of(entry: Entry?) -> Drive? {
+  if entry?.activity is some(:drive(drive)) { drive } else { none }
+}
+
+fn blank_if_zero(amount: Liters?) -> Liters? {
+  if amount == 0 { none } else { amount }
+}
+
+// `children` are the form's buttons.
+pub view EntryForm(log: Logbook, day: Int, children: view(), on.saved) {
+  live before = log.through(day - 1)
+  live written = log.days.get(day - 1)?.entry
+
+  var kind = @written.map(entry => kind_of(entry.activity)) else likely_kind(@before.convoy)
+  var km: DailyKm? = drive_of(@written)?.km
+  var chosen_surface = drive_of(@written)?.surface
+  var burned: Liters? = @written?.burned
+  var left_in_depot = blank_if_zero(@written?.left_in_depot)
+  var delivered = blank_if_zero(@written?.delivered)
+  var note: Text = @written?.note else ""
+
+  // This is indexed by the day on which a depot was laid. A blank means that all of it was found.
+  var recovered: List<Liters?> = List.filled_by(day, laid_on => {
+    (try @written).short_pickups.first_where(pickup => pickup.laid_on == laid_on)?.recovered
+  })
+
+  live surface = @chosen_surface else hints.surface_ahead(@before, @kind.heading else :outbound)
+  live activity: Activity? = match @kind.heading {
+    some(heading) => @km.map(km => Activity.drive(Drive { km, surface: @surface, heading }))
+    none => if @kind == :storm { Activity.storm } else { Activity.halt }
+  }
+
+  // An amount that's been typed stays in sight, so that it's never dropped without a word.
+  live reached = @before.convoy.depots.filter(depot => {
+    is_typed = @recovered[depot.laid_on] is not none
+    is_typed or (@activity is some(activity) and @before.convoy.reaches(depot, activity))
+  })
+
+  live camp_km = @activity.map(activity => @before.convoy.km_after(activity))
+  live shows_handover = @delivered is not none or @camp_km == log.convoy.station_km
+  live entry = read_entry()
+
+  fn read_entry() -> Entry? {
+    Entry {
+      activity: try @activity,
+      burned: try @burned,
+      left_in_depot: @left_in_depot else 0,
+      delivered: @delivered else 0,
+      short_pickups: @reached.filter_map(depot => ShortPickup {
+        laid_on: depot.laid_on,
+        recovered: try @recovered[depot.laid_on],
+      }),
+      note: @note.trim(),
+    }
+  }
+
+  action save() {
+    skip if running
+
+    filled = @entry else return
+    if not await confirm_handover(@before, filled) { return }
+
+    // The preview is already saying why.
+    store.write_entry(day, filled) catch _ { return Window.focus("preview-{day}") }
+    await on.saved()
+  }
+
+  <form on.submit={save()}>
+    <fieldset class="choices">
+      <legend>"The day"</legend>
+      for choice in Kind.all {
+        <label>
+          <input type="radio" name="kind" checked={@kind == choice} on.change={@kind = choice}/>
+          {choice.label}
+        </label>
+      }
+    </fieldset>
+    if @kind.heading is not none {
+      <fieldset class="choices">
+        <legend>"The snow"</legend>
+        for choice in Surface.all {
+          <label data-surface={choice}>
+            <input
+              type="radio"
+              name="surface"
+              checked={@surface == choice}
+              on.change={@chosen_surface = choice}
+            />
+            {choice.label}
+          </label>
+        }
+      </fieldset>
+    }
+    <div class="amounts">
+      if @kind.heading is not none {
+        <label>"Distance (km)" <input inputmode="numeric" required value={edit @km}/></label>
+      }
+      <label>"Fuel drawn (L)" <input inputmode="numeric" required value={edit @burned}/></label>
+      <small class="expected">
+        if @activity is some(activity) {
+          "A day like this should burn about {liters(hints.expected_burn(@before, activity))}."
+        } else {
+          "Count all that the tractors and the camp burned."
+        }
+      </small>
+    </div>
+    for depot in @reached key depot.laid_on {
+      <label>
+        "Recovered from day {depot.laid_on}'s depot (L)"
+        <input
+          inputmode="numeric"
+          placeholder="All {liters(depot.left)} at {place(log.plan, depot.km)}"
+          value={edit @recovered[depot.laid_on]}
+        />
+      </label>
+    }
+    if @shows_handover {
+      <div class="amounts">
+        <label>
+          "Handed over (L)" <input inputmode="numeric" placeholder="None" value={edit @delivered}/>
+        </label>
+        if @entry is some(entry)
+            and hints.offer_on_the_day(@before, entry) is some(offer)
+            and offer > 0 {
+          <Suggestion button="Hand that over" on.accept={@delivered = offer}>
+            "You can spare {liters(offer)}."
+          </Suggestion>
+        }
+      </div>
+    }
+    <div class="amounts">
+      <label>
+        "Left in a depot (L)"
+        <input inputmode="numeric" placeholder="None" value={edit @left_in_depot}/>
+      </label>
+      if @entry is some(entry) and hints.depot_idea(@before, entry) is some(idea) {
+        <Suggestion button="Leave that" on.accept={@left_in_depot = idea.liters}>
+          "Leaving {liters(idea.liters)} here adds {liters(idea.gain)} to the offer."
+        </Suggestion>
+      }
+    </div>
+    <label>"Note" <input maxlength="200" value={edit @note}/></label>
+    <Preview log={log} day={day} entry={@entry}/>
+    <footer>children()</footer>
+  </form>
+}
+
+view Suggestion(button: Str, children: view(), on.accept) {
+  <small class="suggestion">
+    children() " " <button type="button" class="link" on.click={on.accept()}>{button}</button>
+  </small>
+}
+
+// The log has to take what really happened, so handing over too much is questioned and not refused.
+fn confirm_handover(before: Logbook, entry: Entry) -> Bool {
+  offer = hints.offer_on_the_day(before, entry) else return true
+  if entry.delivered <= offer or hints.forecast_after(before, entry) is none { return true }
+
+  await dialog.confirm(
+    "Log more than can be spared?",
+    detail: "This takes {liters(entry.delivered - offer)} out of the return reserve.",
+    accept: "Log it anyway",
+    is_destructive: true,
+  )
+}

@@ -1,0 +1,103 @@
+import test_tabs { css, open_tab }
+import ../rules/fixtures { out }
+import ../testing { books, log_drive, open_log, words_in }
+
+with test_tabs
+
+test "a day is previewed, logged and kept, and the form starts afresh" {
+  tab = open_log([])
+  tab.type("Distance (km)", "100")
+  expect words_in(tab, ".expected") == "A day like this should burn about 5,100 L."
+  tab.type("Fuel drawn (L)", "5,100")
+  expect words_in(tab, ".suggestion") == "Leaving 3,083 L here adds 669 L to the offer. Leave that"
+  tab.click("Leave that")
+  expect tab.texts(css(".preview p"))
+    == ["The day ends at Ridge with 41,817 L aboard.", "The offer rises by 699 L, to 25,469 L."]
+
+  tab.double_click("Log day 1")
+  expect tab.is_visible("Log day 2") and tab.value("Left in a depot (L)") == ""
+  tab.reload()
+  expect books(tab) == ["5,100 L", "0 L", "3,083 L", "41,817 L"]
+  expect words_in(tab, "#offer .value") == "25,469 L"
+}
+
+test "a blank, nonsense or impossible entry isn't logged" {
+  tab = open_log([])
+  for (km, burned) in [
+    ("", "9"), ("9", ""), ("0", "9"), ("9", "-9"), ("ten", "9"), ("9", "50001"),
+  ] {
+    log_drive(tab, 1, km, burned)
+  }
+
+  expect words_in(tab, ".preview p") == "The convoy has only 50,000 L within reach."
+  tab.type("Left in a depot (L)", "lots")
+  log_drive(tab, 1, "9", "500")
+  expect books(tab) == ["0 L", "0 L", "0 L", "50,000 L"]
+}
+
+test "a storm day ignores a distance that was typed first" {
+  tab = open_log([out(100, 5100)])
+  tab.type("Distance (km)", "80")
+  tab.click("Storm")
+  tab.type("Fuel drawn (L)", "250")
+  tab.click("Log day 2")
+  expect words_in(tab, "#position") == "Day 2, Dec 2: at Ridge, outbound"
+}
+
+test "likely slips are pointed out" {
+  tab = open_log([])
+  tab.click(css(".choices [data-surface=soft] input"))
+  tab.type("Distance (km)", "320")
+  expect words_in(tab, ".expected") == "A day like this should burn about 24,100 L."
+  tab.type("Fuel drawn (L)", "2400")
+  expect tab.texts(css("[data-tone=caution]")) == [
+    "That's under half the expected burn. Check the figures.",
+    "That's 20 km more than the route has left, which will count as detours.",
+  ]
+}
+
+test "the offer can be handed over, and more than that is questioned" {
+  tab = open_log([out(300, 15_100)])
+  tab.type("Fuel drawn (L)", "100")
+  tab.type("Handed over (L)", "24500")
+  tab.click("Log day 2")
+  expect words_in(tab, "dialog").contains("This takes 207 L out of the return reserve.")
+  tab.click("Cancel")
+  expect books(tab)[1] == "0 L"
+
+  tab.click("Hand that over")
+  tab.click("Log day 2")
+  expect books(tab) == ["15,200 L", "24,293 L", "0 L", "10,507 L"]
+  expect words_in(tab, "#offer .value") == "0 L" and tab.count(css("#warning")) == 0
+}
+
+test "handing over too much can be logged, and leaves a warning" {
+  tab = open_log([out(300, 15_100)])
+  tab.type("Fuel drawn (L)", "100")
+  tab.type("Handed over (L)", "24500")
+  tab.click("Log day 2")
+  tab.click("Log it anyway")
+  expect words_in(tab, "#warning")
+    == "The way home dips 176 L into the fuel that's kept for storms."
+}
+
+test "a depot is counted on the day that it's reached, and as much as is found" {
+  tab = open_log([out(100, 5000, depot: 8000), out(100, 4000)])
+  tab.click("Drove back")
+  log_drive(tab, 3, "99", "4000")
+  expect books(tab) == ["13,000 L", "0 L", "8,000 L", "29,000 L"]
+
+  tab.type("Distance (km)", "1")
+  tab.type("Recovered from day 1's depot (L)", "7500")
+  log_drive(tab, 4, "1", "150")
+  expect books(tab) == ["13,150 L", "0 L", "500 L", "36,350 L"]
+}
+
+test "two tabs write to one log" {
+  first = open_log([])
+  second = open_tab("/")
+  second.type("Distance (km)", "70")
+  log_drive(first, 1, "100", "5000")
+  log_drive(second, 2, "50", "2500")
+  expect words_in(first, "#position") == "Day 2, Dec 2: at km 150, outbound"
+}

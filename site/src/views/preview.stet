@@ -1,0 +1,74 @@
+// Says what an entry would do, before it's logged.
+import ../rules/entry { Entry }
+import ../rules/forecast { Forecast }
+import ../rules/hints { expected_burn }
+import ../rules/logbook { Day, Logbook }
+import ../words { explain, kilometers, liters, place }
+import ./figures { warning }
+
+type Tone = plain | caution | refusal
+data Remark { text: Text, tone: Tone = :plain }
+
+pub view Preview(log: Logbook, day: Int, entry: Entry?) {
+  <div class="preview" id="preview-{day}" tabindex="-1" role="status">
+    if entry is some(filled) {
+      for i, remark in remarks(log, day, filled) key i {
+        <p data-tone={remark.tone}>{remark.text}</p>
+      }
+    } else {
+      <p class="muted">"Fill in the day to see what it does to the forecast."</p>
+    }
+  </div>
+}
+
+fn remarks(log: Logbook, day: Int, entry: Entry) -> List<Remark> {
+  changed = log.with_entry(day, entry) catch conflict {
+    return [Remark { text: explain(conflict, day), tone: :refusal }]
+  }
+
+  written = changed.days[day - 1]
+  ahead = Forecast.of(changed)
+  camp = "The day ends at {place(log.plan, written.evening.km)} with {liters(written.evening.aboard)} aboard."
+  facts = [some(camp), offer_change(Forecast.of(log), ahead)]
+  cautions = [
+    odd_burn(log.through(day - 1), entry),
+    overshoot(written),
+    dropped(written),
+    warning(ahead),
+  ]
+
+  facts.filter_map(text => Remark { text: try text })
+    + cautions.filter_map(text => Remark { text: try text, tone: :caution })
+}
+
+fn offer_change(before: Forecast, after: Forecast) -> Text? {
+  (was, now) = (before.handover.offer, after.handover.offer)
+  if was == now { return none }
+  "The offer {if now > was { "rises" } else { "falls" }} by {liters((now - was).abs())}, to {liters(now)}."
+}
+
+// A slipped digit would otherwise be learned from.
+fn odd_burn(before: Logbook, entry: Entry) -> Text? {
+  expected = expected_burn(before, entry.activity)
+  if entry.burned > expected * 2 {
+    return "That's over twice the expected burn. Check the figures."
+  }
+
+  if entry.burned * 2 < expected {
+    return "That's under half the expected burn. Check the figures."
+  }
+
+  none
+}
+
+fn overshoot(day: Day) -> Text? {
+  :drive(drive) = day.entry.activity else return none
+  extra = drive.km - (day.evening.km - day.morning.km).abs()
+  if extra == 0 { return none }
+  "That's {kilometers(extra)} more than the route has left, which will count as detours."
+}
+
+fn dropped(day: Day) -> Text? {
+  if day.entry.left_in_depot == 0 or day.evening.heading == :outbound { return none }
+  "Fuel that's left on the way home won't be picked up again."
+}

@@ -1,0 +1,29 @@
+// The panel for logging the next day.
+import widgets/toasts
+import ../store
+import ../words { date }
+import ./entry_form { EntryForm }
+
+pub view Tonight() {
+  live day = store.log.days.size + 1
+
+  <section class="panel" id="tonight" tabindex="-1">
+    if store.log.convoy.is_home() {
+      <h2>"Home again"</h2>
+      <p>"The traverse is over. You can still correct any day in the logbook."</p>
+    } else {
+      <hgroup>
+        <h2>"This evening's entry"</h2>
+        <p>"Day {@day}, {date(store.log.plan, @day)}"</p>
+      </hgroup>
+      <EntryForm
+        key={@day}
+        log={store.log}
+        day={@day}
+        on.saved={toasts.show("Logged day {store.log.days.size}.", kind: :success)}
+      >
+        <button class="primary" style.width="100%">"Log day {@day}"</button>
+      </EntryForm>
+    }
+  </section>
+}
