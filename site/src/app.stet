@@ -5,6 +5,7 @@ import widgets/tooltips
 import ./store
 import ./views/balance { Balance }
 import ./views/figures { Figures, warning }
+import ./views/fuel_charts { FuelCharts }
 import ./views/masthead { Masthead }
 import ./views/tonight { Tonight }
 
@@ -19,6 +20,7 @@ view Page() {
     </div>
     <aside><Tonight/></aside>
     <div class="workings">
+      <FuelCharts ahead={store.ahead}/>
       <Balance convoy={store.ahead.log.convoy}/>
     </div>
   </main>

@@ -1,0 +1,117 @@
+// The fuel aboard along the route. The way home has a chart of its own, since it would be a flat
+// line on the scale of the way out.
+import ../rules/entry { Heading }
+import ../rules/forecast { Forecast }
+import ../rules/plan { Plan }
+import ../words { date, liters, place }
+import ./curves { Curves, Mark, way_home, way_out }
+import ./plot { Pin, Plot, Scale, svg_points }
+
+pub view FuelCharts(ahead: Forecast) {
+  <div class="charts">
+    <section class="panel" id="way-out">
+      <hgroup><h2>"The way out"</h2><p>"Liters aboard"</p></hgroup>
+      <FuelChart
+        plan={ahead.log.plan}
+        heading={:outbound}
+        curves={way_out(ahead)}
+        callout={on_arrival(ahead)}
+      />
+      <ul class="legend"><li class="logged">"Logged"</li><li class="projected">"Projected"</li></ul>
+    </section>
+    <section class="panel" id="way-home">
+      <hgroup>
+        <h2>"The way home"</h2><p>"Liters aboard after the handover. Each step up is a depot."</p>
+      </hgroup>
+      <FuelChart
+        plan={ahead.log.plan}
+        heading={:homeward}
+        curves={way_home(ahead)}
+        callout={tightest(ahead)}
+        floor={ahead.handover.floor}
+      />
+      <ul class="legend">
+        <li class="projected">"With the margin"</li>
+        <li class="hopeful">"If all goes well"</li>
+        <li class="floor">"Kept for storms"</li>
+      </ul>
+    </section>
+  </div>
+}
+
+data Callout { km: Int, liters: Int, words: Text }
+
+fn on_arrival(ahead: Forecast) -> Callout? {
+  point = try ahead.way_out.last()
+  Callout { km: point.km, liters: point.on_arrival, words: "On arrival" }
+}
+
+fn tightest(ahead: Forecast) -> Callout? {
+  if ahead.log.convoy.is_home() { return none }
+  point = ahead.handover.tightest()
+  Callout { km: point.km, liters: point.on_arrival, words: "Tightest" }
+}
+
+view FuelChart(plan: Plan, heading: Heading, curves: Curves, callout: Callout?, floor: Int = 0) {
+  var pointer: (Int, Int)? = none
+
+  live marks = curves.logged + curves.projected
+  live levels = (@marks + curves.hopeful).map(mark => mark.liters) + [0, floor]
+  live scale = Scale.around(plan.station_km(), @levels.min() else 0, @levels.max() else 0)
+  live nearest = @pointer.map(
+    ((x, y)) => @marks.min_by(mark => ((along(mark.km) - x).abs(), (mark.liters - y).abs()))
+  ) else none
+
+  // Both charts read from left to right.
+  fn along(km: Int) -> Int {
+    if heading == :outbound { km } else { plan.station_km() - km }
+  }
+
+  fn points(line: [Mark]) -> Text { svg_points(line.map(mark => (along(mark.km), mark.liters))) }
+
+  (from, to) = if heading == :outbound {
+    (plan.base[..], plan.station())
+  } else {
+    (plan.station(), plan.base[..])
+  }
+
+  <Plot
+    scale={@scale}
+    label="Fuel aboard from {from} to {to}"
+    from={from}
+    to={to}
+    on.point={@pointer = value}
+  >
+    view lines() {
+      <rect class="floor" width={@scale.span} height={floor}/>
+      <polygon class="logged" points={points(down_to_zero(curves.logged))}/>
+      <polygon class="projected" points={points(down_to_zero(curves.projected))}/>
+      <polygon
+        class="hopeful"
+        points={points(
+          curves.hopeful + if curves.hopeful.is_empty() { [] } else { curves.projected.reversed() }
+        )}
+      />
+      <polyline class="projected" points={points(curves.projected)}/>
+      <polyline class="logged" points={points(curves.logged)}/>
+    }
+    if @nearest is some(mark) {
+      label = "{date(plan, mark.day)}, {place(plan, mark.km)}: {liters(mark.liters)}"
+      <Pin scale={@scale} x={along(mark.km)} y={mark.liters} label={label}/>
+    } else if callout is some(it) {
+      <Pin
+        class="callout"
+        scale={@scale}
+        x={along(it.km)}
+        y={it.liters}
+        label="{it.words}: {liters(it.liters)}"
+      />
+    }
+  </Plot>
+}
+
+// The outline of the area under a line.
+fn down_to_zero(line: [Mark]) -> List<Mark> {
+  if line.is_empty() { return [] }
+  [Mark { ..line[0], liters: 0 }] + line + [Mark { ..line[line.size - 1], liters: 0 }]
+}
