@@ -11,6 +11,7 @@ main { max-width: 84rem; margin: 0 auto; padding: 0.75rem clamp(0.75rem, 3vw, 2r
 @media screen and (width >= 66rem) {
   main { grid-template-columns: minmax(0, 1fr) 22rem; grid-template-rows: auto 1fr }
   aside { grid-area: 1 / 2 / 3 }
+  .records { grid-column: 1 / -1 }
 }
 
 @media print {

@@ -6,6 +6,7 @@ import ./store
 import ./views/balance { Balance }
 import ./views/figures { Figures, warning }
 import ./views/fuel_charts { FuelCharts }
+import ./views/log_table { LogTable }
 import ./views/masthead { Masthead }
 import ./views/tonight { Tonight }
 
@@ -23,6 +24,7 @@ view Page() {
       <FuelCharts ahead={store.ahead}/>
       <Balance convoy={store.ahead.log.convoy}/>
     </div>
+    <section class="panel records"><LogTable log={store.log}/></section>
   </main>
   <dialog.ConfirmDialog/>
   <toasts.ToastList/>

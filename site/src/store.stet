@@ -3,6 +3,7 @@ import json { Json }
 import locale
 import storage
 import time
+import extra/undo
 import ./rules/entry { Entry }
 import ./rules/forecast { Forecast }
 import ./rules/logbook { Logbook }
@@ -12,15 +13,39 @@ data Saved { log: Logbook, is_sample: Bool = false }
 Saved is Json
 
 var opened_on = today()
+var history = undo.History<Saved>.new(max_steps: 100)
 
-live slot =
-  storage.slot("traverse", Saved { log: sample_log(@opened_on), is_sample: true }, area: :unsent)
+live slot = storage.slot(
+  "traverse",
+  Saved { log: sample_log(@opened_on), is_sample: true },
+  area: :unsent,
+  on.outside_change: @history.clear(),
+)
 
 pub live log = @slot.value.log
 pub live ahead = Forecast.of(@log)
+pub live can_undo = @history.can_undo()
+pub live can_redo = @history.can_redo()
 
 pub fn today() -> time.Date { locale.local_date(Clock.now()) else time.date(Clock.now()) }
 
-pub fn write_entry(day: Int, entry: Entry) {
-  @slot.change(saved => saved.log = saved.log.with_entry(day, entry))
+pub fn write_entry(day: Int, entry: Entry) { revise(@log.with_entry(day, entry)) }
+pub fn remove_last_day() { revise(@log.through(@log.days.size - 1)) }
+
+fn revise(revised: Logbook) { save(Saved { ..@slot.value, log: revised }) }
+
+fn save(next: Saved) {
+  if next == @slot.value { return }
+  @history.record(@slot.value)
+  @slot.set(next)
+}
+
+pub fn undo_change() {
+  var saved = copy @slot.value
+  if @history.undo(edit saved) { @slot.set(saved) }
+}
+
+pub fn redo_change() {
+  var saved = copy @slot.value
+  if @history.redo(edit saved) { @slot.set(saved) }
 }

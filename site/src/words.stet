@@ -1,6 +1,7 @@
 // How quantities, dates and places are written on the page.
 import locale
 import ./rules/convoy { Refusal }
+import ./rules/entry { Activity }
 import ./rules/logbook { Conflict }
 import ./rules/plan { Plan }
 
@@ -13,6 +14,15 @@ pub fn date(plan: Plan, day: Int) -> Text { locale.date(plan.date_of(day), :mont
 
 pub fn place(plan: Plan, km: Int) -> Text {
   plan.waypoints().first_where(waypoint => waypoint.km == km)?.name else "km {km.with_commas()}"
+}
+
+pub fn describe(activity: Activity) -> Text {
+  match activity {
+    :drive(drive) if drive.heading == :homeward => "{drive.surface.label}, homeward"
+    :drive(drive) => drive.surface.label
+    :storm => "Storm"
+    :halt => "Halt"
+  }
 }
 
 // A change can be refused because of another day than the one that's being written.

@@ -26,3 +26,7 @@ pub data Entry {
   short_pickups: List<ShortPickup> = [],
   note: Text = "",
 }
+
+pub fn Entry.drive(self) -> Drive? {
+  if @activity is :drive(drive) { drive } else { none }
+}

@@ -29,10 +29,6 @@ fn likely_kind(convoy: Convoy) -> Kind {
   if convoy.is_at_station() { :halt } else { :outbound }
 }
 
-fn drive_of(entry: Entry?) -> Drive? {
-  if entry?.activity is some(:drive(drive)) { drive } else { none }
-}
-
 fn blank_if_zero(amount: Liters?) -> Liters? {
   if amount == 0 { none } else { amount }
 }
@@ -43,8 +39,8 @@ pub view EntryForm(log: Logbook, day: Int, children: view(), on.saved) {
   live written = log.days.get(day - 1)?.entry
 
   var kind = @written.map(entry => kind_of(entry.activity)) else likely_kind(@before.convoy)
-  var km: DailyKm? = drive_of(@written)?.km
-  var chosen_surface = drive_of(@written)?.surface
+  var km: DailyKm? = @written?.drive()?.km
+  var chosen_surface = @written?.drive()?.surface
   var burned: Liters? = @written?.burned
   var left_in_depot = blank_if_zero(@written?.left_in_depot)
   var delivered = blank_if_zero(@written?.delivered)
@@ -96,7 +92,7 @@ pub view EntryForm(log: Logbook, day: Int, children: view(), on.saved) {
     await on.saved()
   }
 
-  <form on.submit={save()}>
+  <form autocomplete="off" on.submit={save()}>
     <fieldset class="choices">
       <legend>"The day"</legend>
       for choice in Kind.all {
@@ -124,9 +120,13 @@ pub view EntryForm(log: Logbook, day: Int, children: view(), on.saved) {
     }
     <div class="amounts">
       if @kind.heading is not none {
-        <label>"Distance (km)" <input inputmode="numeric" required value={edit @km}/></label>
+        <label>
+          "Distance (km)" <input inputmode="numeric" required name="km" value={edit @km}/>
+        </label>
       }
-      <label>"Fuel drawn (L)" <input inputmode="numeric" required value={edit @burned}/></label>
+      <label>
+        "Fuel drawn (L)" <input inputmode="numeric" required name="burned" value={edit @burned}/>
+      </label>
       <small class="expected">
         if @activity is some(activity) {
           "A day like this should burn about {liters(hints.expected_burn(@before, activity))}."

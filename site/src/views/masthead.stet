@@ -4,6 +4,7 @@ import ../store
 import ../words { date, place }
 import ./drawings { Backdrop }
 import ./route { Route }
+import ./toolbar { Toolbar }
 
 pub view Masthead() {
   <header>
@@ -15,6 +16,7 @@ pub view Masthead() {
           <h1>{store.log.plan.name}</h1>
           <p id="position">{position(store.ahead.log)}</p>
         </hgroup>
+        <Toolbar/>
       </div>
       <Route ahead={store.ahead}/>
     </div>

@@ -1,0 +1,2 @@
+.conditions { --surface: var(--burned) }
+small { display: block; overflow-wrap: anywhere }

@@ -1,0 +1,5 @@
+.toolbar { display: flex; gap: 0.4rem }
+
+@media print {
+  .toolbar { display: none }
+}
