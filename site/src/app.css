@@ -1,4 +1,4 @@
-main, .answers, .workings {
+main, .answers, .workings, .records {
   display: grid;
   grid-template-columns: minmax(0, 1fr);
   align-content: start;

@@ -6,6 +6,7 @@ import ./store
 import ./views/balance { Balance }
 import ./views/figures { Figures, warning }
 import ./views/fuel_charts { FuelCharts }
+import ./views/learned { Learned }
 import ./views/log_table { LogTable }
 import ./views/masthead { Masthead }
 import ./views/tonight { Tonight }
@@ -24,7 +25,10 @@ view Page() {
       <FuelCharts ahead={store.ahead}/>
       <Balance convoy={store.ahead.log.convoy}/>
     </div>
-    <section class="panel records"><LogTable log={store.log}/></section>
+    <div class="records">
+      <Learned ahead={store.ahead}/>
+      <section class="panel"><LogTable log={store.log}/></section>
+    </div>
   </main>
   <dialog.ConfirmDialog/>
   <toasts.ToastList/>

@@ -1,0 +1,123 @@
+// What the log has taught the page, and the drives that it learned from.
+import fields
+import extra/data_table
+import ../rules/course { rounded }
+import ../rules/entry { Surface }
+import ../rules/forecast { Forecast }
+import ../rules/learning {
+  Haul, Rates, dry_weight, full_weight, hauls, liters_per_tonne, planned_rate,
+}
+import ../words { liters }
+import ./plot { Plot, Scale }
+
+pub view Learned(ahead: Forecast) {
+  <section class="panel" id="learned">
+    <hgroup>
+      <h2>"What the log has learned"</h2>
+      <p>"Each figure starts from the plan, and moves toward what the convoy really does."</p>
+    </hgroup>
+    <div class="halves">
+      <div class="stack"><SurfaceTable ahead={ahead}/><Stops rates={ahead.trail.rates}/></div>
+      <Lightening ahead={ahead}/>
+    </div>
+  </section>
+}
+
+data Row { surface: Surface, days: Int, liters_per_km: F64, percent_of_plan: Int, km_per_day: F64 }
+Row is fields.Fields
+
+fn row_of(ahead: Forecast, surface: Surface) -> Row {
+  (plan, rate) = (ahead.log.plan, ahead.trail.rates.on(surface))
+  Row {
+    surface,
+    days: rate.days_logged,
+    liters_per_km: rate.burn * F64(dry_weight(plan) + ahead.log.convoy.aboard),
+    percent_of_plan: rounded(rate.burn / planned_rate(plan, surface).burn * 100.0),
+    km_per_day: rate.km_per_day,
+  }
+}
+
+const columns: List<data_table.Column> = [
+  data_table.column("surface", "Surface", sortable: false),
+  data_table.column("days", "Days", sortable: false),
+  data_table.column("liters_per_km", "L/km at this load", sortable: false),
+  data_table.column("percent_of_plan", "Against the plan", sortable: false),
+  data_table.column("km_per_day", "km a day", sortable: false),
+]
+
+view SurfaceTable(ahead: Forecast) {
+  live rows = Surface.all.map(surface => row_of(ahead, surface))
+  live table = data_table.table(@rows, row => row.surface.name, columns)
+
+  <data_table.Table table={@table} label="Consumption on each surface">
+    view cell(row, field) {
+      match field {
+        "surface" => <span>
+          <span class="swatch" data-surface={row.surface}></span>{row.surface.label}
+        </span>
+        "days" => if row.days == 0 { "none yet" } else { "{row.days}" }
+        "liters_per_km" => "{row.liters_per_km.to_fixed(1)}"
+        "percent_of_plan" => "{against_plan(row.percent_of_plan)}"
+        else => "{row.km_per_day.to_fixed(0)}"
+      }
+    }
+  </data_table.Table>
+}
+
+fn against_plan(percent: Int) -> Text {
+  if percent == 100 { return "as planned" }
+  "{(percent - 100).abs()}% {if percent > 100 { "more" } else { "less" }}"
+}
+
+view Stops(rates: Rates) {
+  <dl>
+    <div><dt>"A storm day burns"</dt><dd>{liters(rounded(rates.storm_liters))}</dd></div>
+    <div><dt>"The camp burns"</dt><dd>"{liters(rounded(rates.camp_liters))} a day"</dd></div>
+    <div>
+      <dt>"Days lost per 10 driven"</dt>
+      <dd>{((rates.storms_per_drive + rates.halts_per_drive) * 10.0).to_fixed(1)}</dd>
+    </div>
+  </dl>
+}
+
+// The sleds are full on the left and empty on the right, so the days run roughly from left to
+// right.
+view Lightening(ahead: Forecast) {
+  (plan, rates) = (ahead.log.plan, ahead.trail.rates)
+  (full, dry) = (full_weight(plan), dry_weight(plan))
+  drives = hauls(ahead.log, rates.camp_liters)
+  levels =
+    drives.map(haul => haul.liters / haul.km) + rates.surfaces.map(rate => rate.burn * F64(full))
+  scale = Scale.around(plan.loaded, 0, rounded((levels.max() else 0.0).ceil()))
+
+  <figure>
+    <figcaption>"Liters a kilometer as the sleds lighten. Each dot is a day's drive."</figcaption>
+    <Plot
+      scale={scale}
+      label="Consumption against weight"
+      from="Full, {full / liters_per_tonne} t"
+      to="Empty, {plan.dry_tonnes} t"
+    >
+      view lines() {
+        for surface in Surface.all {
+          rate = rates.on(surface)
+          ends = "0,{(rate.burn * F64(full)).to_fixed(2)} {plan.loaded},{(rate.burn * F64(dry)).to_fixed(2)}"
+          <polyline data-surface={surface} class.unseen={rate.days_logged == 0} points={ends}/>
+        }
+      }
+      for haul in drives key haul.day {
+        <span
+          class="dot"
+          data-surface={haul.surface}
+          data-tip={summary(haul)}
+          style.left="{scale.across(full - rounded(haul.weight))}%"
+          style.bottom="{haul.liters / haul.km * 100.0 / F64(scale.high)}%"
+        ></span>
+      }
+    </Plot>
+  </figure>
+}
+
+fn summary(haul: Haul) -> Text {
+  "Day {haul.day}, {haul.surface.label}: {(haul.liters / haul.km).to_fixed(1)} L/km"
+}
