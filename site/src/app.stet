@@ -9,12 +9,25 @@ import ./views/fuel_charts { FuelCharts }
 import ./views/learned { Learned }
 import ./views/log_table { LogTable }
 import ./views/masthead { Masthead }
+import ./views/plan_form { PlanForm, Purpose }
 import ./views/tonight { Tonight }
+import ./views/toolbar { Toolbar }
 
 view Page() {
-  <Masthead/>
+  var planning: Purpose? = none
+
+  <Masthead><Toolbar on.plan={@planning = value}/></Masthead>
   <main>
     <div class="answers">
+      if store.is_sample {
+        <div class="notice">
+          <span>
+            <b>"This is a sample traverse."</b>
+            " The convoy burns the fuel that it hauls. Log a day, and see what's left for the station."
+          </span>
+          <button class="small" on.click={@planning = :new_traverse}>"Start your own"</button>
+        </div>
+      }
       if warning(store.ahead) is some(trouble) {
         <p class="alert danger" id="warning" role="alert">{trouble}</p>
       }
@@ -30,6 +43,9 @@ view Page() {
       <section class="panel"><LogTable log={store.log}/></section>
     </div>
   </main>
+  if @planning is some(purpose) {
+    <PlanForm purpose={purpose} on.close={@planning = none}/>
+  }
   <dialog.ConfirmDialog/>
   <toasts.ToastList/>
   <tooltips.Tooltips/>

@@ -7,6 +7,7 @@ import extra/undo
 import ./rules/entry { Entry }
 import ./rules/forecast { Forecast }
 import ./rules/logbook { Logbook }
+import ./rules/plan { Plan }
 import ./sample { sample_log }
 
 data Saved { log: Logbook, is_sample: Bool = false }
@@ -24,6 +25,8 @@ live slot = storage.slot(
 
 pub live log = @slot.value.log
 pub live ahead = Forecast.of(@log)
+pub live is_sample = @slot.value.is_sample
+pub live has_own_entries = not @is_sample and not @log.days.is_empty()
 pub live can_undo = @history.can_undo()
 pub live can_redo = @history.can_redo()
 
@@ -31,6 +34,8 @@ pub fn today() -> time.Date { locale.local_date(Clock.now()) else time.date(Cloc
 
 pub fn write_entry(day: Int, entry: Entry) { revise(@log.with_entry(day, entry)) }
 pub fn remove_last_day() { revise(@log.through(@log.days.size - 1)) }
+pub fn change_plan(plan: Plan) { revise(Logbook.of(plan, @log.entries())) }
+pub fn start_traverse(plan: Plan) { save(Saved { log: Logbook(plan) }) }
 
 fn revise(revised: Logbook) { save(Saved { ..@slot.value, log: revised }) }
 

@@ -4,9 +4,8 @@ import ../store
 import ../words { date, place }
 import ./drawings { Backdrop }
 import ./route { Route }
-import ./toolbar { Toolbar }
 
-pub view Masthead() {
+pub view Masthead(children: view()) {
   <header>
     <Backdrop/>
     <div class="scene">
@@ -16,7 +15,7 @@ pub view Masthead() {
           <h1>{store.log.plan.name}</h1>
           <p id="position">{position(store.ahead.log)}</p>
         </hgroup>
-        <Toolbar/>
+        children()
       </div>
       <Route ahead={store.ahead}/>
     </div>

@@ -1,8 +1,10 @@
 // The buttons that act on the whole traverse.
 import icons { Icon }
+import widgets/menus
 import ../store
+import ./plan_form { Purpose }
 
-pub view Toolbar() {
+pub view Toolbar(on.plan: Purpose) {
   <div class="toolbar">
     <button
       class="icon"
@@ -22,5 +24,10 @@ pub view Toolbar() {
     >
       <Icon name={icons.redo_2}/>
     </button>
+    <button on.click={on.plan(:revision)}><Icon name={icons.map}/>"Plan"</button>
+    <menus.Menu class="icon" aria-label="More">
+      view label() { <Icon name={icons.ellipsis}/> }
+      <menus.MenuItem on.click={on.plan(:new_traverse)}>"New traverse"</menus.MenuItem>
+    </menus.Menu>
   </div>
 }

@@ -1,0 +1,58 @@
+import test_tabs { css, open_tab }
+import ../rules/fixtures { out }
+import ../testing { books, log_drive, open_log, words_in }
+
+with test_tabs
+
+test "a new traverse replaces the sample, until that's undone" {
+  tab = open_tab("/")
+  tab.click("Start your own")
+  tab.type("Name", "Dome C resupply")
+  tab.type("Departure", "2026-11-20")
+  tab.type("Fuel loaded (L)", "500000")
+  tab.click("Start the traverse")
+  expect words_in(tab, "h1, #position") == "Dome C resupply | Leaving McMurdo on Nov 20"
+  expect books(tab) == ["0 L", "0 L", "0 L", "500,000 L"] and not tab.is_visible("Start your own")
+  tab.click("Undo")
+  expect tab.is_visible("Start your own")
+}
+
+test "there's a warning before a real log is replaced" {
+  tab = open_log([out(100, 5000)])
+  tab.click("More")
+  tab.click("New traverse")
+  expect words_in(tab, "dialog .alert").starts_with("This replaces the current log.")
+  tab.click("Cancel")
+  expect books(tab)[0] == "5,000 L"
+}
+
+test "legs can be added and removed, and the log is kept" {
+  tab = open_log([out(100, 5000)])
+  tab.click("Plan")
+  tab.click("Add a leg before leg 2")
+  tab.type("End of leg 2", "Col")
+  tab.type("Length of leg 2", "300")
+  tab.type("Snow on leg 2", "Blue ice")
+  tab.double_click("Remove leg 1")
+  expect words_in(tab, "dialog").contains("500 km from the base")
+  tab.click("Save the plan")
+  expect tab.attribute(css(".ground [data-surface=ice]"), "style") == "width: 40%;"
+  log_drive(tab, 2, "200", "8000")
+  expect words_in(tab, "#position") == "Day 2, Dec 2: at Col, outbound"
+}
+
+test "a plan that makes no sense is refused with a reason" {
+  (field, text, reason) = each(
+    ("Name", " ", "Enter a name."),
+    ("Margin on the burn (%)", "101", "Enter from 0 to 100 percent."),
+    ("Length of leg 1", "4900", "The route has to be 1 to 5,000 km long."),
+    ("A day in camp (L)", "5100", "A day's drive has to burn more than a day in camp."),
+    ("Fuel loaded (L)", "4000", "That would make day 1 impossible."),
+  )
+
+  tab = open_log([out(100, 5000)])
+  tab.click("Plan")
+  tab.type(field, text)
+  tab.click("Save the plan")
+  expect words_in(tab, "dialog").contains(reason)
+}
