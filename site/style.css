@@ -58,6 +58,7 @@ html, body { background: var(--page) }
 [data-surface="soft"] { --surface: var(--soft) }
 
 .panel {
+  --background: var(--panel);
   display: grid;
   grid-template-columns: minmax(0, 1fr);
   align-content: start;

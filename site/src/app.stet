@@ -7,9 +7,9 @@ import ./views/balance { Balance }
 import ./views/figures { Figures, warning }
 import ./views/fuel_charts { FuelCharts }
 import ./views/learned { Learned }
-import ./views/log_table { LogTable }
 import ./views/masthead { Masthead }
 import ./views/plan_form { PlanForm, Purpose }
+import ./views/records { Records }
 import ./views/tonight { Tonight }
 import ./views/toolbar { Toolbar }
 
@@ -40,7 +40,7 @@ view Page() {
     </div>
     <div class="records">
       <Learned ahead={store.ahead}/>
-      <section class="panel"><LogTable log={store.log}/></section>
+      <Records ahead={store.ahead}/>
     </div>
   </main>
   if @planning is some(purpose) {

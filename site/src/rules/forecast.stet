@@ -85,6 +85,11 @@ pub fn Forecast.outlook(self) -> Outlook {
 
 fn first_dry(points: [Point]) -> Km? { points.first_where(point => point.on_arrival < 0)?.km }
 
+// Whether the fuel lasts as far as this place on the way home.
+pub fn Forecast.gets_back_to(self, km: Km) -> Bool {
+  @handover.way_home.all(point => point.km < km or point.on_arrival >= 0)
+}
+
 fn Forecast.reserve_from(self, km: Km) -> Amount? {
   course = with_margin(@trail, @log).homeward(km, 0, @log.convoy.depots)
   least_needed(course, dry_weight(@log.plan), @handover.floor)

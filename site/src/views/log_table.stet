@@ -92,7 +92,7 @@ pub view LogTable(log: Logbook) {
       }
     }
   </data_table.Table>
-  if log.days.size > 10 { <data_table.Footer table={@table}/> }
+  if log.days.size > data_table.Query {}.page_size { <data_table.Footer table={@table}/> }
   if @correcting is some(day) and not @is_gone {
     <Correction day={day} on.close={@correcting = none}/>
   }

@@ -1,0 +1,52 @@
+// How the projected delivery has moved from one evening to the next.
+import ../rules/forecast { Forecast }
+import ../rules/logbook { Logbook }
+import ../words { liters }
+import ./plot { Pin, Plot, Scale, svg_points }
+
+// What's been handed over, and what still can be.
+fn total_for_station(log: Logbook) -> Int { log.convoy.delivered + Forecast.of(log).handover.offer }
+
+fn evening(day: Int) -> Text {
+  if day == 0 { "The plan" } else { "Day {day}" }
+}
+
+pub view OfferHistory(log: Logbook) {
+  var pointed_day: Int? = none
+
+  live totals = List.filled_by(log.days.size + 1, day => total_for_station(log.through(day)))
+  live request = log.plan.requested
+  live levels = if @request > 0 { @totals + [@request] } else { @totals }
+  live scale = Scale.around(log.days.size, @levels.min() else 0, @levels.max() else 0)
+  live shown_day = min(@pointed_day else log.days.size, log.days.size)
+
+  <figure id="history">
+    <figcaption>
+      "Liters for the station, as projected each evening."
+      if @request > 0 { " The dashed line is its request of {liters(@request)}." }
+    </figcaption>
+    <Plot
+      scale={@scale}
+      label="The projected delivery on each evening"
+      from={evening(0)}
+      to={evening(@scale.span)}
+      on.point={@pointed_day = value.map(((day, _)) => day)}
+    >
+      view lines() {
+        if @request > 0 {
+          <polyline class="request" points={svg_points([(0, @request), (@scale.span, @request)])}/>
+        }
+        <polyline
+          class="totals"
+          points={svg_points(List.filled_by(@totals.size, day => (day, @totals[day])))}
+        />
+      }
+      <Pin
+        scale={@scale}
+        x={@shown_day}
+        y={@totals[@shown_day]}
+        label="{evening(@shown_day)}: {liters(@totals[@shown_day])}"
+      />
+    </Plot>
+  </figure>
+}
