@@ -36,7 +36,8 @@ pub fn Forecast.of(log: Logbook) -> Forecast {
   handover = Handover(course, weight, floor, available, is_outbound)
 
   kept = available - handover.offer
-  if_all_goes_well = follow(trail.homeward(turn_km, stay, convoy.depots), weight, kept)
+  var if_all_goes_well = follow(trail.homeward(turn_km, stay, convoy.depots), weight, kept)
+  if_all_goes_well.truncate(handover.way_home.size)
   Forecast { log, trail, way_out, handover, if_all_goes_well }
 }
 
@@ -65,7 +66,9 @@ pub fn Forecast.homeward_day(self, point: Point) -> Int {
   @day_after(@way_out.last()?.minutes else 0) + point.minutes.ceil_div(minutes_per_day)
 }
 
-pub fn Forecast.home_day(self) -> Int {
+// This is none if the fuel runs out first.
+pub fn Forecast.home_day(self) -> Int? {
+  if not @gets_back_to(0) { return none }
   @homeward_day(@handover.way_home[@handover.way_home.size - 1])
 }
 

@@ -79,5 +79,9 @@ test "any log that's accepted can be projected, and its offer is safe" (
   expect ahead.handover.offer == 0 or ahead.outlook() == :sound
   expect ahead.worth_leaving() <= log.convoy.aboard
   expect (ahead.last_safe_km() else log.convoy.km) >= log.convoy.km
-  expect plan.date_of(ahead.home_day()) >= plan.date_of(log.convoy.day)
+  if ahead.home_day() is some(day) {
+    expect plan.date_of(day) >= plan.date_of(log.convoy.day)
+  } else {
+    expect ahead.outlook() is :dry_outbound(_) | :dry_homeward(_)
+  }
 }

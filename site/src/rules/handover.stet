@@ -14,6 +14,10 @@ pub type Handover {
   claim @offer == 0 or (@reserve is some(kept) and @available - @offer >= kept)
   // Nobody is told to give fuel away and then shown running low on the way home.
   claim @offer == 0 or every point in @way_home { point.on_arrival >= @floor }
+  // The way home goes on past a depot only if there's the fuel to reach it.
+  claim every i, point in @way_home {
+    point.pickup == 0 or point.on_arrival >= 0 or i == @way_home.size - 1
+  }
   claim @way_home.size >= 1
 
 pub fn Handover.new(
@@ -44,8 +48,14 @@ pub fn Handover.new(
     0
   }
 
-  way_home = follow(course, dry_weight, available - offer)
+  way_home = until_stranded(follow(course, dry_weight, available - offer))
   Handover { available, floor, reserve: needed, offer, way_home }
+}
+
+// A depot that's out of reach is kept as the last point, to show how far short the convoy falls.
+fn until_stranded(points: [Point]) -> List<Point> {
+  missed = points.find_where(point => point.pickup > 0 and point.on_arrival < 0) else return points
+  points[..missed + 1]
 }
 
 pub fn Handover.tightest(self) -> Point {

@@ -47,7 +47,7 @@ fn homeward_marks(ahead: Forecast, points: [Point]) -> List<Mark> {
 
 fn marks_at(point: Point, day: Int) -> List<Mark> {
   arrival = Mark { km: point.km, liters: point.on_arrival, day }
-  if point.pickup == 0 { return [arrival] }
+  if point.pickup == 0 or point.on_arrival < 0 { return [arrival] }
   [arrival, Mark { ..arrival, liters: point.on_arrival + point.pickup }]
 }
 

@@ -23,7 +23,7 @@ view Tile(figure: Figure, ...div) {
 fn arrival(ahead: Forecast) -> Figure {
   (plan, convoy) = (ahead.log.plan, ahead.log.convoy)
   label = "Arrival at {plan.station()}"
-  home = "{if convoy.is_home() { "Home on" } else { "Home about" }} {date(plan, ahead.home_day())}."
+  home = homecoming(ahead)
   day = ahead.arrival_day() else return Figure { label, value: "Turned back", detail: home }
   if ahead.way_out.is_empty() {
     return Figure { label: "Arrived at {plan.station()}", value: date(plan, day), detail: home }
@@ -36,6 +36,11 @@ fn arrival(ahead: Forecast) -> Figure {
 
   detail = "{distance} and {days(day - convoy.day)} to go, allowing for storms. {home}"
   Figure { label, value: date(plan, day), detail }
+}
+
+fn homecoming(ahead: Forecast) -> Text {
+  day = ahead.home_day() else return "There isn't the fuel to get home."
+  "Home {if ahead.log.convoy.is_home() { "on" } else { "about" }} {date(ahead.log.plan, day)}."
 }
 
 fn offer(ahead: Forecast) -> Figure {

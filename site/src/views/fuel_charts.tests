@@ -37,3 +37,9 @@ test "pointing at a chart reads off the nearest camp" {
   tab.point_at(css("#way-out .frame"), 2, 2)
   expect words_in(tab, "#way-out .pin") == "Dec 1, Coast: 50,000 L"
 }
+
+test "the way home stops at a depot that's out of reach, and no date home is promised" {
+  tab = open_log([out(100, 5100, depot: 36_000)])
+  expect line(tab, "way-home", "projected") == "0,2707 100,-322 200,-3202"
+  expect words_in(tab, "#arrival").ends_with("There isn't the fuel to get home.")
+}
