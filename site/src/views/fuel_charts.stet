@@ -86,12 +86,7 @@ view FuelChart(plan: Plan, heading: Heading, curves: Curves, callout: Callout?, 
       <rect class="floor" width={@scale.span} height={floor}/>
       <polygon class="logged" points={points(down_to_zero(curves.logged))}/>
       <polygon class="projected" points={points(down_to_zero(curves.projected))}/>
-      <polygon
-        class="hopeful"
-        points={points(
-          curves.hopeful + if curves.hopeful.is_empty() { [] } else { curves.projected.reversed() }
-        )}
-      />
+      <polygon class="hopeful" points={points(margin_band(curves))}/>
       <polyline class="projected" points={points(curves.projected)}/>
       <polyline class="logged" points={points(curves.logged)}/>
     }
@@ -114,4 +109,9 @@ view FuelChart(plan: Plan, heading: Heading, curves: Curves, callout: Callout?, 
 fn down_to_zero(line: [Mark]) -> List<Mark> {
   if line.is_empty() { return [] }
   [Mark { ..line[0], liters: 0 }] + line + [Mark { ..line[line.size - 1], liters: 0 }]
+}
+
+// The outline of the area between the hopeful line and the projected one.
+fn margin_band(curves: Curves) -> List<Mark> {
+  if curves.hopeful.is_empty() { [] } else { curves.hopeful + curves.projected.reversed() }
 }

@@ -1,5 +1,7 @@
 // The dialog for setting up a traverse, or changing its plan.
+import calls
 import editing { Draft }
+import form_state
 import icons { Icon }
 import widgets/dialog
 import ../rules/entry { Surface }
@@ -17,7 +19,9 @@ pub view PlanForm(purpose: Purpose, on.close) {
   )
   var problem: Text? = none
 
-  fn save(plan: Plan) {
+  // Taking an Edit makes the form ask first if another tab has changed the plan meanwhile.
+  fn save(edited: calls.Edit<Plan>) {
+    plan = form_state.typed(edited)
     match purpose {
       :new_traverse => store.start_traverse(plan)
       :revision => store.change_plan(plan) catch conflict {

@@ -56,3 +56,19 @@ test "a plan that makes no sense is refused with a reason" {
   tab.click("Save the plan")
   expect words_in(tab, "dialog").contains(reason)
 }
+
+test "a plan that's open doesn't undo another tab's change" {
+  first = open_log([])
+  first.click("Plan")
+  first.type("Name", "Renamed")
+  second = open_tab("/")
+  second.click("Plan")
+  second.type("Fuel loaded (L)", "60000")
+  second.click("Save the plan")
+
+  // The first press only points out the other change.
+  first.click("Save the plan")
+  expect words_in(first, "h1") == "Test run"
+  first.click("Save the plan")
+  expect words_in(second, "h1, #balance h2") == "Renamed | 60,000 L loaded"
+}
