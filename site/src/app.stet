@@ -4,10 +4,11 @@ import widgets/toasts
 import widgets/tooltips
 import ./store
 import ./views/balance { Balance }
-import ./views/figures { Figures, warning }
+import ./views/figures { Figures }
 import ./views/fuel_charts { FuelCharts }
 import ./views/learned { Learned }
 import ./views/masthead { Masthead }
+import ./views/notices { Notices }
 import ./views/plan_form { PlanForm, Purpose }
 import ./views/records { Records }
 import ./views/tonight { Tonight }
@@ -19,28 +20,17 @@ view Page() {
   <Masthead><Toolbar on.plan={@planning = value}/></Masthead>
   <main>
     <div class="answers">
-      if store.is_sample {
-        <div class="notice">
-          <span>
-            <b>"This is a sample traverse."</b>
-            " The convoy burns the fuel that it hauls. Log a day, and see what's left for the station."
-          </span>
-          <button class="small" on.click={@planning = :new_traverse}>"Start your own"</button>
-        </div>
-      }
-      if warning(store.ahead) is some(trouble) {
-        <p class="alert danger" id="warning" role="alert">{trouble}</p>
-      }
-      <Figures ahead={store.ahead}/>
+      <Notices on.start={@planning = :new_traverse}/>
+      <Figures ahead={store.shown}/>
     </div>
     <aside><Tonight/></aside>
     <div class="workings">
-      <FuelCharts ahead={store.ahead}/>
-      <Balance convoy={store.ahead.log.convoy}/>
+      <FuelCharts ahead={store.shown}/>
+      <Balance convoy={store.shown.log.convoy}/>
     </div>
     <div class="records">
-      <Learned ahead={store.ahead}/>
-      <Records ahead={store.ahead}/>
+      <Learned ahead={store.shown}/>
+      <Records ahead={store.latest}/>
     </div>
   </main>
   if @planning is some(purpose) {

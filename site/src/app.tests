@@ -4,5 +4,5 @@ import ./testing { books }
 with test_tabs
 
 test "the first visit shows the sample" {
-  expect books(open_tab("/")) == ["112,310 L", "0 L", "58,000 L", "469,690 L"]
+  expect books(open_tab("/")) == ["112,310 L", "0 L", "63,000 L", "464,690 L"]
 }

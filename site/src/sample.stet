@@ -42,7 +42,7 @@ const entries: List<Entry> = [
   drove(55, :soft, 9140),
   drove(86, :firm, 8710),
   Entry { activity: :halt, burned: 520, note: "Changed a track on number 6." },
-  drove(95, :firm, 9380, depot: 36_000, note: "Mountains in sight."),
+  drove(95, :firm, 9380, depot: 41_000, note: "Mountains in sight."),
   drove(69, :sastrugi, 8620),
 ]
 

@@ -22,6 +22,8 @@ header {
 
 .top { display: flex; flex-wrap: wrap; align-items: start; justify-content: space-between; gap: 0.75rem }
 
+.controls { display: grid; gap: 0.5rem }
+
 hgroup { min-width: 0 }
 hgroup > * { margin: 0; color: var(--foreground); overflow-wrap: anywhere }
 h1 { font-size: clamp(1.6rem, 4vw, 2.3rem); line-height: 1.2; letter-spacing: -0.02em }

@@ -3,6 +3,7 @@ import ../rules/logbook { Logbook }
 import ../store
 import ../words { date, place }
 import ./drawings { Backdrop }
+import ./rewind { Rewind }
 import ./route { Route }
 
 pub view Masthead(children: view()) {
@@ -13,11 +14,11 @@ pub view Masthead(children: view()) {
         <hgroup>
           <p class="kicker">"Traverse Evening Fuel Log"</p>
           <h1>{store.log.plan.name}</h1>
-          <p id="position">{position(store.ahead.log)}</p>
+          <p id="position">{position(store.shown.log)}</p>
         </hgroup>
-        children()
+        <div class="controls">children() <Rewind/></div>
       </div>
-      <Route ahead={store.ahead}/>
+      <Route ahead={store.shown}/>
     </div>
   </header>
 }

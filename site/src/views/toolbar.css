@@ -1,4 +1,4 @@
-.toolbar { display: flex; gap: 0.4rem }
+.toolbar { display: flex; justify-content: space-between; gap: 0.4rem }
 
 @media print {
   .toolbar { display: none }
