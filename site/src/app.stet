@@ -1,4 +1,5 @@
 // A tractor convoy's evening log, which projects how much of its fuel will reach the station.
+import site
 import widgets/dialog
 import widgets/toasts
 import widgets/tooltips
@@ -6,6 +7,7 @@ import ./store
 import ./views/balance { Balance }
 import ./views/figures { Figures }
 import ./views/fuel_charts { FuelCharts }
+import ./views/keeping { Keeping }
 import ./views/learned { Learned }
 import ./views/masthead { Masthead }
 import ./views/notices { Notices }
@@ -13,6 +15,9 @@ import ./views/plan_form { PlanForm, Purpose }
 import ./views/records { Records }
 import ./views/tonight { Tonight }
 import ./views/toolbar { Toolbar }
+
+// There's no network on the ice.
+const config = site.Config { offline: site.Offline { files: ["icon.svg"] } }
 
 view Page() {
   var planning: Purpose? = none
@@ -31,6 +36,7 @@ view Page() {
     <div class="records">
       <Learned ahead={store.shown}/>
       <Records ahead={store.latest}/>
+      <Keeping/>
     </div>
   </main>
   if @planning is some(purpose) {

@@ -32,6 +32,7 @@ pub live shown_day: Int = min(@rewound_to else @log.days.size, @log.days.size)
 pub live is_looking_back = @shown_day < @log.days.size
 pub live shown = if @is_looking_back { Forecast.of(@log.through(@shown_day)) } else { @latest }
 
+pub live is_unreadable = @slot.is_unreadable
 pub live is_sample = @slot.value.is_sample
 pub live has_own_entries = not @is_sample and not @log.days.is_empty()
 pub live can_undo = @history.can_undo()
@@ -48,7 +49,8 @@ pub fn show_tonight() { @rewound_to = none }
 pub fn write_entry(day: Int, entry: Entry) { revise(@log.with_entry(day, entry)) }
 pub fn remove_last_day() { revise(@log.through(@log.days.size - 1)) }
 pub fn change_plan(plan: Plan) { revise(Logbook.of(plan, @log.entries())) }
-pub fn start_traverse(plan: Plan) { save(Saved { log: Logbook(plan) }) }
+pub fn start_traverse(plan: Plan) { replace_log(Logbook(plan)) }
+pub fn replace_log(other: Logbook) { save(Saved { log: other }) }
 
 fn revise(revised: Logbook) { save(Saved { ..@slot.value, log: revised }) }
 

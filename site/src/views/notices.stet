@@ -3,6 +3,11 @@ import ../store
 import ./figures { warning }
 
 pub view Notices(on.start) {
+  if store.is_unreadable {
+    <p class="alert warning" role="alert">
+      "The log in this browser couldn't be read. You can open a backup at the foot of the page."
+    </p>
+  }
   if store.is_looking_back {
     <Notice title="You're looking back." button="Back to tonight" on.accept={store.show_tonight()}>
       "This is the forecast as it stood before day {store.shown_day + 1}."

@@ -19,7 +19,6 @@ test "a new traverse replaces the sample, until that's undone" {
 
 test "there's a warning before a real log is replaced" {
   tab = open_log([out(100, 5000)])
-  tab.click("More")
   tab.click("New traverse")
   expect words_in(tab, "dialog .alert").starts_with("This replaces the current log.")
   tab.click("Cancel")

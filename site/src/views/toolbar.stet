@@ -1,6 +1,5 @@
 // The buttons that act on the whole traverse.
 import icons { Icon }
-import widgets/menus
 import ../store
 import ./plan_form { Purpose }
 
@@ -25,9 +24,8 @@ pub view Toolbar(on.plan: Purpose) {
       <Icon name={icons.redo_2}/>
     </button>
     <button on.click={on.plan(:revision)}><Icon name={icons.map}/>"Plan"</button>
-    <menus.Menu class="icon" aria-label="More">
-      view label() { <Icon name={icons.ellipsis}/> }
-      <menus.MenuItem on.click={on.plan(:new_traverse)}>"New traverse"</menus.MenuItem>
-    </menus.Menu>
+    <button aria-label="New traverse" on.click={on.plan(:new_traverse)}>
+      <Icon name={icons.plus}/>"New"
+    </button>
   </div>
 }

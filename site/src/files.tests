@@ -1,0 +1,59 @@
+import test_tabs { BrowserTab, css, open_tab }
+import ./rules/entry { Entry }
+import ./rules/fixtures { back, out }
+import ./testing { books, open_log, words_in }
+
+with test_tabs
+
+fn choose(tab: BrowserTab, bytes: [u8]) {
+  tab.add_file("backup.json", "application/json", bytes)
+  tab.type(css("input[type=file]"), "backup.json")
+}
+
+fn backup_of_one_day() -> List<u8> {
+  tab = open_log([out(100, 5100, depot: 3000)])
+  tab.click("Save a backup")
+  tab.downloads()[0].body
+}
+
+test "a backup opens on another device" {
+  backup = backup_of_one_day()
+  spare = open_tab("/", browser: "spare")
+  choose(spare, backup)
+  expect books(spare) == ["5,100 L", "0 L", "3,000 L", "41,900 L"]
+}
+
+test "a real log is replaced only after asking, and never by a bad file" {
+  backup = backup_of_one_day()
+  tab = open_log([out(50, 2000), out(50, 2000)])
+  for bad in [backup.replace("5100,", "51000,"), concat(["not a log"])] {
+    choose(tab, bad)
+    expect tab.count(css("dialog")) == 0 and books(tab)[0] == "4,000 L"
+  }
+
+  choose(tab, backup)
+  tab.click("Cancel")
+  expect books(tab)[0] == "4,000 L"
+  choose(tab, backup)
+  tab.click("Replace it")
+  expect books(tab)[0] == "5,100 L"
+}
+
+test "the spreadsheet has a row for each day" {
+  tab = open_log([Entry { ..out(100, 5100, depot: 3000), note: "Cold" }, back(40, 1500)])
+  tab.click("Save as CSV")
+  expect tab.downloads()[0].body.utf8_lossy().lines()[1..] == [
+    "1,2026-12-01,Firm snow,100,100,5100,3000,0,0,41900,Cold",
+    `2,2026-12-02,"Firm snow, homeward",40,60,1500,0,3000,0,43400,`,
+  ]
+}
+
+test "a damaged log isn't passed off as a first visit, or erased" {
+  tab = open_tab("/")
+  tab.store(:unsent, "traverse", "damaged")
+  tab.reload()
+  expect words_in(tab, ".alert").starts_with("The log in this browser couldn't be read")
+  tab.click("Start your own")
+  tab.click("Start the traverse")
+  expect tab.stored(:unsent, "traverse.unread") == "damaged"
+}

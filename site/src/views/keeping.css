@@ -1,0 +1,6 @@
+footer { display: flex; flex-wrap: wrap; align-items: center; gap: 0.5rem }
+p { flex: 1 1 20rem; margin: 0; font-size: 0.85rem }
+
+@media print {
+  footer { display: none }
+}
