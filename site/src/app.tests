@@ -1,8 +1,44 @@
-import test_tabs { open_tab }
-import ./testing { books }
+import test_tabs { css, open_tab }
+import ./testing { books, log_drive, open_log, words_in }
 
 with test_tabs
 
 test "the first visit shows the sample" {
   expect books(open_tab("/")) == ["112,310 L", "0 L", "63,000 L", "464,690 L"]
+}
+
+test "a leader who follows the page's advice gets home with fuel in hand" {
+  tab = open_log([])
+  tab.type("Distance (km)", "100")
+  tab.type("Fuel drawn (L)", "5100")
+  tab.click("Leave that")
+  tab.click("Log day 1")
+  log_drive(tab, 2, "100", "4691")
+  log_drive(tab, 3, "100", "4456")
+  tab.type("Fuel drawn (L)", "100")
+  tab.click("Hand that over")
+  tab.click("Log day 4")
+
+  // The way home burns about 5% more than expected, which is within the margin.
+  tab.click("Drove back")
+  for i, burned in ["3100", "2940", "2930"] {
+    expect tab.count(css("#warning")) == 0
+    log_drive(tab, 5 + i, "100", burned)
+  }
+
+  expect tab.is_visible("Home again") and words_in(tab, "#tightest .value") == "1,162 L"
+  expect books(tab) == ["23,317 L", "25,521 L", "0 L", "1,162 L"]
+}
+
+test "the page fits a phone" {
+  tab = open_tab("/")
+  tab.resize(360, 740)
+  expect not tab.overflows_horizontally(css("html"))
+  tab.click("Plan")
+  expect not tab.overflows_horizontally(css("dialog"))
+}
+
+test "random use never breaks the page" {
+  set_time_limit(120s)
+  open_tab("/").run_random_steps(150)
 }
