@@ -51,6 +51,9 @@ fn stay_left(log: Logbook) -> Amount {
   max(log.plan.station_days - spent, 0)
 }
 
+// What's been handed over, and what still can be.
+pub fn Forecast.for_station(self) -> Int { @log.convoy.delivered + @handover.offer }
+
 // The day on which the convoy reached the station or should do. It's none if it turned back first.
 pub fn Forecast.arrival_day(self) -> Int? {
   if @way_out.last() is some(station) { return @day_after(station.minutes) }

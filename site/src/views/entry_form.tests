@@ -66,6 +66,7 @@ test "the offer can be handed over, and more than that is questioned" {
   expect books(tab)[1] == "0 L"
 
   tab.click("Hand that over")
+  expect words_in(tab, ".preview").ends_with("The station's total rises by 10 L, to 24,293 L.")
   tab.click("Log day 2")
   expect books(tab) == ["15,200 L", "24,293 L", "0 L", "10,507 L"]
   expect words_in(tab, "#offer .value") == "0 L" and tab.count(css("#warning")) == 0

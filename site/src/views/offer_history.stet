@@ -4,9 +4,6 @@ import ../rules/logbook { Logbook }
 import ../words { liters }
 import ./plot { Pin, Plot, Scale, svg_points }
 
-// What's been handed over, and what still can be.
-fn total_for_station(log: Logbook) -> Int { log.convoy.delivered + Forecast.of(log).handover.offer }
-
 fn evening(day: Int) -> Text {
   if day == 0 { "The plan" } else { "Day {day}" }
 }
@@ -14,7 +11,8 @@ fn evening(day: Int) -> Text {
 pub view OfferHistory(log: Logbook) {
   var pointed_day: Int? = none
 
-  live totals = List.filled_by(log.days.size + 1, day => total_for_station(log.through(day)))
+  live totals =
+    List.filled_by(log.days.size + 1, day => Forecast.of(log.through(day)).for_station())
   live request = log.plan.requested
   live levels = if @request > 0 { @totals + [@request] } else { @totals }
   live scale = Scale.around(log.days.size, @levels.min() else 0, @levels.max() else 0)

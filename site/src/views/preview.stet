@@ -42,9 +42,11 @@ fn remarks(log: Logbook, day: Int, entry: Entry) -> List<Remark> {
 }
 
 fn offer_change(before: Forecast, after: Forecast) -> Text? {
-  (was, now) = (before.handover.offer, after.handover.offer)
+  (was, now) = (before.for_station(), after.for_station())
   if was == now { return none }
-  "The offer {if now > was { "rises" } else { "falls" }} by {liters((now - was).abs())}, to {liters(now)}."
+  subject = if after.log.convoy.delivered == 0 { "The offer" } else { "The station's total" }
+  verb = if now > was { "rises" } else { "falls" }
+  "{subject} {verb} by {liters((now - was).abs())}, to {liters(now)}."
 }
 
 // A slipped digit would otherwise be learned from.
