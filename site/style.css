@@ -6,6 +6,8 @@
   --radius: 10px;
   --page: #f1f6fa;
   --panel: #fff;
+  --background: var(--panel);
+  --popover: var(--panel);
 
   /* Each place that fuel can be has one color throughout the page, and so does each surface. */
   --aboard: #1c6fb0;
@@ -32,6 +34,9 @@
   :root {
     --page: #0e1620;
     --panel: #16212e;
+    --card: #0e1620;
+    --border: #2a394b;
+    --secondary: #223144;
     --aboard: #6db7f0;
     --burned: #5d6c7d;
     --delivered: #4fcf9f;
@@ -58,7 +63,6 @@ html, body { background: var(--page) }
 [data-surface="soft"] { --surface: var(--soft) }
 
 .panel {
-  --background: var(--panel);
   display: grid;
   grid-template-columns: minmax(0, 1fr);
   align-content: start;

@@ -2,15 +2,28 @@
 
 .sights { position: relative; height: 2.5em }
 .sights > div { position: absolute; bottom: 1px; translate: -50% }
-.sights > .base { left: 0; bottom: 0.6em }
-.sights > .station { left: 100%; bottom: 0.6em }
+.sights > .base { right: 100%; bottom: -8px; translate: -0.3em }
+.sights > .station { left: 100%; bottom: -8px; translate: 0.3em }
 .depot { color: var(--depot) }
 .depot.abandoned { color: var(--burned) }
-.convoy { pointer-events: none }
-.convoy.homeward { scale: -1 1 }
+.sights > .convoy { translate: none; pointer-events: none }
+.convoy.homeward > div { scale: -1 1 }
+
+/* The dot marks the exact place, since the picture shifts to stay between the buildings. */
+.convoy::after {
+  content: "";
+  position: absolute;
+  bottom: -11px;
+  left: -6px;
+  width: 12px;
+  height: 12px;
+  border: 2px solid var(--page);
+  border-radius: 50%;
+  background: var(--tractor);
+}
 
 @media (prefers-reduced-motion: no-preference) {
-  .convoy { transition: left 0.5s ease-out }
+  .convoy, .convoy > div { transition: left 0.5s ease-out, translate 0.5s ease-out }
 }
 
 .ground { display: flex; height: 8px; overflow: hidden; border-radius: 4px }

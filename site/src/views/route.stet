@@ -61,7 +61,9 @@ pub view Route(ahead: Forecast) {
         role="img"
         aria-label="The convoy, at {place(@plan, @convoy.km)}"
       >
-        <Tractor fullness={F64(@convoy.aboard) / F64(@convoy.loaded)}/>
+        <div style.translate="{-percent(@convoy, @convoy.km)}%">
+          <Tractor fullness={F64(@convoy.aboard) / F64(@convoy.loaded)}/>
+        </div>
       </div>
     </div>
     <div class="ground">
