@@ -1,5 +1,6 @@
 // The form for one day's entry, whether it's new or being corrected.
 import widgets/dialog
+import widgets/toasts
 import ../rules/convoy { Convoy }
 import ../rules/entry { Activity, Drive, Entry, Heading, ShortPickup, Surface }
 import ../rules/hints
@@ -67,6 +68,9 @@ pub view EntryForm(log: Logbook, day: Int, children: view(), on.saved) {
   live shows_handover = @delivered is not none or @camp_km == log.convoy.station_km
   live entry = read_entry()
 
+  // Advice for an earlier day would ignore what's been done since.
+  live gives_advice = day >= log.days.size
+
   fn read_entry() -> Entry? {
     Entry {
       activity: try @activity,
@@ -85,7 +89,11 @@ pub view EntryForm(log: Logbook, day: Int, children: view(), on.saved) {
     skip if running
 
     filled = @entry else return
-    if not await confirm_handover(@before, filled) { return }
+    seen = copy store.log
+    if @gives_advice and not await confirm_handover(@before, filled) { return }
+    if store.log != seen {
+      return toasts.show("The log was changed in another tab, so this wasn't saved.", kind: :error)
+    }
 
     // The preview is already saying why.
     store.write_entry(day, filled) catch _ { return Window.focus("preview-{day}") }
@@ -150,7 +158,8 @@ pub view EntryForm(log: Logbook, day: Int, children: view(), on.saved) {
         <label>
           "Handed over (L)" <input inputmode="numeric" placeholder="None" value={edit @delivered}/>
         </label>
-        if @entry is some(entry)
+        if @gives_advice
+            and @entry is some(entry)
             and hints.offer_on_the_day(@before, entry) is some(offer)
             and offer > 0 {
           <Suggestion button="Hand that over" on.accept={@delivered = offer}>
@@ -164,7 +173,9 @@ pub view EntryForm(log: Logbook, day: Int, children: view(), on.saved) {
         "Left in a depot (L)"
         <input inputmode="numeric" placeholder="None" value={edit @left_in_depot}/>
       </label>
-      if @entry is some(entry) and hints.depot_idea(@before, entry) is some(idea) {
+      if @gives_advice
+          and @entry is some(entry)
+          and hints.depot_idea(@before, entry) is some(idea) {
         <Suggestion button="Leave that" on.accept={@left_in_depot = idea.liters}>
           "Leaving {liters(idea.liters)} here adds {liters(idea.gain)} to the offer."
         </Suggestion>

@@ -1,5 +1,5 @@
 import test_tabs { css, open_tab }
-import ../rules/fixtures { out }
+import ../rules/fixtures { halt, out }
 import ../testing { books, log_drive, open_log, words_in }
 
 with test_tabs
@@ -101,4 +101,25 @@ test "two tabs write to one log" {
   log_drive(first, 1, "100", "5000")
   log_drive(second, 2, "50", "2500")
   expect words_in(first, "#position") == "Day 2, Dec 2: at km 150, outbound"
+}
+
+test "correcting an earlier day doesn't offer fuel that a later one has handed over" {
+  tab = open_log([out(300, 15_100), halt(100), halt(100, 24_000)])
+  tab.click("Correct day 3")
+  expect tab.is_visible("Hand that over")
+  tab.click("Cancel")
+  tab.click("Correct day 2")
+  expect not tab.is_visible("Hand that over")
+}
+
+test "a handover that's waiting for an answer doesn't overwrite another tab's day" {
+  first = open_log([out(300, 15_100)])
+  first.type("Fuel drawn (L)", "100")
+  first.type("Handed over (L)", "30000")
+  first.click("Log day 2")
+  second = open_tab("/")
+  second.type("Fuel drawn (L)", "120")
+  second.click("Log day 2")
+  first.click("Log it anyway")
+  expect books(second) == ["15,220 L", "0 L", "0 L", "34,780 L"]
 }
