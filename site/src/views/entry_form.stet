@@ -1,34 +1,14 @@
 // The form for one day's entry, whether it's new or being corrected.
 import widgets/dialog
 import widgets/toasts
-import ../rules/convoy { Convoy }
-import ../rules/entry { Activity, Drive, Entry, Heading, ShortPickup, Surface }
+import ../rules/entry { Activity, Drive, Entry, ShortPickup }
 import ../rules/hints
 import ../rules/logbook { Logbook }
 import ../rules/units { DailyKm, Liters }
 import ../store
 import ../words { liters, place }
+import ./choices { KindChoice, SurfaceChoice, kind_of, likely_kind }
 import ./preview { Preview }
-
-table Kind | label: Str   | heading: Heading? {
-  outbound | "Drove on"   | :outbound
-  homeward | "Drove back" | :homeward
-  storm    | "Storm"      | none
-  halt     | "Halt"       | none
-}
-
-fn kind_of(activity: Activity) -> Kind {
-  match activity {
-    :drive(drive) => if drive.heading == :outbound { :outbound } else { :homeward }
-    :storm => :storm
-    :halt => :halt
-  }
-}
-
-fn likely_kind(convoy: Convoy) -> Kind {
-  if convoy.heading == :homeward { return :homeward }
-  if convoy.is_at_station() { :halt } else { :outbound }
-}
 
 fn blank_if_zero(amount: Liters?) -> Liters? {
   if amount == 0 { none } else { amount }
@@ -101,30 +81,9 @@ pub view EntryForm(log: Logbook, day: Int, children: view(), on.saved) {
   }
 
   <form autocomplete="off" on.submit={save()}>
-    <fieldset class="choices">
-      <legend>"The day"</legend>
-      for choice in Kind.all {
-        <label>
-          <input type="radio" name="kind" checked={@kind == choice} on.change={@kind = choice}/>
-          {choice.label}
-        </label>
-      }
-    </fieldset>
+    <KindChoice chosen={@kind} on.choose={@kind = value}/>
     if @kind.heading is not none {
-      <fieldset class="choices">
-        <legend>"The snow"</legend>
-        for choice in Surface.all {
-          <label data-surface={choice}>
-            <input
-              type="radio"
-              name="surface"
-              checked={@surface == choice}
-              on.change={@chosen_surface = choice}
-            />
-            {choice.label}
-          </label>
-        }
-      </fieldset>
+      <SurfaceChoice chosen={@surface} on.choose={@chosen_surface = value}/>
     }
     <div class="amounts">
       if @kind.heading is not none {
