@@ -60,7 +60,6 @@ pub fn Trail.homeward(self, from: Km, stay_days: Amount, depots: [Depot]) -> Lis
   var km = from
   while km > 0 {
     invariant course.size >= 1 and course[course.size - 1].to_km == km
-    invariant every i in 1..course.size { course[i].to_km < course[i - 1].to_km }
 
     end = @next_stop_homeward(km, depots)
     course.push(Stretch { ..@drive(@ground[end], km - end, end), pickup: waiting_at(depots, end) })

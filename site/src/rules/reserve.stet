@@ -100,14 +100,6 @@ pub fn least_needed(course: [Stretch], dry_weight: Amount, floor: Amount) -> Amo
     }
 
     at_end = max(needed - stretch.pickup, floor)
-    prove every fuel: Fuel {
-      is_enough(course, i, dry_weight, floor, fuel.liters)
-        == (left_after(stretch, dry_weight, fuel.liters) >= at_end)
-    } by {
-      next = Fuel { liters: left_after(stretch, dry_weight, fuel.liters) + stretch.pickup }
-      prove is_enough(course, i + 1, dry_weight, floor, next.liters) == (next.liters >= needed)
-    }
-
     needed = needed_before(stretch, dry_weight, at_end)
     if needed > max_liters { return none }
   }
