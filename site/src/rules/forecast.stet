@@ -22,6 +22,12 @@ pub fn Forecast.of(log: Logbook) -> Forecast {
   claim result.handover.offer <= log.convoy.aboard
   claim if log.convoy.heading == :homeward { result.handover.offer == 0 }
 
+  // An offer rests on a projection that runs from the station right back to the base.
+  claim if result.handover.offer > 0 {
+    way_home = result.handover.way_home
+    way_home[0].km == log.convoy.station_km and way_home[way_home.size - 1].km == 0
+  }
+
   (plan, convoy) = (log.plan, log.convoy)
   weight = dry_weight(plan)
   is_outbound = convoy.heading == :outbound

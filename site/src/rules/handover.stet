@@ -34,6 +34,14 @@ pub fn Handover.new(
   // The way home starts from what's left once the offer has been taken.
   claim result.way_home[0].on_arrival == left_after(course[0], dry_weight, available - result.offer)
 
+  // What's kept is enough for the whole course, and all of that is shown.
+  claim if result.offer > 0 {
+    is_enough(course, 0, dry_weight, floor, available - result.offer)
+      and result.way_home.size == course.size
+  }
+
+  claim every i, point in result.way_home { point.km == course[i].to_km }
+
   // The station is offered all that can be spared, since one more liter would be too much.
   claim if can_deliver and result.reserve is not none {
     not is_enough(course, 0, dry_weight, floor, available - result.offer - 1)
