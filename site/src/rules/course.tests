@@ -1,4 +1,4 @@
-import ./fixtures { back, out, small_plan }
+import ./fixtures { back, halt, out, small_plan }
 import ./learning { learn }
 
 fn planned_trail(margin_percent: Int = 0) -> Trail {
@@ -43,4 +43,10 @@ test "the way home misses no depot" (places: List<u8>) {
 test "the latest word on the snow replaces the plan's" {
   log = Logbook.of(small_plan(), [out(80, 0, surface: :soft), back(30, 0, surface: :ice)])
   expect [49, 50, 79, 80].map(km => ground(log)[km]) == [:soft, :ice, :ice, :firm]
+}
+
+test "a convoy that has halted is expected to halt again" {
+  log = Logbook.of(small_plan(), [halt(100)])
+  day = Trail { ground: ground(log), rates: learn(log) }.outward(0)[0]
+  expect (day.minutes, day.upkeep) == (1728, 130)
 }

@@ -26,6 +26,10 @@ test "a storm delays the arrival and shrinks the offer" {
   expect forecast([storm(200)]).handover.offer < forecast([]).handover.offer - 200
 }
 
+test "the fuel that's kept for storms follows what storms have burned" {
+  expect forecast([storm(600)]).handover.floor == 1200
+}
+
 test "the suggested depot raises the offer, and a larger one lowers it again" {
   bare = forecast([out(100, 5100)])
   right = forecast([out(100, 5100, depot: bare.worth_leaving())])

@@ -63,9 +63,9 @@ fn offer(ahead: Forecast) -> Figure {
 
 fn against_request(total: Int, requested: Int) -> Text {
   if requested == 0 { return "" }
-  if total == requested { return "Just what was asked for." }
+  if total == requested { return "The total is just what was asked for." }
   side = if total > requested { "above" } else { "short of" }
-  "{liters((total - requested).abs())} {side} the request."
+  "The total is {liters((total - requested).abs())} {side} the request."
 }
 
 fn tightest(ahead: Forecast) -> Figure {

@@ -13,8 +13,11 @@ test "the three figures are the forecast's" {
     "Dec 4",
     "300 km and 4 days to go, allowing for storms. Home about Dec 10.",
   ]
-  expect tab.texts(css("#offer > *"))
-    == ["Can hand over", "24,770 L", "4,770 L above the request. The return reserve is 10,625 L."]
+  expect tab.texts(css("#offer > *")) == [
+    "Can hand over",
+    "24,770 L",
+    "The total is 4,770 L above the request. The return reserve is 10,625 L.",
+  ]
   expect tab.texts(css("#tightest dd"))
     == ["600 L", "On reaching Coast, about Dec 10. That's 3.0 storm days."]
   expect tab.count(css("#warning")) == 0
@@ -36,6 +39,15 @@ test "no arrival is promised if the fuel won't get there" {
   tab = open_log([], Plan { ..small_plan(), loaded: 6000 })
   expect tab.texts(css("#arrival .value")) == ["Out of range"]
   expect tab.has_text(css("#warning"), "Load more fuel before setting out.")
+}
+
+test "what's been delivered counts toward the request" {
+  tab = open_log([out(300, 15_100), halt(100, 10_000)])
+  expect tab.texts(css("#offer > *")) == [
+    "Can still hand over",
+    "14,293 L",
+    "10,000 L delivered so far. The total is 4,293 L above the request. The return reserve is 10,507 L.",
+  ]
 }
 
 test "a finished traverse shows what happened" {

@@ -14,6 +14,7 @@ test "the lines follow the log, and then the forecast" {
   expect line(tab, "way-out", "projected") == "100,41817 200,37108 300,32634"
   expect line(tab, "way-home", "projected") == "0,6945 100,3683 200,600 200,3683 300,600"
   expect words_in(tab, ".callout") == "On arrival: 32,634 L | Tightest: 600 L"
+  expect tab.attribute(css("#way-home rect.floor"), "height") == "600"
 
   // Without the margin, the stay burns 200 L, and each day 5% of the weight and 118 L.
   band = tab.attribute(css("#way-home polygon.hopeful"), "points") else ""
@@ -42,4 +43,8 @@ test "the way home stops at a depot that's out of reach, and no date home is pro
   tab = open_log([out(100, 5100, depot: 36_000)])
   expect line(tab, "way-home", "projected") == "0,2707 100,-322 200,-3202"
   expect words_in(tab, "#arrival").ends_with("There isn't the fuel to get home.")
+
+  // The scale runs from -4,000 to 4,000.
+  expect tab.attribute(css("#way-home .frame svg"), "viewBox") == "0 -4000 300 8000"
+  expect (tab.attribute(css("#way-home .pin"), "style") else "").contains("bottom: 9.975%")
 }

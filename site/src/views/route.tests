@@ -13,6 +13,9 @@ test "the route shows the convoy, its depots and the snow where they are" {
   expect tab.attribute(css(".ground [data-surface=soft]"), "style") == "width: 25%;"
   expect tab.attribute(css(".ground [data-surface=firm]"), "style") == "width: 75%;"
   expect tab.count(css(".convoy.homeward")) == 0
+
+  // A bladder is from 2 to 13 high, and these are 78% full.
+  expect tab.attribute(css(".bladder:first-child"), "height") == "10.58"
 }
 
 test "the convoy turns around, and a depot's flag goes once it's picked up" {
