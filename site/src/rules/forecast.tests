@@ -89,3 +89,18 @@ test "any log that's accepted can be projected, and its offer is safe" (
     expect ahead.outlook() is :dry_outbound(_) | :dry_homeward(_)
   }
 }
+
+test "figures at their limits can still be projected" {
+  set_time_limit(120s)
+
+  var plan = small_plan()
+  plan.route[1].km = 4900
+  plan.loaded = 10_000_000
+  plan.margin_percent = 100
+  plan.dry_tonnes = each(1, 10_000)
+  plan.guesses.drive_km = each(1, 500)
+  plan.guesses.drive_liters = each(101, 10_000_000)
+
+  ahead = forecast([out(1, 0, depot: 9_000_000), out(1, 999_999, surface: :soft)], plan)
+  expect ahead.handover.offer == 0 and ahead.outlook() is :dry_outbound(_)
+}
