@@ -66,6 +66,16 @@ test "a convoy that has turned back offers nothing and never arrives" {
   expect forecast([out(100, 5100), back(100, 2000)]).outlook() == :finished
 }
 
+test "the margin and the storm days still apply once the convoy heads home" {
+  ahead = forecast([out(100, 5100), out(100, 4845), back(100, 4603)])
+
+  // The last day starts with 35,452 L. It should burn 5% of the weight and 115 L, and with the
+  // margin that's 5.5% and 127 L.
+  expect levels(ahead.if_all_goes_well) == [35_452, 31_064]
+  expect levels(ahead.handover.way_home) == [35_452, 30_625]
+  expect ahead.handover.reserve == 3680  // (600 + 127 + 2,750) / 0.945
+}
+
 test "too small a load runs out before the station" {
   expect forecast([], Plan { ..small_plan(), loaded: 6000 }).outlook() == :dry_outbound(200)
 }

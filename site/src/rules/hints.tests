@@ -26,3 +26,14 @@ test "the day's offer ignores what the entry hands over" {
   // Of 34,800 L, the way home takes 10,397 and the stay's last day takes 110.
   expect offer_on_the_day(before, halt(100, 34_000)) == 24_293
 }
+
+test "the day's offer leaves out what the same entry puts in a depot" {
+  before = Logbook.of(small_plan(), [out(300, 15_100)])
+  offers = [5000, 10_200, 34_500].map(left_in_depot => {
+    offer_on_the_day(before, Entry { ..halt(100), left_in_depot })
+  })
+
+  // A depot at the station is dug up on leaving, so a small one is just part of the reserve. But
+  // 710 L of the 34,800 has to stay aboard, for the stay's last day and for storms.
+  expect offers == [24_293, 23_890, 0]
+}

@@ -72,6 +72,24 @@ test "the offer can be handed over, and more than that is questioned" {
   expect words_in(tab, "#offer .value") == "0 L" and tab.count(css("#warning")) == 0
 }
 
+test "what can be spared allows for a depot that's laid on the same day" {
+  tab = open_log([out(300, 15_100)])
+  tab.type("Fuel drawn (L)", "100")
+  tab.click("Hand that over")
+  tab.type("Left in a depot (L)", "10200")
+  expect words_in(tab, ".suggestion") == "You can spare 23,890 L. Hand that over"
+
+  // The 24,293 L that was accepted before the depot was typed is now too much.
+  tab.click("Log day 2")
+  expect words_in(tab, "dialog").contains("This takes 403 L out of the return reserve.")
+  tab.click("Cancel")
+
+  tab.click("Hand that over")
+  tab.click("Log day 2")
+  expect books(tab) == ["15,200 L", "23,890 L", "10,200 L", "710 L"]
+  expect tab.count(css("#warning")) == 0
+}
+
 test "handing over too much can be logged, and leaves a warning" {
   tab = open_log([out(300, 15_100)])
   tab.type("Fuel drawn (L)", "100")

@@ -50,6 +50,16 @@ test "what's been delivered counts toward the request" {
   ]
 }
 
+test "a homeward convoy is warned when it no longer has its margin" {
+  tab = open_log([
+    out(100, 5100), out(100, 4845), out(100, 4603), halt(100, 25_352), back(100, 3100),
+  ])
+
+  // Each day burns 5.5% of the weight and 126 L, so 6,900 L falls to 3,644 and then to 567.
+  expect words_in(tab, "#tightest .value") == "567 L"
+  expect words_in(tab, "#warning") == "The way home dips 33 L into the fuel that's kept for storms."
+}
+
 test "a finished traverse shows what happened" {
   tab = open_log([out(300, 15_000), halt(100, 20_000), back(300, 9000)])
   expect tab.texts(css(".figures dt")) == ["Arrived at Dome", "Handed over", "Came home with"]
