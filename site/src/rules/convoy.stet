@@ -37,12 +37,24 @@ pub type Convoy {
     if depot.is_waiting { depot.recovered == 0 and depot.km <= @km }
   }
   claim @km <= @station_km
+  // A homeward convoy has dug up every depot that it has come to.
+  claim every depot in @depots {
+    if depot.is_waiting and @heading == :homeward { depot.km < @km }
+  }
 
 pub fn Convoy.new(station_km: Km, loaded: Liters) -> Convoy {
+  claim result.station_km == station_km and result.loaded == loaded and result.aboard == loaded
+  claim result.km == 0 and result.heading == :outbound and result.depots.is_empty()
+
   Convoy { station_km, loaded, aboard: loaded }
 }
 
-pub fn Convoy.in_depots(self) -> Int { @depots.sum(depot => depot.remaining()) }
+pub fn Convoy.in_depots(self) -> Int {
+  claim result == @depots.sum(depot => depot.left - depot.recovered)
+
+  @depots.sum(depot => depot.remaining())
+}
+
 pub fn Convoy.is_at_station(self) -> Bool { @km == @station_km }
 pub fn Convoy.is_home(self) -> Bool { @km == 0 and @heading == :homeward }
 
@@ -61,6 +73,38 @@ pub fn Convoy.reaches(self, depot: Depot, activity: Activity) -> Bool {
   depot.is_waiting and drive.heading == :homeward and @km_after(activity) <= depot.km
 }
 
+spec fn found_in(depot: Depot, entry: Entry) -> Liters {
+  entry.short_pickups.first_where(pickup => pickup.laid_on == depot.laid_on)?.recovered
+    else depot.left
+}
+
+spec fn Convoy.is_possible(self, entry: Entry) -> Bool {
+  has_trail_ahead = match entry.activity {
+    :drive(drive) => @km != if drive.heading == :outbound { @station_km } else { 0 }
+    :storm | :halt => true
+  }
+
+  names_reached_depots = every pickup in entry.short_pickups {
+    any depot in @depots {
+      depot.laid_on == pickup.laid_on and @reaches(depot, entry.activity)
+    }
+  }
+
+  finds_no_extra = every depot in @depots {
+    if @reaches(depot, entry.activity) { found_in(depot, entry) <= depot.left }
+  }
+
+  found =
+    @depots.sum(depot => if @reaches(depot, entry.activity) { found_in(depot, entry) } else { 0 })
+
+  (@km > 0 or @heading == :outbound)
+    and has_trail_ahead
+    and names_reached_depots
+    and finds_no_extra
+    and (entry.delivered == 0 or @km_after(entry.activity) == @station_km)
+    and entry.burned + entry.left_in_depot + entry.delivered <= @aboard + found
+}
+
 // The convoy on the evening of the day that `entry` describes.
 pub fn Convoy.after(self, entry: Entry) -> Convoy fails Refusal {
   claim if succeeds {
@@ -72,6 +116,30 @@ pub fn Convoy.after(self, entry: Entry) -> Convoy fails Refusal {
   }
 
   claim if succeeds and entry.delivered > 0 { result.km == @station_km }
+
+  // The convoy moves only by driving, and then as far as the entry says or to the route's end.
+  claim if succeeds {
+    (result.km, result.heading) == match entry.activity {
+      :drive(drive) if drive.heading == :outbound =>
+        (min(@km + drive.km, @station_km), Heading.outbound)
+      :drive(drive) => (max(@km - drive.km, 0), Heading.homeward)
+      :storm | :halt => (@km, @heading)
+    }
+  }
+
+  // What the entry leaves is one new depot at the evening's camp, and there's no other.
+  claim if succeeds {
+    result.depots.size == @depots.size + min(entry.left_in_depot, 1)
+  }
+
+  claim if succeeds and entry.left_in_depot > 0 {
+    result.depots[@depots.size] == Depot {
+      laid_on: result.day,
+      km: result.km,
+      left: entry.left_in_depot,
+      is_waiting: result.heading == :outbound,
+    }
+  }
 
   // A depot's fuel counts only once the convoy has reached it. No depot changes unless the day's
   // drive passed over it on the way home.
@@ -90,6 +158,22 @@ pub fn Convoy.after(self, entry: Entry) -> Convoy fails Refusal {
         0
       })
   }
+
+  // A waiting depot that it comes back to gives what the entry says was found, or else all of it.
+  // No depot gives anything twice.
+  claim if succeeds {
+    every i, depot in @depots {
+      result.depots[i]
+        == if depot.is_waiting and result.heading == :homeward and result.km <= depot.km {
+          Depot { ..depot, recovered: found_in(depot, entry), is_waiting: false }
+        } else {
+          depot
+        }
+    }
+  }
+
+  // A day is refused only if it couldn't have happened.
+  claim succeeds == @is_possible(entry)
 
   @check_travel(entry.activity)
   km = @km_after(entry.activity)

@@ -5,7 +5,12 @@ import ./convoy { Convoy, Depot, Refusal }
 import ./entry { Entry }
 import ./plan { Plan }
 
-pub data Day { entry: Entry, morning: Convoy, evening: Convoy }
+pub type Day {
+  pub readonly entry: Entry,
+  pub readonly morning: Convoy,
+  pub readonly evening: Convoy,
+}
+  claim @morning.after(@entry) returns convoy and convoy == @evening
 
 // The depots that the convoy came back to on this day, as it left them.
 pub fn Day.depots_reached(self) -> List<Depot> {
@@ -29,6 +34,16 @@ pub type Logbook {
   claim @convoy.loaded == @plan.loaded and @convoy.day == @days.size
   claim @convoy.burned == @days.sum(day => day.entry.burned)
   claim @convoy.delivered == @days.sum(day => day.entry.delivered)
+  claim @convoy.station_km == @plan.route.sum(leg => leg.km)
+  // The ledger is what the entries make of the loaded convoy, one day after another.
+  claim every i, day in @days { day.morning == convoy_after(@plan, @days, i) }
+  claim @convoy == convoy_after(@plan, @days, @days.size)
+
+spec fn convoy_after(plan: Plan, days: [Day], count: Int) -> Convoy {
+  require 0 <= count <= days.size
+
+  if count == 0 { Convoy(plan.station_km(), plan.loaded) } else { days[count - 1].evening }
+}
 
 pub fn Logbook.new(take plan: Plan) -> Logbook {
   convoy = Convoy(plan.station_km(), plan.loaded)
@@ -55,6 +70,12 @@ fn Logbook.add(edit self, entry: Entry) {
 pub fn Logbook.with_entry(self, day: Int, entry: Entry) -> Logbook fails Conflict {
   require 1 <= day <= @days.size + 1
 
+  // It changes that day's entry and no other.
+  claim if succeeds {
+    result.plan == @plan
+      and result.entries() == @entries()[..day - 1] + [entry] + @entries()[min(day, @days.size)..]
+  }
+
   var entries = @entries()
   if day > entries.size { entries.push(entry) } else { entries[day - 1] = entry }
   Logbook.of(@plan, entries)
@@ -62,6 +83,8 @@ pub fn Logbook.with_entry(self, day: Int, entry: Entry) -> Logbook fails Conflic
 
 // The log as it stood on an earlier evening.
 pub fn Logbook.through(self, day: Size) -> Logbook {
+  claim result.plan == @plan and result.entries() == @entries()[..min(day, @days.size)]
+
   Logbook.of(@plan, @entries()[..min(day, @days.size)]) catch _ {
     panic("these days were accepted before")
   }

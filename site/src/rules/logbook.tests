@@ -31,6 +31,15 @@ test "a saved log reads back, unless it spends fuel that it never had" {
   expect json.try_decode<Logbook>(saved.replace("8000", "-8000")) is none
 }
 
+// The first release wrote this, and people have backups like it.
+const first_backup: [u8] = embed "first_backup.json"
+
+test "a backup from the first release still opens, and is saved as it was" {
+  log = json.decode<Logbook>(first_backup)
+  expect log.days.map(day => day.evening.aboard) == [33_000, 32_800, 12_700, 11_200]
+  expect json.encode(log) == first_backup.utf8_lossy().trim()
+}
+
 test "the plan gives dates and places" {
   expect "{small_plan().date_of(32)}" == "2027-01-01"
   expect small_plan().waypoints().map(it => "{it.name} {it.km}")
