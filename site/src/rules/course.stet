@@ -3,6 +3,7 @@ import ./convoy { Depot }
 import ./entry { Surface }
 import ./learning { Rates }
 import ./logbook { Logbook }
+import ./plan { Leg }
 import ./reserve { Amount, Stretch, million }
 import ./units { Km }
 
@@ -13,7 +14,10 @@ pub data Trail { ground: List<Surface>, rates: Rates, margin_percent: Int = 0 }
 
 // The surface is as it was last logged where the convoy has driven, and as planned elsewhere.
 pub fn ground(log: Logbook) -> List<Surface> {
+  claim result.size == log.convoy.station_km
+
   var surfaces = log.plan.route.flat_map(leg => List.filled(leg.km, leg.surface))
+  proof route_size(log.plan.route)
   for day in log.days {
     :drive(drive) = day.entry.activity else continue
     (from, to) = (day.morning.km, day.evening.km)
@@ -23,11 +27,40 @@ pub fn ground(log: Logbook) -> List<Surface> {
   surfaces
 }
 
+proof fn route_size(route: [Leg]) {
+  claim route.flat_map(leg => List.filled(leg.km, leg.surface)).size == route.sum(leg => leg.km)
+}
+
+// Whether the stretch is on one surface, and costs what its whole length does on that surface.
+spec fn Trail.is_fully_priced(self, from: Km, stretch: Stretch) -> Bool {
+  (low, high) = (min(from, stretch.to_km), max(from, stretch.to_km))
+
+  low < high <= @ground.size
+    and every km in low..high { @ground[km] == @ground[low] }
+    and @drive(@ground[low], high - low, stretch.to_km) returns _
+    and stretch
+      == Stretch { ..@drive(@ground[low], high - low, stretch.to_km), pickup: stretch.pickup }
+}
+
 pub fn Trail.outward(self, from: Km) -> List<Stretch> {
   claim every stretch in result { stretch.pickup == 0 }
 
+  // The course goes all the way to the station, and pays for every kilometer once.
+  claim result.is_empty() == (from >= @ground.size)
+  claim result.is_empty() or result[result.size - 1].to_km == @ground.size
+  claim every i, stretch in result {
+    start = if i == 0 { from } else { result[i - 1].to_km }
+    start < stretch.to_km and @is_fully_priced(start, stretch)
+  }
+
   var course = List<Stretch>(), km = from
   while km < @ground.size {
+    invariant km == (course.last()?.to_km else from)
+    invariant every i, stretch in course {
+      start = if i == 0 { from } else { course[i - 1].to_km }
+      start < stretch.to_km and @is_fully_priced(start, stretch)
+    }
+
     surface = @ground[km]
     limit = min(km + @day_km(surface), @ground.size)
     var end = km + 1
@@ -54,12 +87,24 @@ pub fn Trail.homeward(self, from: Km, stay_days: Amount, depots: [Depot]) -> Lis
     })
   }
 
+  // No waiting depot is passed without a stop.
+  claim every depot in depots {
+    if depot.is_waiting and depot.left > 0 {
+      every i in 1..result.size { not (result[i].to_km < depot.km < result[i - 1].to_km) }
+    }
+  }
+
+  // The stay and every kilometer are paid for.
+  claim result[0] == Stretch { ..@stay(from, stay_days), pickup: result[0].pickup }
+  claim every i in 1..result.size { @is_fully_priced(result[i - 1].to_km, result[i]) }
+
   var course: List<Stretch> = [
     Stretch { ..@stay(from, stay_days), pickup: waiting_at(depots, from) },
   ]
   var km = from
   while km > 0 {
     invariant course.size >= 1 and course[course.size - 1].to_km == km
+    invariant every i in 1..course.size { @is_fully_priced(course[i - 1].to_km, course[i]) }
 
     end = @next_stop_homeward(km, depots)
     course.push(Stretch { ..@drive(@ground[end], km - end, end), pickup: waiting_at(depots, end) })
@@ -106,6 +151,10 @@ fn Trail.stay(self, km: Km, days: Amount) -> Stretch {
 }
 
 fn Trail.with_margin(self, burn: F64) -> Amount {
+  claim if 0.0 <= burn <= 1e9 and 0 <= @margin_percent <= 100 {
+    (F64(result) - burn - burn * F64(@margin_percent) / 100.0).abs() <= 0.501
+  }
+
   rounded(burn * F64(100 + @margin_percent) / 100.0)
 }
 
