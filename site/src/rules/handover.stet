@@ -1,5 +1,5 @@
 // Divides the fuel that reaches the station between the station and the way home.
-import ./reserve { Amount, Point, Stretch, follow, is_enough, least_needed, left_after }
+import ./reserve { Amount, Point, Stretch, are_on_course, follow, is_enough, least_needed }
 
 // `available` is the fuel aboard where the way home begins. `floor` is what has to stay aboard at
 // every point of it, and `reserve` is the least that achieves that.
@@ -30,9 +30,10 @@ pub fn Handover.new(
   require course.size >= 1
 
   claim result.available == available and result.floor == floor
+  claim result.reserve == least_needed(course, dry_weight, floor)
 
   // The way home starts from what's left once the offer has been taken.
-  claim result.way_home[0].on_arrival == left_after(course[0], dry_weight, available - result.offer)
+  claim are_on_course(result.way_home, course, dry_weight, available - result.offer)
 
   // What's kept is enough for the whole course, and all of that is shown.
   claim if result.offer > 0 {
@@ -40,7 +41,9 @@ pub fn Handover.new(
       and result.way_home.size == course.size
   }
 
-  claim every i, point in result.way_home { point.km == course[i].to_km }
+  // The way home is cut short only where the fuel has run out.
+  claim result.way_home.size == course.size
+    or result.way_home[result.way_home.size - 1].on_arrival < 0
 
   // The station is offered all that can be spared, since one more liter would be too much.
   claim if can_deliver and result.reserve is not none {

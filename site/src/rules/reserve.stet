@@ -40,6 +40,17 @@ pub spec fn is_enough(
   left >= floor and is_enough(course, from + 1, dry_weight, floor, left + course[from].pickup)
 }
 
+// Whether the points show the fuel along the course, or along its first part.
+pub spec fn are_on_course(points: [Point], course: [Stretch], dry_weight: Int, start: Int) -> Bool {
+  points.size <= course.size and every i, point in points {
+    before = if i == 0 { start } else { points[i - 1].on_arrival + points[i - 1].pickup }
+
+    point.km == course[i].to_km
+      and point.pickup == course[i].pickup
+      and point.on_arrival == left_after(course[i], dry_weight, before)
+  }
+}
+
 pub fn follow(course: [Stretch], dry_weight: Amount, start: Int) -> List<Point> {
   claim result.size == course.size
   claim every i, point in result {
@@ -93,6 +104,12 @@ pub fn least_needed(course: [Stretch], dry_weight: Amount, floor: Amount) -> Amo
     }
   }
 
+  claim if result is none {
+    every aboard in 0..=max_liters - course.sum(stretch => stretch.pickup) {
+      not is_enough(course, 0, dry_weight, floor, aboard)
+    }
+  }
+
   var needed = floor
   for i, stretch in reverse course {
     invariant every fuel: Fuel {
@@ -101,10 +118,41 @@ pub fn least_needed(course: [Stretch], dry_weight: Amount, floor: Amount) -> Amo
 
     at_end = max(needed - stretch.pickup, floor)
     needed = needed_before(stretch, dry_weight, at_end)
-    if needed > max_liters { return none }
+    if needed > max_liters {
+      prove every aboard in 0..=max_liters - course.sum(it => it.pickup) {
+        not is_enough(course, 0, dry_weight, floor, aboard)
+      } by {
+        never_enough(course, 0, i, dry_weight, floor, aboard)
+      }
+
+      return none
+    }
   }
 
   needed
+}
+
+// If no load would do for the course from stretch `stuck` on, none would from an earlier one.
+proof fn never_enough(
+  course: [Stretch],
+  from: Int,
+  stuck: Int,
+  dry_weight: Amount,
+  floor: Amount,
+  aboard: Int,
+) {
+  require 0 <= from <= stuck < course.size
+  require aboard + course[from..].sum(stretch => stretch.pickup) <= max_liters
+  require every fuel: Fuel {
+    fuel.liters > max_liters or not is_enough(course, stuck, dry_weight, floor, fuel.liters)
+  }
+
+  claim not is_enough(course, from, dry_weight, floor, aboard)
+
+  if from < stuck {
+    next = left_after(course[from], dry_weight, aboard) + course[from].pickup
+    never_enough(course, from + 1, stuck, dry_weight, floor, next)
+  }
 }
 
 fn needed_before(stretch: Stretch, dry_weight: Amount, at_end: Amount) -> Amount {
