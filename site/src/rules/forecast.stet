@@ -1,19 +1,49 @@
 // Projects the rest of the traverse from the log so far.
+import ./convoy { Depot }
 import ./course { Trail, ground, minutes_per_day, rounded }
 import ./handover { Handover }
 import ./learning { dry_weight, learn }
 import ./logbook { Logbook }
-import ./reserve { Amount, Point, follow, least_needed }
+import ./reserve { Amount, Point, Stretch, are_on_course, follow, least_needed }
 import ./units { Km }
+
+part proofs/forecast
 
 // The way out is the best estimate, and the way home has the plan's margin in it.
 // `if_all_goes_well` is the way home without that margin.
-pub data Forecast {
-  log: Logbook,
-  trail: Trail,
-  way_out: List<Point>,
-  handover: Handover,
-  if_all_goes_well: List<Point>,
+pub type Forecast {
+  pub readonly log: Logbook,
+  pub readonly trail: Trail,
+  pub readonly way_out: List<Point>,
+  pub readonly handover: Handover,
+  pub readonly if_all_goes_well: List<Point>,
+}
+
+// These say what the log calls for. Keep them apart from the code of `Forecast.of`, which they
+// check.
+spec fn empty_weight(log: Logbook) -> Amount { log.plan.dry_tonnes * 1000 * 10 / 8 }
+
+spec fn course_out(log: Logbook) -> [Stretch] {
+  if log.convoy.heading == :homeward { return [] }
+  Trail { ground: ground(log), rates: learn(log), margin_percent: 0 }.outward(log.convoy.km)
+}
+
+spec fn course_home(log: Logbook) -> [Stretch] {
+  convoy = log.convoy
+  trail = Trail { ground: ground(log), rates: learn(log), margin_percent: log.plan.margin_percent }
+  if convoy.heading == :homeward { return trail.homeward(convoy.km, 0, convoy.depots) }
+
+  halts =
+    log.days.count(day => day.entry.activity == :halt and day.evening.km == day.evening.station_km)
+  trail.homeward(convoy.station_km, max(log.plan.station_days - halts, 0), convoy.depots)
+}
+
+spec fn waiting_at(depots: [Depot], km: Km) -> Int {
+  depots.sum(depot => if depot.is_waiting and depot.km == km { depot.left } else { 0 })
+}
+
+spec fn waiting_beyond(depots: [Depot], km: Km) -> Int {
+  depots.sum(depot => if depot.is_waiting and depot.km > km { depot.left } else { 0 })
 }
 
 pub fn Forecast.of(log: Logbook) -> Forecast {
@@ -27,6 +57,62 @@ pub fn Forecast.of(log: Logbook) -> Forecast {
     way_home = result.handover.way_home
     way_home[0].km == log.convoy.station_km and way_home[way_home.size - 1].km == 0
   }
+
+  claim identical(result.log, log)
+
+  // The way out starts with tonight's fuel, and the station's share comes from what it leaves.
+  claim result.way_out.size == course_out(log).size
+  claim are_on_course(result.way_out, course_out(log), empty_weight(log), log.convoy.aboard)
+  claim if log.convoy.heading == :outbound and log.convoy.km < log.convoy.station_km {
+    result.way_out.last() is some(end)
+      and end.km == log.convoy.station_km
+      and result.handover.available == end.on_arrival
+  } else {
+    result.handover.available == log.convoy.aboard
+  }
+
+  // Whichever way the convoy is heading, the reserve is the least that covers the log's way home,
+  // with the plan's margin and storm days.
+  claim result.handover.floor == rounded(learn(log).storm_liters * F64(log.plan.storm_days_in_hand))
+  claim result.handover.reserve
+    == least_needed(course_home(log), empty_weight(log), result.handover.floor)
+
+  // The offer is all that's above the reserve, and the way home starts from what it leaves.
+  claim if log.convoy.heading == :outbound and result.handover.reserve is some(needed) {
+    result.handover.offer == max(result.handover.available - needed, 0)
+  }
+
+  claim are_on_course(
+    result.handover.way_home,
+    course_home(log),
+    empty_weight(log),
+    result.handover.available - result.handover.offer,
+  )
+
+  // No depot is counted twice, or anywhere but where the log has it.
+  claim every point in result.way_out { point.pickup == 0 }
+  claim every i, point in result.handover.way_home {
+    (i == 0 or point.km < result.handover.way_home[i - 1].km)
+      and point.pickup == waiting_at(log.convoy.depots, point.km)
+  }
+
+  // The convoy is never shown with fuel that it couldn't have. At best it has tonight's, less the
+  // offer, and that of the depots that it has passed.
+  claim every point in result.handover.way_home {
+    point.on_arrival
+      <= log.convoy.aboard - result.handover.offer + waiting_beyond(log.convoy.depots, point.km)
+  } by {
+    no_fuel_appears(
+      result.handover.way_home,
+      course_home(log),
+      empty_weight(log),
+      result.handover.available - result.handover.offer,
+      log.convoy.depots,
+    )
+  }
+
+  // Nothing is offered while there's anything to warn of.
+  claim result.handover.offer == 0 or result.outlook() == :sound
 
   (plan, convoy) = (log.plan, log.convoy)
   weight = dry_weight(plan)
@@ -87,6 +173,16 @@ pub type Outlook = finished | sound | thin | dry_homeward(Km) | dry_outbound(Km)
 pub fn Forecast.outlook(self) -> Outlook {
   claim if result == :sound {
     every point in @handover.way_home { point.on_arrival >= @handover.floor }
+  }
+
+  // Until the convoy is home, there's a warning just when the projection runs low.
+  claim (result == :finished) == (@log.convoy.km == 0 and @log.convoy.heading == :homeward)
+  claim result == :finished
+    or (result == :sound)
+      == (@way_out.all(point => point.on_arrival >= 0)
+        and @handover.way_home.all(point => point.on_arrival >= @handover.floor))
+  claim if result == :thin {
+    every point in @way_out + @handover.way_home { point.on_arrival >= 0 }
   }
 
   if @log.convoy.is_home() { return :finished }
