@@ -37,6 +37,7 @@ pub type Convoy {
     if depot.is_waiting { depot.recovered == 0 and depot.km <= @km }
   }
   claim @km <= @station_km
+  claim if @heading == :homeward { @km < @station_km }
   // A homeward convoy has dug up every depot that it has come to.
   claim every depot in @depots {
     if depot.is_waiting and @heading == :homeward { depot.km < @km }

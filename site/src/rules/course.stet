@@ -2,33 +2,53 @@
 import ./convoy { Depot }
 import ./entry { Surface }
 import ./learning { Rates }
-import ./logbook { Logbook }
+import ./logbook { Day, Logbook, are_days_alike, differ_only_in_handover }
 import ./plan { Leg }
 import ./reserve { Amount, Stretch, million }
 import ./units { Km }
+
+part proofs/course
 
 pub const minutes_per_day = 1440
 
 // `ground` has the surface of each kilometer. Every burn is raised by `margin_percent`.
 pub data Trail { ground: List<Surface>, rates: Rates, margin_percent: Int = 0 }
 
+spec fn last_logged(days: [Day], km: Int) -> Surface? {
+  day = try days.last()
+  (from, to) = (day.morning.km, day.evening.km)
+  if day.entry.activity is :drive(drive) and (from <= km < to or to <= km < from) {
+    return drive.surface
+  }
+
+  last_logged(days[..days.size - 1], km)
+}
+
+spec fn planned_ground(route: [Leg]) -> [Surface] {
+  route.flat_map(leg => List.filled(leg.km, leg.surface))
+}
+
 // The surface is as it was last logged where the convoy has driven, and as planned elsewhere.
 pub fn ground(log: Logbook) -> List<Surface> {
   claim result.size == log.convoy.station_km
+  claim every km, surface in result {
+    surface == (last_logged(log.days, km) else planned_ground(log.plan.route)[km])
+  }
 
   var surfaces = log.plan.route.flat_map(leg => List.filled(leg.km, leg.surface))
   proof route_size(log.plan.route)
-  for day in log.days {
+  for i, day in log.days {
+    invariant surfaces.size == planned_ground(log.plan.route).size
+    invariant every km, surface in surfaces {
+      surface == (last_logged(log.days[..i], km) else planned_ground(log.plan.route)[km])
+    }
+
     :drive(drive) = day.entry.activity else continue
     (from, to) = (day.morning.km, day.evening.km)
     for km in min(from, to)..max(from, to) { surfaces[km] = drive.surface }
   }
 
   surfaces
-}
-
-proof fn route_size(route: [Leg]) {
-  claim route.flat_map(leg => List.filled(leg.km, leg.surface)).size == route.sum(leg => leg.km)
 }
 
 // Whether the stretch is on one surface, and costs what its whole length does on that surface.

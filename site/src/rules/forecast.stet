@@ -1,9 +1,9 @@
 // Projects the rest of the traverse from the log so far.
 import ./convoy { Depot }
-import ./course { Trail, ground, minutes_per_day, rounded }
+import ./course { Trail, ground, handover_leaves_the_ground, minutes_per_day, rounded }
 import ./handover { Handover }
-import ./learning { dry_weight, learn }
-import ./logbook { Logbook }
+import ./learning { dry_weight, handover_teaches_nothing, learn }
+import ./logbook { Day, Logbook, are_days_alike, differ_only_in_handover }
 import ./reserve { Amount, Point, Stretch, are_on_course, follow, least_needed }
 import ./units { Km }
 
@@ -32,10 +32,12 @@ spec fn course_home(log: Logbook) -> [Stretch] {
   convoy = log.convoy
   trail = Trail { ground: ground(log), rates: learn(log), margin_percent: log.plan.margin_percent }
   if convoy.heading == :homeward { return trail.homeward(convoy.km, 0, convoy.depots) }
+  stay = max(log.plan.station_days - halts_at_station(log.days), 0)
+  trail.homeward(convoy.station_km, stay, convoy.depots)
+}
 
-  halts =
-    log.days.count(day => day.entry.activity == :halt and day.evening.km == day.evening.station_km)
-  trail.homeward(convoy.station_km, max(log.plan.station_days - halts, 0), convoy.depots)
+spec fn halts_at_station(days: [Day]) -> Int {
+  days.count(day => day.entry.activity == :halt and day.evening.km == day.evening.station_km)
 }
 
 spec fn waiting_at(depots: [Depot], km: Km) -> Int {
@@ -111,6 +113,11 @@ pub fn Forecast.of(log: Logbook) -> Forecast {
     )
   }
 
+  // There's a warning just when the convoy is short of its reserve.
+  claim if result.handover.reserve is some(needed) and not log.convoy.is_home() {
+    (result.outlook() == :sound) == (result.handover.available >= needed)
+  }
+
   // Nothing is offered while there's anything to warn of.
   claim result.handover.offer == 0 or result.outlook() == :sound
 
@@ -121,6 +128,7 @@ pub fn Forecast.of(log: Logbook) -> Forecast {
 
   way_out = if is_outbound { follow(trail.outward(convoy.km), weight, convoy.aboard) } else { [] }
   available = way_out.last()?.on_arrival else convoy.aboard
+  prove every point in way_out { point.on_arrival >= available }
 
   (turn_km, stay) = if is_outbound { (convoy.station_km, stay_left(log)) } else { (convoy.km, 0) }
   course = with_margin(trail, log).homeward(turn_km, stay, convoy.depots)

@@ -14,6 +14,10 @@ pub type Handover {
   claim @offer == 0 or (@reserve is some(kept) and @available - @offer >= kept)
   // Nobody is told to give fuel away and then shown running low on the way home.
   claim @offer == 0 or every point in @way_home { point.on_arrival >= @floor }
+  // The way home runs low just when less than the reserve is kept.
+  claim if @reserve is some(kept) {
+    (@available - @offer >= kept) == @way_home.all(point => point.on_arrival >= @floor)
+  }
   // The way home goes on past a depot only if there's the fuel to reach it.
   claim every i, point in @way_home {
     point.pickup == 0 or point.on_arrival >= 0 or i == @way_home.size - 1

@@ -1,9 +1,9 @@
 // What the leader might want to know while filling in a day's entry.
 import ./course { ground, rounded }
 import ./entry { Activity, Entry, Heading, Surface }
-import ./forecast { Forecast }
+import ./forecast { Forecast, handover_against_offer }
 import ./learning { dry_weight, learn }
-import ./logbook { Logbook }
+import ./logbook { Logbook, last_handover_changes_nothing_else }
 import ./units { Liters }
 
 // In each of these, `before` is the log up to the previous evening.
@@ -31,6 +31,31 @@ pub fn forecast_after(before: Logbook, entry: Entry) -> Forecast? {
 // What could be handed over on the day of this entry, whatever the entry says was.
 pub fn offer_on_the_day(before: Logbook, entry: Entry) -> Int? {
   forecast_after(before, Entry { ..entry, delivered: 0 })?.handover.offer
+}
+
+// Logging a handover of up to the day's offer leaves the reserve whole, whatever else the entry
+// says. One liter more eats into it.
+pub proof fn the_days_offer_is_what_can_be_spared(before: Logbook, entry: Entry) {
+  require entry.delivered > 0
+
+  claim if offer_on_the_day(before, entry) returns some(offer)
+      and forecast_after(before, entry) returns some(after) {
+    is_reserve_whole = after.handover.reserve is some(needed) and after.log.convoy.aboard >= needed
+    is_reserve_whole == (entry.delivered <= offer)
+  }
+
+  day = before.days.size + 1
+  if offer_on_the_day(before, entry) returns some(_)
+      and forecast_after(before, entry) returns some(_) {
+    with_it = before.with_entry(day, entry)
+    without = before.with_entry(day, Entry { ..entry, delivered: 0 })
+    last_handover_changes_nothing_else(with_it, without, before.entries(), entry)
+    prove with_it.days[day - 1].entry == entry
+    prove with_it.convoy.is_at_station()
+    handover_against_offer(with_it, without, entry.delivered)
+    prove offer_on_the_day(before, entry) == Forecast.of(without).handover.offer
+    prove identical(forecast_after(before, entry), some(Forecast.of(with_it)))
+  }
 }
 
 // Leaving `liters` in tonight's camp would add `gain` to the offer.

@@ -3,9 +3,11 @@
 // A day's drive burns what a day in camp does, plus an amount in proportion to the distance and to
 // the weight that's hauled. That proportion is learned for each surface. Since it's per unit of
 // weight, what's learned from heavy sleds still holds for light ones.
-import ./entry { Activity, Drive, Surface }
-import ./logbook { Day, Logbook }
+import ./entry { Activity, Drive, Entry, Surface }
+import ./logbook { Day, Logbook, are_days_alike, differ_only_in_handover, is_day_alike }
 import ./plan { Plan }
+
+part proofs/learning
 
 // Weights are counted in liters of fuel, which weighs 0.8 kg a liter.
 pub const liters_per_tonne = 1250
@@ -58,17 +60,21 @@ fn days_lost(log: Logbook, activity: Activity) -> F64 {
 }
 
 pub fn hauls(log: Logbook, camp_liters: F64) -> List<Haul> {
-  log.days.filter_map(day => {
-    :drive(drive) = day.entry.activity else return none
-    Haul {
-      day: day.evening.day,
-      surface: drive.surface,
-      km: F64(drive.km),
-      weight: F64(dry_weight(log.plan) + day.morning.aboard) + weight_picked_up(day, drive),
-      liters: max(F64(day.entry.burned) - camp_liters, 0.0),
-      is_full_day: not day.evening.is_at_station() and not day.evening.is_home(),
-    }
-  })
+  claim are_hauls_of(result, log.plan, log.days, camp_liters)
+
+  log.days.filter_map(day => haul_on(log.plan, day, camp_liters))
+}
+
+fn haul_on(plan: Plan, day: Day, camp_liters: F64) -> Haul? {
+  :drive(drive) = day.entry.activity else return none
+  Haul {
+    day: day.evening.day,
+    surface: drive.surface,
+    km: F64(drive.km),
+    weight: F64(dry_weight(plan) + day.morning.aboard) + weight_picked_up(day, drive),
+    liters: max(F64(day.entry.burned) - camp_liters, 0.0),
+    is_full_day: not day.evening.is_at_station() and not day.evening.is_home(),
+  }
 }
 
 // A depot's fuel is only hauled for the part of the drive that came after it.

@@ -5,12 +5,14 @@ import ./convoy { Convoy, Depot, Refusal }
 import ./entry { Entry }
 import ./plan { Plan }
 
+part proofs/logbook
+
 pub type Day {
   pub readonly entry: Entry,
   pub readonly morning: Convoy,
   pub readonly evening: Convoy,
 }
-  claim @morning.after(@entry) returns convoy and convoy == @evening
+  claim @morning.after(@entry) returns _ and @morning.after(@entry) == @evening
 
 // The depots that the convoy came back to on this day, as it left them.
 pub fn Day.depots_reached(self) -> List<Depot> {

@@ -69,9 +69,17 @@ pub fn follow(course: [Stretch], dry_weight: Amount, start: Int) -> List<Point> 
     }
   }
 
+  claim every floor: Int {
+    if not is_enough(course, 0, dry_weight, floor, start) and not course.is_empty() {
+      any point in result { point.on_arrival < floor }
+    }
+  }
+
   // Without depots, the fuel never rises.
   claim if course.all(stretch => stretch.pickup == 0) {
-    every point in result { point.on_arrival <= start }
+    every point in result {
+      result[result.size - 1].on_arrival <= point.on_arrival <= start
+    }
   }
 
   var points = List<Point>(), aboard = start, minutes = 0
@@ -80,6 +88,13 @@ pub fn follow(course: [Stretch], dry_weight: Amount, start: Int) -> List<Point> 
       if is_enough(course, 0, dry_weight, floor, start) {
         is_enough(course, i, dry_weight, floor, aboard)
           and every point in points { point.on_arrival >= floor }
+      }
+    }
+
+    invariant every floor: Int {
+      if is_enough(course, i, dry_weight, floor, aboard)
+          and points.all(point => point.on_arrival >= floor) {
+        is_enough(course, 0, dry_weight, floor, start)
       }
     }
 

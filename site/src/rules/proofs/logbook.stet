@@ -1,0 +1,66 @@
+part of logbook
+
+// Whether the logs are the same, but for what was handed over.
+pub spec fn differ_only_in_handover(a: Logbook, b: Logbook) -> Bool {
+  a.plan == b.plan
+    and are_alike_but_for_handover(a.convoy, b.convoy)
+    and are_days_alike(a.days, b.days)
+}
+
+pub spec fn are_days_alike(a: [Day], b: [Day]) -> Bool {
+  a.size == b.size and every i, day in a { is_day_alike(day, b[i]) }
+}
+
+pub spec fn is_day_alike(a: Day, b: Day) -> Bool {
+  a.morning == b.morning
+    and a.entry == Entry { ..b.entry, delivered: a.entry.delivered }
+    and are_alike_but_for_handover(a.evening, b.evening)
+}
+
+spec fn are_alike_but_for_handover(a: Convoy, b: Convoy) -> Bool {
+  (a.day, a.km, a.heading, a.station_km) == (b.day, b.km, b.heading, b.station_km)
+    and a.depots == b.depots
+    and a.aboard + a.delivered == b.aboard + b.delivered
+}
+
+pub proof fn last_handover_changes_nothing_else(
+  a: Logbook,
+  b: Logbook,
+  earlier: [Entry],
+  entry: Entry,
+) {
+  require a.plan == b.plan
+  require a.entries() == earlier + [entry]
+  require b.entries() == earlier + [Entry { ..entry, delivered: 0 }]
+
+  claim differ_only_in_handover(a, b)
+  claim a.convoy.aboard == b.convoy.aboard - entry.delivered
+
+  last = earlier.size
+  prove a.days.size == last + 1 and b.days.size == last + 1
+  prove a.days[last].entry == entry and b.days[last].entry == Entry { ..entry, delivered: 0 }
+  same_start(a, b, last)
+  prove a.days[last].morning == b.days[last].morning
+  same_day(a.days[last], b.days[last])
+  prove a.convoy == a.days[last].evening and b.convoy == b.days[last].evening
+}
+
+proof fn same_day(a: Day, b: Day) {
+  require a.morning == b.morning and b.entry == Entry { ..a.entry, delivered: 0 }
+
+  claim is_day_alike(a, b) and a.evening.aboard == b.evening.aboard - a.entry.delivered
+
+  prove (a.evening.km, a.evening.heading) == (b.evening.km, b.evening.heading)
+  prove every i in 0..a.morning.depots.size { a.evening.depots[i] == b.evening.depots[i] }
+  prove a.evening.depots == b.evening.depots
+}
+
+// Replaying the same entries gives the same days.
+proof fn same_start(a: Logbook, b: Logbook, count: Size) {
+  require a.plan == b.plan and count <= a.days.size and count <= b.days.size
+  require every i in 0..count { a.days[i].entry == b.days[i].entry }
+
+  claim every i in 0..count { a.days[i] == b.days[i] }
+
+  if count > 0 { same_start(a, b, count - 1) }
+}
