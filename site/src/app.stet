@@ -5,6 +5,7 @@ import widgets/toasts
 import widgets/tooltips
 import ./store
 import ./views/balance { Balance }
+import ./views/entry_form { confirm_handover }
 import ./views/figures { Figures }
 import ./views/fuel_charts { FuelCharts }
 import ./views/keeping { Keeping }
@@ -18,6 +19,9 @@ import ./views/toolbar { Toolbar }
 
 // There's no network on the ice.
 const config = site.Config { offline: site.Offline { files: ["icon.svg"] } }
+
+// No part of the page logs an entry without the check on its handover.
+claim before store.write_entry(day, entry) { confirm_handover(_, day, entry) returned true }
 
 view Page() {
   var planning: Purpose? = none

@@ -33,6 +33,10 @@ pub fn offer_on_the_day(before: Logbook, entry: Entry) -> Int? {
   forecast_after(before, Entry { ..entry, delivered: 0 })?.handover.offer
 }
 
+spec fn has_its_reserve(ahead: Forecast) -> Bool {
+  ahead.handover.reserve is some(needed) and ahead.log.convoy.aboard >= needed
+}
+
 // Logging a handover of up to the day's offer leaves the reserve whole, whatever else the entry
 // says. One liter more eats into it.
 pub proof fn the_days_offer_is_what_can_be_spared(before: Logbook, entry: Entry) {
@@ -40,8 +44,7 @@ pub proof fn the_days_offer_is_what_can_be_spared(before: Logbook, entry: Entry)
 
   claim if offer_on_the_day(before, entry) returns some(offer)
       and forecast_after(before, entry) returns some(after) {
-    is_reserve_whole = after.handover.reserve is some(needed) and after.log.convoy.aboard >= needed
-    is_reserve_whole == (entry.delivered <= offer)
+    has_its_reserve(after) == (entry.delivered <= offer)
   }
 
   day = before.days.size + 1
@@ -58,10 +61,27 @@ pub proof fn the_days_offer_is_what_can_be_spared(before: Logbook, entry: Entry)
   }
 }
 
+// How much of the entry's handover would come out of the reserve. An impossible day takes nothing.
+pub fn taken_from_reserve(before: Logbook, entry: Entry) -> Liters {
+  claim if forecast_after(before, entry) is some(after) {
+    (result == 0) == (entry.delivered == 0 or has_its_reserve(after))
+  }
+
+  if entry.delivered == 0 or forecast_after(before, entry) is none { return 0 }
+  offer = offer_on_the_day(before, entry) else panic("the day is possible without its handover")
+  proof the_days_offer_is_what_can_be_spared(before, entry)
+  max(entry.delivered - offer, 0)
+}
+
 // Leaving `liters` in tonight's camp would add `gain` to the offer.
 pub data DepotIdea { liters: Liters, gain: Int }
 
 pub fn depot_idea(before: Logbook, entry: Entry) -> DepotIdea? {
+  // Taking the advice never leaves the convoy short.
+  claim if result is some(idea) {
+    forecast_after(before, Entry { ..entry, left_in_depot: idea.liters })?.outlook() == :sound
+  }
+
   without = try forecast_after(before, Entry { ..entry, left_in_depot: 0 })
   liters = try Liters.of(without.worth_leaving())
   with_depot = try forecast_after(before, Entry { ..entry, left_in_depot: liters })

@@ -70,7 +70,7 @@ pub view EntryForm(log: Logbook, day: Int, children: view(), on.saved) {
 
     filled = @entry else return
     seen = copy store.log
-    if @gives_advice and not await confirm_handover(@before, filled) { return }
+    if not await confirm_handover(seen, day, filled) { return }
     if store.log != seen {
       return toasts.show("The log was changed in another tab, so this wasn't saved.", kind: :error)
     }
@@ -153,13 +153,19 @@ view Suggestion(button: Str, children: view(), on.accept) {
 }
 
 // The log has to take what really happened, so handing over too much is questioned and not refused.
-fn confirm_handover(before: Logbook, entry: Entry) -> Bool {
-  offer = hints.offer_on_the_day(before, entry) else return true
-  if entry.delivered <= offer or hints.forecast_after(before, entry) is none { return true }
+// A day before the last isn't, since the question would ignore what's been done since.
+pub fn confirm_handover(log: Logbook, day: Int, entry: Entry) -> Bool {
+  claim if succeeds and result and day >= log.days.size {
+    hints.taken_from_reserve(_, entry) returned 0 or dialog.confirm returned true
+  }
+
+  if day < log.days.size { return true }
+  taken = hints.taken_from_reserve(log.through(day - 1), entry)
+  if taken == 0 { return true }
 
   await dialog.confirm(
     "Log more than can be spared?",
-    detail: "This takes {liters(entry.delivered - offer)} out of the return reserve.",
+    detail: "This takes {liters(taken)} out of the return reserve.",
     accept: "Log it anyway",
     is_destructive: true,
   )

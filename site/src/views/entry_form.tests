@@ -90,6 +90,31 @@ test "what can be spared allows for a depot that's laid on the same day" {
   expect tab.count(css("#warning")) == 0
 }
 
+test "one liter too many is questioned, even in a correction to the last day" {
+  tab = open_log([out(300, 15_100), halt(100, 24_294)])
+  tab.click("Correct day 2")
+  tab.click("Save")
+  expect words_in(tab, "dialog").contains("This takes 1 L out of the return reserve.")
+}
+
+test "a handover that's impossible is refused, and not questioned" {
+  tab = open_log([out(300, 15_100)])
+  tab.type("Fuel drawn (L)", "100")
+  tab.type("Handed over (L)", "34801")
+  tab.click("Log day 2")
+  expect tab.count(css("dialog")) == 0 and books(tab)[1] == "0 L"
+  expect words_in(tab, ".preview") == "The convoy has only 34,900 L within reach."
+}
+
+test "a correction to an earlier day that eats into the reserve gets only the warning" {
+  tab = open_log([out(300, 15_100), halt(100, 24_293), halt(100)])
+  tab.click("Correct day 2")
+  tab.type(css("dialog [name=burned]"), "200")
+  tab.click("Save")
+  expect tab.count(css("dialog")) == 0 and books(tab)[0] == "15,400 L"
+  expect words_in(tab, "#warning").ends_with("into the fuel that's kept for storms.")
+}
+
 test "handing over too much can be logged, and leaves a warning" {
   tab = open_log([out(300, 15_100)])
   tab.type("Fuel drawn (L)", "100")
