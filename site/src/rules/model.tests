@@ -1,0 +1,289 @@
+// A slow, plain forecast, written from README.md, and whole traverses to compare it on. It takes
+// the ledger from the log, and shares none of the code that learns, prices or projects.
+import random
+import ./entry { Activity, Drive, Entry, Heading, ShortPickup, Surface }
+import ./fixtures { small_plan }
+import ./forecast { Forecast }
+import ./logbook { Day, Logbook }
+import ./plan { Guesses, Leg, Plan }
+import ./reserve { Point }
+
+fn daily_burn(log: Logbook, activity: Activity) -> F64 {
+  guesses = log.plan.guesses
+  var liters: Int = if activity == :storm { guesses.storm_liters } else { guesses.camp_liters }
+  var days = 1
+  for day in log.days {
+    if day.entry.activity != activity { continue }
+    liters += day.entry.burned
+    days += 1
+  }
+
+  F64(liters) / F64(days)
+}
+
+fn days_per_drive(log: Logbook, activity: Activity) -> F64 {
+  lost =
+    log.days.count(day => day.entry.activity == activity and day.evening.km < log.convoy.station_km)
+  drives = log.days.count(day => day.entry.activity is :drive(_))
+  F64(if activity == :storm { lost + 1 } else { lost }) / F64(drives + 10)
+}
+
+fn kilograms(plan: Plan, liters: F64) -> F64 {
+  F64(plan.dry_tonnes * 1000) + 0.8 * max(liters, 0.0)
+}
+
+// The day's distance times its weight, added up a kilometer at a time.
+fn kilogram_km(plan: Plan, day: Day, drive: Drive) -> F64 {
+  var total = 0.0
+  for driven in 0..drive.km {
+    // Detours count as coming first.
+    km = day.evening.km + drive.km - driven
+    var aboard: Int = day.morning.aboard
+    for i, depot in day.morning.depots {
+      if depot.km >= km { aboard += day.evening.depots[i].recovered - depot.recovered }
+    }
+
+    total += kilograms(plan, F64(aboard))
+  }
+
+  total
+}
+
+// What some drives took, in planned days: of fuel, of hauling, of distance and of time.
+data Record { fuel: F64 = 0.0, hauling: F64 = 0.0, distance: F64 = 0.0, time: F64 = 0.0 }
+
+fn record(log: Logbook, includes: fn(Surface) -> Bool) -> Record {
+  (plan, guesses) = (log.plan, log.plan.guesses)
+  camp = daily_burn(log, :halt)
+  var total = Record {}
+  for day in log.days {
+    :drive(drive) = day.entry.activity else continue
+    if not includes(drive.surface) { continue }
+    day_km = F64(guesses.drive_km) * drive.surface.pace
+    day_liters =
+      F64(guesses.drive_liters - guesses.camp_liters) * drive.surface.pace * drive.surface.drag
+    total.fuel += max(F64(day.entry.burned) - camp, 0.0) / day_liters
+    total.hauling += kilogram_km(plan, day, drive) / (day_km * kilograms(plan, F64(plan.loaded)))
+    if 0 < day.evening.km < day.evening.station_km {
+      total.distance += F64(drive.km) / day_km
+      total.time += 1.0
+    }
+  }
+
+  total
+}
+
+data Snow { liters_per_kilogram_km: F64, day_km: F64 }
+
+fn snow(log: Logbook, surface: Surface) -> Snow {
+  (plan, guesses) = (log.plan, log.plan.guesses)
+  here = record(log, other => other == surface)
+  elsewhere = record(log, other => other != surface)
+  thirst = ((1.0 + elsewhere.fuel) / (1.0 + elsewhere.hauling) + here.fuel) / (1.0 + here.hauling)
+  pace = ((1.0 + elsewhere.distance) / (1.0 + elsewhere.time) + here.distance) / (1.0 + here.time)
+  on_firm = F64(guesses.drive_liters - guesses.camp_liters) / F64(guesses.drive_km)
+
+  Snow {
+    liters_per_kilogram_km: on_firm * surface.drag * thirst / kilograms(plan, F64(plan.loaded)),
+    day_km: F64(guesses.drive_km) * surface.pace * pace,
+  }
+}
+
+fn surface_between(log: Logbook, a: Int, b: Int) -> Surface {
+  for day in reverse log.days {
+    :drive(drive) = day.entry.activity else continue
+    (from, to) = (day.morning.km, day.evening.km)
+    if [a, b].all(km => from <= km <= to or to <= km <= from) { return drive.surface }
+  }
+
+  var end = 0
+  for leg in log.plan.route {
+    end += leg.km
+    if end >= max(a, b) { return leg.surface }
+  }
+
+  panic("that's off the route")
+}
+
+fn waiting(log: Logbook, km: Int) -> Int {
+  log.convoy.depots.filter(depot => depot.is_waiting and depot.km == km).sum(depot => depot.left)
+}
+
+data Stop { km: Int, days: F64, aboard: F64 }
+
+// Drives a kilometer at a time. The convoy is weighed again at each stop.
+fn travel(log: Logbook, start: Stop, heading: Heading, margin: F64) -> List<Stop> {
+  (step, end) = if heading == :outbound { (1, log.convoy.station_km) } else { (-1, 0) }
+  (halts, storms) = (days_per_drive(log, :halt), days_per_drive(log, :storm))
+  living = (1.0 + halts) * daily_burn(log, :halt) + storms * daily_burn(log, :storm)
+  snows = Surface.all.map(surface => snow(log, surface))
+
+  var stops = List<Stop>(), at = start
+  while at.km != end {
+    if heading == :homeward { at.aboard += F64(waiting(log, at.km)) }
+    weight = kilograms(log.plan, at.aboard)
+    surface = surface_between(log, at.km, at.km + step)
+    rate = snows[Int(surface)]
+    var driven = 0.0
+    loop {
+      at.km += step
+      at.days += (1.0 + halts + storms) / rate.day_km
+      at.aboard -= (rate.liters_per_kilogram_km * weight + living / rate.day_km) * (1.0 + margin)
+      driven += 1.0
+      if at.km == end or driven >= rate.day_km.round() { break }
+      if surface_between(log, at.km, at.km + step) != surface { break }
+      if heading == :homeward and waiting(log, at.km) > 0 { break }
+    }
+
+    stops.push(at)
+  }
+
+  stops
+}
+
+fn way_home(log: Logbook, kept: Int, margin: F64) -> List<Stop> {
+  convoy = log.convoy
+  var start = Stop { km: convoy.km, days: 0.0, aboard: F64(kept) }
+  if convoy.heading == :outbound {
+    halts =
+      log.days.count(day => day.entry.activity == :halt and day.evening.km == convoy.station_km)
+    start.km = convoy.station_km
+    start.days = F64(max(log.plan.station_days - halts, 0))
+    start.aboard -= start.days * daily_burn(log, :halt) * (1.0 + margin)
+  }
+
+  [start] + travel(log, start, :homeward, margin)
+}
+
+// The forecast rounds each stretch, by under 2 L at these weights, and by half a minute.
+const rounding_liters = 2.0
+
+fn expect_alike(points: [Point], stops: [Stop]) {
+  expect points.map(point => Int(point.km)) == stops.map(stop => stop.km)
+  for i, point in points {
+    expect (F64(point.on_arrival) - stops[i].aboard).abs() <= rounding_liters * F64(i + 1)
+    expect (F64(point.minutes) - stops[i].days * 1440.0).abs() <= 0.501 * F64(i + 1)
+  }
+}
+
+fn made_up_plan(edit rng: random.Rng) -> Plan {
+  Plan {
+    ..small_plan(),
+    loaded: 15_000 + rng.below(60_000),
+    dry_tonnes: 20 + rng.below(60),
+    route: List.filled_by(1 + rng.below(3), _ => Leg {
+      to: "Camp",
+      km: 40 + rng.below(100),
+      surface: Surface.all[rng.below(4)],
+    }),
+    margin_percent: rng.below(40),
+    storm_days_in_hand: rng.below(8),
+    station_days: rng.below(4),
+    guesses: Guesses {
+      drive_km: 60 + rng.below(60),
+      drive_liters: 3000 + rng.below(2000),
+      camp_liters: 50 + rng.below(200),
+      storm_liters: 100 + rng.below(500),
+    },
+  }
+}
+
+// The convoy mostly drives on, lingers at the station, and now and then turns around.
+fn made_up_entry(edit rng: random.Rng, log: Logbook) -> Entry {
+  convoy = log.convoy
+  turns = convoy.is_at_station() or rng.below(12) == 0
+  heading = if turns == (convoy.heading == :outbound) { Heading.homeward } else { :outbound }
+  drive = Drive { km: 20 + rng.below(100), surface: Surface.all[rng.below(4)], heading }
+
+  var entry = match rng.below(if convoy.is_at_station() { 4 } else { 12 }) {
+    0 => Entry { activity: :storm, burned: rng.below(800) }
+    1 | 2 => Entry { activity: :halt, burned: rng.below(300) }
+    else => Entry { activity: :drive(drive), burned: drive.km * rng.below(80) }
+  }
+
+  if rng.below(3) == 0 { entry.left_in_depot = rng.below(convoy.aboard / 3 + 1) }
+  if convoy.km_after(entry.activity) == convoy.station_km {
+    entry.delivered = rng.below(convoy.aboard / 2 + 1)
+  }
+
+  for depot in convoy.depots {
+    if convoy.reaches(depot, entry.activity) and rng.below(3) == 0 {
+      entry.short_pickups.push(ShortPickup { laid_on: depot.laid_on, recovered: depot.left / 2 })
+    }
+  }
+
+  entry
+}
+
+// The forecast on each evening of one traverse.
+pub fn made_up_traverse(seed: u32) -> List<Forecast> {
+  var rng = random.new(seed)
+  var log = Logbook(made_up_plan(edit rng))
+  var forecasts: List<Forecast> = [Forecast.of(log)]
+  for _ in 0..20 {
+    log = log.with_entry(log.days.size + 1, made_up_entry(edit rng, log)) catch _ { continue }
+    forecasts.push(Forecast.of(log))
+  }
+
+  forecasts
+}
+
+test "the made-up traverses get into every kind of state" {
+  seen = List.filled_by(40, seed => u32(seed)).flat_map(made_up_traverse)
+  expect seen.count(it => it.handover.offer > 0 and it.log.convoy.in_depots() > 0) >= 20
+  for heading in Heading.all {
+    outlooks = seen.filter(it => it.log.convoy.heading == heading).map(it => it.outlook())
+    expect outlooks.has(:sound)
+      and outlooks.has(:thin)
+      and outlooks.any(it => it is :dry_homeward(_))
+    expect outlooks.any(it => it is :dry_outbound(_) | :finished)
+  }
+}
+
+test "each evening's forecast agrees with the plain one" (seed: u32) {
+  set_time_limit(120s)
+
+  for ahead in made_up_traverse(seed) {
+    (log, convoy, handover) = (ahead.log, ahead.log.convoy, ahead.handover)
+    tonight = Stop { km: convoy.km, days: 0.0, aboard: F64(convoy.aboard) }
+    expect_alike(
+      ahead.way_out,
+      if convoy.heading == :outbound { travel(log, tonight, :outbound, 0.0) } else { [] },
+    )
+
+    floor = daily_burn(log, :storm) * F64(log.plan.storm_days_in_hand)
+    expect (F64(handover.floor) - floor).abs() <= 0.501
+
+    kept = (ahead.way_out.last()?.on_arrival else convoy.aboard) - handover.offer
+    shown = handover.way_home.size
+    expect_alike(
+      handover.way_home,
+      way_home(log, kept, F64(log.plan.margin_percent) / 100.0)[..shown],
+    )
+    expect_alike(ahead.if_all_goes_well, way_home(log, kept, 0.0)[..shown])
+    last = handover.way_home[shown - 1]
+    expect last.km == 0 or (last.on_arrival < 0 and waiting(log, last.km) > 0)
+  }
+}
+
+test "turning back where it's advised keeps the reserve, and no later camp does" (seed: u32) {
+  set_time_limit(120s)
+
+  for ahead in made_up_traverse(seed) {
+    log = ahead.log
+    if ahead.way_out.is_empty() { continue }
+    advised = ahead.last_safe_km() else -1
+    camps =
+      [(log.convoy.km, Int(log.convoy.aboard))] + ahead.way_out.map(it => (it.km, it.on_arrival))
+    for (km, aboard) in camps {
+      camp = Stop { km, days: 0.0, aboard: F64(aboard) }
+      stops = [camp] + travel(log, camp, :homeward, F64(log.plan.margin_percent) / 100.0)
+      (floor, rounding) = (F64(ahead.handover.floor), rounding_liters * F64(stops.size))
+      if km <= advised {
+        expect stops.all(stop => stop.aboard >= floor - rounding)
+      } else {
+        expect stops.any(stop => stop.aboard < floor + rounding)
+      }
+    }
+  }
+}
