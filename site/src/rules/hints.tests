@@ -1,4 +1,5 @@
 import ./fixtures { halt, out, small_plan }
+import ./model { made_up_traverse }
 
 test "the expected burn allows for the surface and the load" {
   before = Logbook.of(small_plan(), [out(100, 5100, depot: 14_900)])
@@ -36,4 +37,20 @@ test "the day's offer leaves out what the same entry puts in a depot" {
   // A depot at the station is dug up on leaving, so a small one is just part of the reserve. But
   // 710 L of the 34,800 has to stay aboard, for the stay's last day and for storms.
   expect offers == [24_293, 23_890, 0]
+}
+
+test "the day's offer can always be logged, and one liter more can't without a warning" (
+  seed: u32,
+) {
+  for ahead in made_up_traverse(seed).filter(it => it.log.convoy.is_at_station()) {
+    last = ahead.log.days.size - 1
+    (before, entry) = (ahead.log.through(last), ahead.log.days[last].entry)
+    offer = offer_on_the_day(before, entry) else panic("that day was accepted")
+    expect taken_from_reserve(before, entry) == max(entry.delivered - offer, 0)
+    if offer == 0 { continue }
+
+    exact = forecast_after(before, Entry { ..entry, delivered: offer })
+    expect exact?.outlook() == :sound and exact?.handover.offer == 0
+    expect forecast_after(before, Entry { ..entry, delivered: offer + 1 })?.outlook() != :sound
+  }
 }
