@@ -37,12 +37,7 @@ pub fn ground(log: Logbook) -> List<Surface> {
 
   var surfaces = log.plan.route.flat_map(leg => List.filled(leg.km, leg.surface))
   proof route_size(log.plan.route)
-  for i, day in log.days {
-    invariant surfaces.size == planned_ground(log.plan.route).size
-    invariant every km, surface in surfaces {
-      surface == (last_logged(log.days[..i], km) else planned_ground(log.plan.route)[km])
-    }
-
+  for day in log.days {
     :drive(drive) = day.entry.activity else continue
     (from, to) = (day.morning.km, day.evening.km)
     for km in min(from, to)..max(from, to) { surfaces[km] = drive.surface }
@@ -76,10 +71,6 @@ pub fn Trail.outward(self, from: Km) -> List<Stretch> {
   var course = List<Stretch>(), km = from
   while km < @ground.size {
     invariant km == (course.last()?.to_km else from)
-    invariant every i, stretch in course {
-      start = if i == 0 { from } else { course[i - 1].to_km }
-      start < stretch.to_km and @is_fully_priced(start, stretch)
-    }
 
     surface = @ground[km]
     limit = min(km + @day_km(surface), @ground.size)

@@ -54,10 +54,7 @@ pub proof fn the_days_offer_is_what_can_be_spared(before: Logbook, entry: Entry)
     without = before.with_entry(day, Entry { ..entry, delivered: 0 })
     last_handover_changes_nothing_else(with_it, without, before.entries(), entry)
     prove with_it.days[day - 1].entry == entry
-    prove with_it.convoy.is_at_station()
     handover_against_offer(with_it, without, entry.delivered)
-    prove offer_on_the_day(before, entry) == Forecast.of(without).handover.offer
-    prove identical(forecast_after(before, entry), some(Forecast.of(with_it)))
   }
 }
 

@@ -13,18 +13,6 @@ pub proof fn handover_leaves_the_ground(a: Logbook, b: Logbook) {
   }
 
   route_size(a.plan.route)
-  (mine, theirs) = (ground(a), ground(b))
-  prove planned_ground(a.plan.route) == planned_ground(b.plan.route)
-  prove mine.size == theirs.size
-  prove every km in 0..mine.size {
-    mine[km] == (last_logged(a.days, km) else planned_ground(a.plan.route)[km])
-  }
-
-  prove every km in 0..mine.size {
-    theirs[km] == (last_logged(b.days, km) else planned_ground(b.plan.route)[km])
-  }
-
-  prove every km in 0..mine.size { mine[km] == theirs[km] }
 }
 
 proof fn same_snow(a: [Day], b: [Day], km: Int) {

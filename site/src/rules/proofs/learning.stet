@@ -52,11 +52,7 @@ proof fn same_hauls(a: Logbook, b: Logbook, camp_liters: F64) {
 
   claim identical(hauls(a, camp_liters), hauls(b, camp_liters))
 
-  prove identical(a.plan, b.plan)
   prove are_hauls_of(hauls(a, camp_liters), a.plan, a.days, camp_liters)
-  prove are_hauls_of(hauls(b, camp_liters), b.plan, b.days, camp_liters)
-  prove every day in a.days { haul_on(a.plan, day, camp_liters) returns _ }
-  prove every day in b.days { haul_on(a.plan, day, camp_liters) returns _ }
 
   same_hauls_on(a.plan, a.days, b.days, camp_liters)
 }

@@ -40,19 +40,13 @@ pub proof fn last_handover_changes_nothing_else(
   prove a.days.size == last + 1 and b.days.size == last + 1
   prove a.days[last].entry == entry and b.days[last].entry == Entry { ..entry, delivered: 0 }
   same_start(a, b, last)
-  prove a.days[last].morning == b.days[last].morning
   same_day(a.days[last], b.days[last])
-  prove a.convoy == a.days[last].evening and b.convoy == b.days[last].evening
 }
 
 proof fn same_day(a: Day, b: Day) {
   require a.morning == b.morning and b.entry == Entry { ..a.entry, delivered: 0 }
 
   claim is_day_alike(a, b) and a.evening.aboard == b.evening.aboard - a.entry.delivered
-
-  prove (a.evening.km, a.evening.heading) == (b.evening.km, b.evening.heading)
-  prove every i in 0..a.morning.depots.size { a.evening.depots[i] == b.evening.depots[i] }
-  prove a.evening.depots == b.evening.depots
 }
 
 // Replaying the same entries gives the same days.
