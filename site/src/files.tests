@@ -1,6 +1,6 @@
 import test_tabs { BrowserTab, css, open_tab }
-import ./rules/entry { Entry }
-import ./rules/fixtures { back, out }
+import ./rules/entry { Entry, ShortPickup }
+import ./rules/fixtures { back, halt, out }
 import ./testing { books, open_log, words_in }
 
 with test_tabs
@@ -45,6 +45,17 @@ test "the spreadsheet has a row for each day" {
   expect tab.downloads()[0].body.utf8_lossy().lines()[1..] == [
     "1,2026-12-01,Firm snow,100,100,5100,3000,0,0,41900,Cold",
     `2,2026-12-02,"Firm snow, homeward",40,60,1500,0,3000,0,43400,`,
+  ]
+}
+
+test "each row of the spreadsheet accounts for the change in what's aboard" {
+  short = Entry { ..back(100, 3000), short_pickups: [ShortPickup { laid_on: 1, recovered: 700 }] }
+  tab = open_log([out(300, 15_000, depot: 1000), halt(100, 20_000), short])
+  tab.click("Save as CSV")
+  expect tab.downloads()[0].body.utf8_lossy().lines()[1..] == [
+    "1,2026-12-01,Firm snow,300,300,15000,1000,0,0,34000,",
+    "2,2026-12-02,Halt,0,300,100,0,0,20000,13900,",
+    `3,2026-12-03,"Firm snow, homeward",100,200,3000,0,700,0,11600,`,
   ]
 }
 

@@ -54,6 +54,13 @@ test "handing over the offer leaves just the reserve, and one liter more doesn't
   expect forecast(to_plan + [halt(100, offer + 1)]).outlook() == :thin
 }
 
+test "no date home is promised if the fuel runs out on the very last stretch" {
+  offer = forecast(to_plan + [halt(100)]).handover.offer
+  ahead = forecast(to_plan + [halt(100, offer + 1000)])
+  expect ahead.outlook() == :dry_homeward(0) and ahead.home_day() is none
+  expect ahead.gets_back_to(100) and not ahead.gets_back_to(0)
+}
+
 test "the reserve covers what's left of the stay, which a storm doesn't shorten" {
   stays = [[halt(100)], [storm(200)]].map(it => forecast(to_plan + it).handover.way_home[0].minutes)
   expect stays == [1440, 2880]

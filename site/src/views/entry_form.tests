@@ -90,6 +90,31 @@ test "what can be spared allows for a depot that's laid on the same day" {
   expect tab.count(css("#warning")) == 0
 }
 
+test "fuel can be handed over on the evening of arrival, with the whole stay kept back" {
+  tab = open_log([])
+  tab.type("Distance (km)", "300")
+  tab.type("Fuel drawn (L)", "15100")
+
+  // Of 34,900 L, the way home takes 10,397 and the stay takes 220.
+  expect words_in(tab, ".suggestion") == "You can spare 24,283 L. Hand that over"
+  tab.click("Hand that over")
+  expect tab.count(css("[data-tone=caution]")) == 0
+  tab.type("Handed over (L)", "24284")
+  expect words_in(tab, "[data-tone=caution]")
+    == "The way home dips 1 L into the fuel that's kept for storms."
+}
+
+test "the advice in a correction doesn't count the day twice" {
+  at_station = open_log([out(300, 15_100), halt(100, 10_000)])
+  at_station.click("Correct day 2")
+  expect words_in(at_station, "dialog .suggestion") == "You can spare 24,293 L. Hand that over"
+
+  on_trail = open_log([out(100, 5100, depot: 1000)])
+  on_trail.click("Correct day 1")
+  expect words_in(on_trail, "dialog .suggestion")
+    == "Leaving 3,083 L here adds 669 L to the offer. Leave that"
+}
+
 test "one liter too many is questioned, even in a correction to the last day" {
   tab = open_log([out(300, 15_100), halt(100, 24_294)])
   tab.click("Correct day 2")

@@ -1,4 +1,5 @@
 import test_tabs { css }
+import ../rules/entry { Entry, ShortPickup }
 import ../rules/fixtures { back, halt, out, small_plan }
 import ../rules/plan { Plan }
 import ../testing { books, open_log, words_in }
@@ -35,6 +36,12 @@ test "a depot that can't be reached is the tightest point, however full it is" {
     == ["The fuel runs out on the way home, by km 200. To keep the reserve, turn back by km 200."]
 }
 
+test "a convoy that's past its last safe camp isn't told that turning back will do" {
+  // Of 40,055 L at km 200, a leak takes all but 55.
+  tab = open_log([out(100, 5100), out(100, 44_845)])
+  expect words_in(tab, "#warning").ends_with("Even turning back now would eat into the reserve.")
+}
+
 test "no arrival is promised if the fuel won't get there" {
   tab = open_log([], Plan { ..small_plan(), loaded: 6000 })
   expect tab.texts(css("#arrival .value")) == ["Out of range"]
@@ -66,4 +73,11 @@ test "a finished traverse shows what happened" {
   expect tab.texts(css(".figures .value")) == ["Dec 1", "20,000 L", "5,900 L"]
   expect books(tab) == ["24,100 L", "20,000 L", "0 L", "5,900 L"]
   expect tab.attribute(css(".bar .account-delivered"), "style") == "width: 40%;"
+}
+
+test "fuel that's lost in a depot is neither handed over nor brought home" {
+  short = Entry { ..back(300, 9000), short_pickups: [ShortPickup { laid_on: 1, recovered: 700 }] }
+  tab = open_log([out(300, 15_000, depot: 1000), halt(100, 20_000), short])
+  expect tab.texts(css(".figures .value")) == ["Dec 1", "20,000 L", "5,600 L"]
+  expect books(tab) == ["24,100 L", "20,000 L", "300 L", "5,600 L"]
 }

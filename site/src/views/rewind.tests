@@ -1,5 +1,5 @@
-import test_tabs
-import ../rules/fixtures { out }
+import test_tabs { css }
+import ../rules/fixtures { back, out }
 import ../testing { books, log_drive, open_log, words_in }
 
 with test_tabs
@@ -12,6 +12,13 @@ test "rewinding shows what was known then, and changes nothing" {
   expect words_in(tab, "#offer .value") == "24,770 L" and books(tab)[3] == "50,000 L"
   tab.click("Back to tonight")
   expect books(tab)[3] == "32,817 L" and tab.value("Rewind") == "2" and tab.is_disabled("Undo")
+}
+
+test "the warning is that of the evening that's shown" {
+  tab = open_log([out(100, 5100, depot: 36_000), back(10, 500)])
+  expect tab.count(css("#warning")) == 0
+  tab.type("Rewind", "1")
+  expect words_in(tab, "#warning").starts_with("The fuel runs out on the way home")
 }
 
 test "a day that's logged while rewound goes at the end, and brings the page up to date" {
