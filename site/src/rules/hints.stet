@@ -25,6 +25,10 @@ pub fn expected_burn(before: Logbook, activity: Activity) -> Int {
 }
 
 pub fn forecast_after(before: Logbook, entry: Entry) -> Forecast? {
+  claim if result is some(after) {
+    after.log.plan == before.plan and after.log.entries() == before.entries() + [entry]
+  }
+
   Forecast.of(before.with_entry(before.days.size + 1, entry) catch _ { return none })
 }
 
