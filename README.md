@@ -39,29 +39,61 @@ The brief leaves these open, and this is what the page does for now.
 
 ## The rules, and what's proved
 
-The claims are in site/src/rules, which has no vars or views.
+The claims are in site/src/rules, apart from two about the page's question. The longer proofs are in
+site/src/rules/proofs. A claim says nothing about a call that panics, and that none does is only
+tested.
 
-**Fuel loaded always equals fuel burned, delivered, left in depots and still aboard.** That's proved
-of every ledger, including one that's read from a backup. None of the four is ever negative, and
-the burned and delivered totals are the sums of the entries (convoy.stet, logbook.stet).
+**Fuel loaded always equals fuel burned, delivered, left in depots and still aboard.** These are
+proved of every ledger, including one that's read from a backup (convoy.stet, logbook.stet):
 
-**The offer never eats into the projected return reserve.** It's proved that whenever anything is
-offered, what's kept lasts from the station to the base in the projection, without going below the
-floor that's kept for storms. If a reserve is found, offering one more liter would break that. The
-tightest point is the lowest in the projection (reserve.stet, handover.stet, forecast.stet). Working
-out the floor, the margin and each stretch's cost is only tested.
+- The four add up to the load, and none is negative. Burned and delivered are the entries' sums.
+- The ledger is the plan's load with each entry applied in turn. A day moves the convoy, lays a depot
+  and digs one up just as its entry says. A correction changes no other entry.
+- The ledger refuses a day only if it couldn't have happened.
 
-**A depot's fuel counts only once the convoy has reached it.** In the ledger, it's proved that a
-depot changes only on a day that drives over it homeward, and that no day spends fuel from a depot
-that's still farther along the way home. An entry doesn't say when in its day the fuel was burned,
-so that holds to the day. In the projection, it's proved that a depot's fuel is added only at its
-own kilometer, after the drive to it is paid for, and that the way home ends at a depot that's out
-of reach. The offer is never more than what's aboard (convoy.stet, course.stet, reserve.stet,
-handover.stet, forecast.stet).
+**The offer never eats into the projected return reserve.** These are proved (course.stet,
+reserve.stet, handover.stet, forecast.stet, hints.stet):
 
-**Only tested:** the learning, the dates, the suggested depots and turning point, that a possible
-day is accepted, that a reserve is found where there is one, that the projection misses no depot,
-saving, and all that the page shows. Opening without a network was only tried by hand, in Chromium.
+- The way out starts with tonight's fuel, and pays for every kilometer to the station. The offer is
+  all that's then left above the reserve, and is nothing while the convoy heads home.
+- The reserve is the least that pays for the rest of the stay and every kilometer home, without going
+  below the plan's storm days. It has the plan's margin, whichever way the convoy is heading. It's
+  missing only if no load within the limits would do.
+- Nothing is offered while there's a warning. Until the convoy is home, and if there's a reserve,
+  there's a warning just when the convoy is short of it. The tightest point is the lowest one.
+- Handing over up to "You can spare" leaves the reserve whole, whatever else the entry says, and one
+  liter more doesn't. Leaving a suggested depot never brings a warning.
+
+These take the learned rates and the price of one stretch as given, and would hold if those were
+wrong. Both are only tested.
+
+It's also proved that the page calls `store.write_entry` only after checking the handover, and that
+if the last day's takes from the reserve, the check passes only on a yes (app.stet,
+entry_form.stet). That rests on Stet's experimental model of a page. That the check is given the
+right log, and lets a sound entry through, is only tested. A change of plan, a backup, Undo and Redo
+aren't questioned, and get only the warning.
+
+**A depot's fuel counts only once the convoy has reached it.** These are proved (convoy.stet,
+course.stet, handover.stet, forecast.stet):
+
+- A depot changes only on a day that drives over it homeward, and gives its fuel once. No day spends
+  fuel from a depot that's farther along. An entry doesn't say when in its day the fuel was burned,
+  so that holds to the day.
+- The projection adds each waiting depot once, at its own kilometer on the way home, after the drive
+  to it is paid for. It passes none by, and ends at one that's out of reach.
+- No point of the way home has more than tonight's fuel, less the offer, plus the depots that it has
+  passed. The offer is never more than what's aboard.
+
+**Only tested:**
+
+- The learning, each stretch's fuel and time, the "If all goes well" line and the advised turning
+  point. model.tests compares them with a plain forecast on every evening of made-up traverses, to
+  within 2 L and half a minute a stretch. That follows this file, so it can't tell whether the
+  model suits real snow.
+- The dates, the size of a suggested depot, and that "You can spare" can always be logged.
+- Saving, two tabs on one log, and all that the page shows.
+
+Opening without a network was only tried by hand, in Chromium.
 
 ## How it learns and projects
 
@@ -72,6 +104,8 @@ saving, and all that the page shows. Opening without a network was only tried by
 - Storm days and halts each have their own mean burn, and a halt's is the camp's. They're expected
   as often as they've happened away from the station, starting from one storm in ten drives.
 - The snow ahead is as it was last logged there, or else as planned.
+- A stretch is up to a day's drive on one surface, and is hauled at the weight that it starts with.
+  Its rate is rounded to a millionth of that weight, and its burn to whole liters.
 - Pace doesn't allow for weight, so the date home is likely to be late. The way out has no margin.
 
 ## Other rules that you may notice
