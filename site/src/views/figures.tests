@@ -36,6 +36,14 @@ test "a depot that can't be reached is the tightest point, however full it is" {
     == ["The fuel runs out on the way home, by km 200. To keep the reserve, turn back by km 200."]
 }
 
+test "a small depot that's out of reach doesn't hide the shortfall beyond it" {
+  tab = open_log([out(250, 12_600, depot: 100), out(50, 2000), halt(100, 33_700)])
+
+  // The last 1,500 L is 40 L short of the depot, which is still 250 km from home.
+  expect words_in(tab, "#warning") == "The fuel runs out on the way home, by km 250."
+  expect words_in(tab, "#tightest").contains("L short On reaching Coast")
+}
+
 test "a convoy that's past its last safe camp isn't told that turning back will do" {
   // Of 40,055 L at km 200, a leak takes all but 55.
   tab = open_log([out(100, 5100), out(100, 44_845)])
