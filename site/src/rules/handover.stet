@@ -56,6 +56,12 @@ pub fn Handover.new(
 
   claim can_deliver or result.offer == 0
 
+  // The fuel gets as low as the tightest point says, and no lower anywhere on the whole course.
+  claim every level: Int {
+    is_enough(course, 0, dry_weight, level, available - result.offer)
+      == (level <= result.tightest().on_arrival)
+  }
+
   needed = least_needed(course, dry_weight, floor)
   offer = if can_deliver and needed is some(kept) and available > kept {
     available - kept
