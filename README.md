@@ -60,7 +60,8 @@ reserve.stet, handover.stet, forecast.stet, hints.stet):
   below the plan's storm days. It has the plan's margin, whichever way the convoy is heading. It's
   missing only if no load within the limits would do.
 - Nothing is offered while there's a warning. Until the convoy is home, and if there's a reserve,
-  there's a warning just when the convoy is short of it. The tightest point is the lowest one.
+  there's a warning just when the convoy is short of it.
+- The tightest point has the least fuel of the whole way home, even past a depot that's out of reach.
 - Handing over up to "You can spare" leaves the reserve whole, whatever else the entry says, and one
   liter more doesn't. Leaving a suggested depot never brings a warning.
 

@@ -196,7 +196,7 @@ pub fn Forecast.outlook(self) -> Outlook {
   if @log.convoy.is_home() { return :finished }
   if first_dry(@way_out) is some(km) { return :dry_outbound(km) }
   if first_dry(@handover.way_home) is some(km) { return :dry_homeward(km) }
-  if @handover.tightest().on_arrival < @handover.floor { :thin } else { :sound }
+  if @handover.tightest.on_arrival < @handover.floor { :thin } else { :sound }
 }
 
 fn first_dry(points: [Point]) -> Km? { points.first_where(point => point.on_arrival < 0)?.km }

@@ -38,7 +38,7 @@ test "the suggested depot raises the offer, and a larger one lowers it again" {
   // The last day home starts with 3,683 L, and burns 5.5% of 53,683 and 130 L more.
   expect bare.worth_leaving() == 3083 and right.worth_leaving() == 0
   expect bare.handover.offer < right.handover.offer and large.handover.offer < right.handover.offer
-  expect large.handover.tightest().km == 100
+  expect large.handover.tightest.km == 100
 }
 
 test "a depot that's out of reach doesn't save the convoy" {

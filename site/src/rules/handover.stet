@@ -3,12 +3,16 @@ import ./reserve { Amount, Point, Stretch, are_on_course, follow, is_enough, lea
 
 // `available` is the fuel aboard where the way home begins. `floor` is what has to stay aboard at
 // every point of it, and `reserve` is the least that achieves that.
+//
+// `way_home` ends at a depot that's out of reach. `tightest` lies beyond that if the convoy would
+// fall shorter still, even with the depot's fuel.
 pub type Handover {
   pub readonly available: Int,
   pub readonly floor: Amount,
   pub readonly reserve: Amount?,
   pub readonly offer: Amount,
   pub readonly way_home: List<Point>,
+  pub readonly tightest: Point,
 }
   // The amount offered to the station never eats into the projected return reserve.
   claim @offer == 0 or (@reserve is some(kept) and @available - @offer >= kept)
@@ -23,6 +27,8 @@ pub type Handover {
     point.pickup == 0 or point.on_arrival >= 0 or i == @way_home.size - 1
   }
   claim @way_home.size >= 1
+  claim every point in @way_home { @tightest.on_arrival <= point.on_arrival }
+  claim @way_home.has(@tightest) or @way_home[@way_home.size - 1].on_arrival < 0
 
 pub fn Handover.new(
   course: [Stretch],
@@ -59,7 +65,7 @@ pub fn Handover.new(
   // The fuel gets as low as the tightest point says, and no lower anywhere on the whole course.
   claim every level: Int {
     is_enough(course, 0, dry_weight, level, available - result.offer)
-      == (level <= result.tightest().on_arrival)
+      == (level <= result.tightest.on_arrival)
   }
 
   needed = least_needed(course, dry_weight, floor)
@@ -69,19 +75,13 @@ pub fn Handover.new(
     0
   }
 
-  way_home = until_stranded(follow(course, dry_weight, available - offer))
-  Handover { available, floor, reserve: needed, offer, way_home }
+  points = follow(course, dry_weight, available - offer)
+  tightest = points.min_by(point => point.on_arrival) else panic("the way home has a start")
+  Handover { available, floor, reserve: needed, offer, way_home: until_stranded(points), tightest }
 }
 
 // A depot that's out of reach is kept as the last point, to show how far short the convoy falls.
 fn until_stranded(points: [Point]) -> List<Point> {
   missed = points.find_where(point => point.pickup > 0 and point.on_arrival < 0) else return points
   points[..missed + 1]
-}
-
-pub fn Handover.tightest(self) -> Point {
-  claim @way_home.has(result)
-  claim every point in @way_home { result.on_arrival <= point.on_arrival }
-
-  @way_home.min_by(point => point.on_arrival) else panic("the way home has a start")
 }

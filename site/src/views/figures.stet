@@ -76,7 +76,7 @@ fn tightest(ahead: Forecast) -> Figure {
   }
 
   label = "Tightest point going home"
-  point = ahead.handover.tightest()
+  point = ahead.handover.tightest
   depot = if point.pickup > 0 { "the depot at " } else { "" }
   moment = if point.km == ahead.handover.way_home[0].km {
     "Before leaving "
@@ -86,7 +86,13 @@ fn tightest(ahead: Forecast) -> Figure {
 
   when = "{moment}{place(plan, point.km)}, about {date(plan, ahead.homeward_day(point))}."
   if point.on_arrival < 0 {
-    return Figure { label, value: "{liters(-point.on_arrival)} short", detail: when }
+    detail = if ahead.handover.way_home.has(point) {
+      when
+    } else {
+      "{when} That's even if every depot is reached."
+    }
+
+    return Figure { label, value: "{liters(-point.on_arrival)} short", detail }
   }
 
   Figure {
@@ -106,7 +112,7 @@ pub fn warning(ahead: Forecast) -> Text? {
   (plan, handover) = (ahead.log.plan, ahead.handover)
   trouble = match ahead.outlook() {
     :finished | :sound => return none
-    :thin => "The way home dips {liters(handover.floor - handover.tightest().on_arrival)} into the fuel that's kept for storms."
+    :thin => "The way home dips {liters(handover.floor - handover.tightest.on_arrival)} into the fuel that's kept for storms."
     :dry_homeward(km) => "The fuel runs out on the way home, by {place(plan, km)}."
     :dry_outbound(km) => "The fuel runs out on the way out, by {place(plan, km)}."
   }

@@ -39,9 +39,11 @@ test "a depot that can't be reached is the tightest point, however full it is" {
 test "a small depot that's out of reach doesn't hide the shortfall beyond it" {
   tab = open_log([out(250, 12_600, depot: 100), out(50, 2000), halt(100, 33_700)])
 
-  // The last 1,500 L is 40 L short of the depot, which is still 250 km from home.
+  // The last 1,500 L is 40 L short of the depot, and the 250 km after it burn nearly 28 L each.
   expect words_in(tab, "#warning") == "The fuel runs out on the way home, by km 250."
-  expect words_in(tab, "#tightest").contains("L short On reaching Coast")
+  expect words_in(tab, "#way-home .callout") == "Depot out of reach: -40 L"
+  expect tab.texts(css("#tightest dd"))
+    == ["6,906 L short", "On reaching Coast, about Dec 6. That's even if every depot is reached."]
 }
 
 test "a convoy that's past its last safe camp isn't told that turning back will do" {

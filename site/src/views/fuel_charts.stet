@@ -48,8 +48,16 @@ fn on_arrival(ahead: Forecast) -> Callout? {
 
 fn tightest(ahead: Forecast) -> Callout? {
   if ahead.log.convoy.is_home() { return none }
-  point = ahead.handover.tightest()
-  Callout { km: point.km, liters: point.on_arrival, words: "Tightest" }
+  handover = ahead.handover
+
+  // The line ends at a depot that's out of reach, which may come before the tightest point.
+  (point, words) = if handover.way_home.has(handover.tightest) {
+    (handover.tightest, "Tightest")
+  } else {
+    (try handover.way_home.last(), "Depot out of reach")
+  }
+
+  Callout { km: point.km, liters: point.on_arrival, words }
 }
 
 view FuelChart(plan: Plan, heading: Heading, curves: Curves, callout: Callout?, floor: Int = 0) {
