@@ -6,9 +6,13 @@ import ./rules/fixtures { small_plan }
 import ./rules/logbook { Logbook }
 import ./rules/plan { Plan }
 
+pub fn saved_text(entries: [Entry], plan: Plan = small_plan()) -> Text {
+  "\{\"log\":{json.encode(Logbook.of(plan, entries))}}"
+}
+
 pub fn open_log(entries: [Entry], plan: Plan = small_plan()) -> BrowserTab {
   tab = open_tab("/")
-  tab.store(:unsent, "traverse", "\{\"log\":{json.encode(Logbook.of(plan, entries))}}")
+  tab.store(:unsent, "traverse", saved_text(entries, plan))
   tab.reload()
   tab
 }
