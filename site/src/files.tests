@@ -1,14 +1,9 @@
-import test_tabs { BrowserTab, css, open_tab }
+import test_tabs { css, open_tab }
 import ./rules/entry { Entry, ShortPickup }
 import ./rules/fixtures { back, halt, out }
-import ./testing { books, open_log, words_in }
+import ./testing { books, choose_backup, open_log, words_in }
 
 with test_tabs
-
-fn choose(tab: BrowserTab, bytes: [u8]) {
-  tab.add_file("backup.json", "application/json", bytes)
-  tab.type(css("input[type=file]"), "backup.json")
-}
 
 fn backup_of_one_day() -> List<u8> {
   tab = open_log([out(100, 5100, depot: 3000)])
@@ -19,7 +14,7 @@ fn backup_of_one_day() -> List<u8> {
 test "a backup opens on another device" {
   backup = backup_of_one_day()
   spare = open_tab("/", browser: "spare")
-  choose(spare, backup)
+  choose_backup(spare, backup)
   expect books(spare) == ["5,100 L", "0 L", "3,000 L", "41,900 L"]
 }
 
@@ -27,14 +22,14 @@ test "a real log is replaced only after asking, and never by a bad file" {
   backup = backup_of_one_day()
   tab = open_log([out(50, 2000), out(50, 2000)])
   for bad in [backup.replace("5100,", "51000,"), concat(["not a log"])] {
-    choose(tab, bad)
+    choose_backup(tab, bad)
     expect tab.count(css("dialog")) == 0 and books(tab)[0] == "4,000 L"
   }
 
-  choose(tab, backup)
+  choose_backup(tab, backup)
   tab.click("Cancel")
   expect books(tab)[0] == "4,000 L"
-  choose(tab, backup)
+  choose_backup(tab, backup)
   tab.click("Replace it")
   expect books(tab)[0] == "5,100 L"
 }

@@ -1,6 +1,6 @@
-import test_tabs { css, open_tab }
-import ./rules/fixtures { out, storm }
-import ./testing { books, log_drive, open_log, saved_text }
+import test_tabs { BrowserTab, css, open_tab }
+import ./rules/fixtures { out, small_plan, storm }
+import ./testing { books, choose_backup, log_drive, open_log, saved_text, words_in }
 
 with test_tabs
 
@@ -24,4 +24,69 @@ test "a correction that's open doesn't undo another tab's" {
   first.type(css("dialog [name=km]"), "90")
   first.click("Save")
   expect books(second)[0] == "9,000 L"
+}
+
+// Every way that the page can change the log.
+type Command = log | correct | remove | revise_plan | start_anew | open_backup | undo | redo
+
+// Does all of a command but its last click, on a log of three days, and returns that click's label.
+fn prepare(tab: BrowserTab, command: Command) -> Text {
+  match command {
+    :log => {
+      tab.type("Distance (km)", "10")
+      tab.type("Fuel drawn (L)", "500")
+      "Log day 4"
+    }
+    :correct => {
+      tab.click("Correct day 2")
+      tab.type(css("dialog [name=burned]"), "600")
+      "Save"
+    }
+    :remove => {
+      tab.click("Correct day 3")
+      "Remove this day"
+    }
+    :revise_plan => {
+      tab.click("Plan")
+      tab.type("Name", "Renamed")
+      "Save the plan"
+    }
+    :start_anew => {
+      tab.click("New traverse")
+      "Start the traverse"
+    }
+    :open_backup => {
+      choose_backup(tab, json.encode(Logbook(small_plan())))
+      "Replace it"
+    }
+    :undo => "Undo"
+    :redo => {
+      tab.click("Undo")
+      "Redo"
+    }
+  }
+}
+
+test "no change is saved over a log that this tab hasn't shown" {
+  tab = open_log([out(100, 5000), storm(200)])
+  log_drive(tab, 3, "10", "500")
+  last_click = prepare(tab, each(Command.all))
+
+  newer = saved_text([out(100, 5000), storm(200), out(10, 500), storm(300)])
+  tab.store(:unsent, "traverse", newer, is_heard: false)
+  tab.click(last_click)
+  expect tab.stored(:unsent, "traverse") == newer
+  expect books(tab)[0] == "6,000 L" and tab.has_text(css("body"), "changed in another tab")
+}
+
+test "days that a full device couldn't store are saved with the next that it can" {
+  tab = open_log([])
+  tab.set_storage_full(true)
+  log_drive(tab, 1, "10", "500")
+  log_drive(tab, 2, "10", "500")
+  expect words_in(tab, "[role=alert]").contains("couldn't be saved")
+  tab.set_storage_full(false)
+  log_drive(tab, 3, "10", "500")
+  tab.reload()
+  expect books(tab)[0] == "1,500 L"
 }

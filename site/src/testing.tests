@@ -28,3 +28,8 @@ pub fn log_drive(tab: BrowserTab, day: Int, km: Str, burned: Str) {
   tab.type("Fuel drawn (L)", burned)
   tab.click("Log day {day}")
 }
+
+pub fn choose_backup(tab: BrowserTab, bytes: [u8]) {
+  tab.add_file("backup.json", "application/json", bytes)
+  tab.type(css("input[type=file]"), "backup.json")
+}
