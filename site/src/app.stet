@@ -21,7 +21,7 @@ import ./views/toolbar { Toolbar }
 const config = site.Config { offline: site.Offline { files: ["icon.svg"] } }
 
 // No part of the page logs an entry without the check on its handover.
-claim before store.write_entry(day, entry) { confirm_handover(_, day, entry) returned true }
+claim before store.write_entry(log, day, entry) { confirm_handover(log, day, entry) returned true }
 
 view Page() {
   var planning: Purpose? = none

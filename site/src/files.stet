@@ -20,8 +20,7 @@ pub action open_backup(file: File) {
     else return toasts.show("That file isn't a valid backup, so nothing has changed.", kind: :error)
 
   if store.has_own_entries and not await confirm_replacing(opened) { return }
-  store.replace_log(opened)
-  toasts.show("Opened {opened.plan.name}.", kind: :success)
+  if store.replace_log(opened) { toasts.show("Opened {opened.plan.name}.", kind: :success) }
 }
 
 fn confirm_replacing(opened: Logbook) -> Bool {

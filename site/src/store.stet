@@ -4,6 +4,7 @@ import locale
 import storage
 import time
 import extra/undo
+import widgets/toasts
 import ./rules/entry { Entry }
 import ./rules/forecast { Forecast }
 import ./rules/logbook { Logbook }
@@ -46,27 +47,42 @@ pub fn look_back(day: Int) {
 
 pub fn show_tonight() { @rewound_to = none }
 
-pub fn write_entry(day: Int, entry: Entry) { revise(@log.with_entry(day, entry)) }
-pub fn remove_last_day() { revise(@log.through(@log.days.size - 1)) }
-pub fn change_plan(plan: Plan) { revise(Logbook.of(plan, @log.entries())) }
-pub fn start_traverse(plan: Plan) { replace_log(Logbook(plan)) }
-pub fn replace_log(other: Logbook) { save(Saved { log: other }) }
+// Each of these returns false, and tells the leader, if another tab has changed the log first.
+// `seen` is the log that the entry was checked against.
+pub fn write_entry(seen: Logbook, day: Int, entry: Entry) -> Bool {
+  check_unchanged(seen) and revise(seen.with_entry(day, entry))
+}
 
-fn revise(revised: Logbook) { save(Saved { ..@slot.value, log: revised }) }
+pub fn remove_last_day() -> Bool { revise(@log.through(@log.days.size - 1)) }
+pub fn change_plan(plan: Plan) -> Bool { revise(Logbook.of(plan, @log.entries())) }
+pub fn start_traverse(plan: Plan) -> Bool { replace_log(Logbook(plan)) }
+pub fn replace_log(other: Logbook) -> Bool { save(Saved { log: other }) }
 
-fn save(next: Saved) {
-  if next == @slot.value { return }
+fn revise(revised: Logbook) -> Bool { save(Saved { ..@slot.value, log: revised }) }
+
+fn save(next: Saved) -> Bool {
+  if not check_unchanged(copy @log) { return false }
+  if next == @slot.value { return true }
   @history.record(@slot.value)
   @slot.set(next)
   show_tonight()
+  true
 }
 
 pub fn undo_change() {
   var saved = copy @slot.value
-  if @history.undo(edit saved) { @slot.set(saved) }
+  if check_unchanged(saved.log) and @history.undo(edit saved) { @slot.set(saved) }
 }
 
 pub fn redo_change() {
   var saved = copy @slot.value
-  if @history.redo(edit saved) { @slot.set(saved) }
+  if check_unchanged(saved.log) and @history.redo(edit saved) { @slot.set(saved) }
+}
+
+// A tab that has been frozen may not have heard of another's saves, so this looks for itself.
+fn check_unchanged(seen: Logbook) -> Bool {
+  @slot.read_again()
+  if @log == seen { return true }
+  toasts.show("The log was changed in another tab, so this wasn't saved.", kind: :error)
+  false
 }

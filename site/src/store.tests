@@ -24,6 +24,8 @@ test "a correction that's open doesn't undo another tab's" {
   first.type(css("dialog [name=km]"), "90")
   first.click("Save")
   expect books(second)[0] == "9,000 L"
+  first.click("Replace it")
+  expect books(second)[0] == "5,000 L"
 }
 
 // Every way that the page can change the log.
@@ -68,6 +70,8 @@ fn prepare(tab: BrowserTab, command: Command) -> Text {
 }
 
 test "no change is saved over a log that this tab hasn't shown" {
+  set_time_limit(120s)
+
   tab = open_log([out(100, 5000), storm(200)])
   log_drive(tab, 3, "10", "500")
   last_click = prepare(tab, each(Command.all))

@@ -1,6 +1,5 @@
 // The form for one day's entry, whether it's new or being corrected.
 import widgets/dialog
-import widgets/toasts
 import ../rules/entry { Activity, Drive, Entry, ShortPickup }
 import ../rules/hints
 import ../rules/logbook { Logbook }
@@ -19,6 +18,7 @@ pub view EntryForm(log: Logbook, day: Int, children: view(), on.saved) {
   live before = log.through(day - 1)
   live written = log.days.get(day - 1)?.entry
 
+  var opened_with = copy @written
   var kind = @written.map(entry => kind_of(entry.activity)) else likely_kind(@before.convoy)
   var km: DailyKm? = @written?.drive()?.km
   var chosen_surface = @written?.drive()?.surface
@@ -70,14 +70,12 @@ pub view EntryForm(log: Logbook, day: Int, children: view(), on.saved) {
 
     filled = @entry else return
     seen = copy store.log
+    if @written != @opened_with and not await confirm_overwriting(day) { return }
     if not await confirm_handover(seen, day, filled) { return }
-    if store.log != seen {
-      return toasts.show("The log was changed in another tab, so this wasn't saved.", kind: :error)
-    }
 
     // The preview is already saying why.
-    store.write_entry(day, filled) catch _ { return Window.focus("preview-{day}") }
-    await on.saved()
+    is_saved = store.write_entry(seen, day, filled) catch _ { return Window.focus("preview-{day}") }
+    if is_saved { await on.saved() }
   }
 
   <form autocomplete="off" on.submit={save()}>
@@ -150,6 +148,15 @@ view Suggestion(button: Str, children: view(), on.accept) {
   <small class="suggestion">
     children() " " <button type="button" class="link" on.click={on.accept()}>{button}</button>
   </small>
+}
+
+fn confirm_overwriting(day: Int) -> Bool {
+  await dialog.confirm(
+    "Replace the other tab's correction?",
+    detail: "Day {day} has been changed in another tab since you opened it here.",
+    accept: "Replace it",
+    is_destructive: true,
+  )
 }
 
 // The log has to take what really happened, so handing over too much is questioned and not refused.

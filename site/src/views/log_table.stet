@@ -128,10 +128,7 @@ view Correction(day: Int, on.close) {
         <button
           type="button"
           class="ghost danger"
-          on.click={
-            store.remove_last_day()
-            finish("Removed day {day}.")
-          }
+          on.click={if store.remove_last_day() { finish("Removed day {day}.") }}
         >
           "Remove this day"
         </button>

@@ -22,7 +22,7 @@ pub view PlanForm(purpose: Purpose, on.close) {
   // Taking an Edit makes the form ask first if another tab has changed the plan meanwhile.
   fn save(edited: calls.Edit<Plan>) {
     plan = form_state.typed(edited)
-    match purpose {
+    is_saved = match purpose {
       :new_traverse => store.start_traverse(plan)
       :revision => store.change_plan(plan) catch conflict {
         @problem = explain(conflict)
@@ -30,7 +30,7 @@ pub view PlanForm(purpose: Purpose, on.close) {
       }
     }
 
-    on.close()
+    if is_saved { on.close() }
   }
 
   <dialog.AlertDialog class="plan" aria-label="Plan" on.close={on.close()}>
