@@ -25,6 +25,16 @@ test "there's a warning before a real log is replaced" {
   expect books(tab)[0] == "5,000 L"
 }
 
+test "a sample that the leader has made their own gets that warning too" {
+  tab = open_tab("/")
+  tab.click("Plan")
+  tab.type("Name", "Dome C resupply")
+  tab.click("Save the plan")
+  log_drive(tab, 16, "50", "5000")
+  tab.click("New traverse")
+  expect words_in(tab, "dialog").contains("This replaces the current log.")
+}
+
 test "legs can be added and removed, and the log is kept" {
   tab = open_log([out(100, 5000)])
   tab.click("Plan")
