@@ -31,13 +31,13 @@ test "a correction that's open doesn't undo another tab's" {
 // Every way that the page can change the log.
 type Command = log | correct | remove | revise_plan | start_anew | open_backup | undo | redo
 
-// Does all of a command but its last click, on a log of three days, and returns that click's label.
-fn prepare(tab: BrowserTab, command: Command) -> Text {
+// Does all of a command but its last click, and returns that click's label.
+fn prepare(tab: BrowserTab, command: Command, last_day: Int) -> Text {
   match command {
     :log => {
       tab.type("Distance (km)", "10")
       tab.type("Fuel drawn (L)", "500")
-      "Log day 4"
+      "Log day {last_day + 1}"
     }
     :correct => {
       tab.click("Correct day 2")
@@ -45,7 +45,7 @@ fn prepare(tab: BrowserTab, command: Command) -> Text {
       "Save"
     }
     :remove => {
-      tab.click("Correct day 3")
+      tab.click("Correct day {last_day}")
       "Remove this day"
     }
     :revise_plan => {
@@ -74,13 +74,28 @@ test "no change is saved over a log that this tab hasn't shown" {
 
   tab = open_log([out(100, 5000), storm(200)])
   log_drive(tab, 3, "10", "500")
-  last_click = prepare(tab, each(Command.all))
+  last_click = prepare(tab, each(Command.all), last_day: 3)
 
   newer = saved_text([out(100, 5000), storm(200), out(10, 500), storm(300)])
   tab.store(:unsent, "traverse", newer, is_heard: false)
   tab.click(last_click)
   expect tab.stored(:unsent, "traverse") == newer
   expect books(tab)[0] == "6,000 L" and tab.has_text(css("body"), "changed in another tab")
+}
+
+test "after any change to the sample, neither a backup nor a new traverse replaces it unawares" {
+  set_time_limit(120s)
+
+  tab = open_tab("/")
+  command = each(Command.all.filter(it => it is not :open_backup | :undo | :redo))
+  tab.click(prepare(tab, command, last_day: 15))
+  tab.reload()
+
+  choose_backup(tab, json.encode(Logbook(small_plan())))
+  expect tab.is_visible("Replace the current log?")
+  tab.click("Cancel")
+  tab.click("New traverse")
+  expect words_in(tab, "dialog").contains("This replaces the current log.")
 }
 
 test "days that a full device couldn't store are saved with the next that it can" {
