@@ -19,7 +19,7 @@ pub action open_backup(file: File) {
   opened = json.try_decode<Logbook>(text)
     else return toasts.show("That file isn't a valid backup, so nothing has changed.", kind: :error)
 
-  if store.has_own_entries and not await confirm_replacing(opened) { return }
+  if store.has_own_work and not await confirm_replacing(opened) { return }
   if store.replace_log(opened) { toasts.show("Opened {opened.plan.name}.", kind: :success) }
 }
 

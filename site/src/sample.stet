@@ -62,3 +62,7 @@ pub fn sample_log(today: time.Date) -> Logbook {
   departure = today.plus_days(-entries.size) else panic("the calendar goes back that far")
   Logbook.of(sample_plan(departure), entries) catch _ { panic("the sample keeps the rules") }
 }
+
+pub fn is_untouched_sample(log: Logbook) -> Bool {
+  log.plan == sample_plan(log.plan.departure) and log.entries() == entries
+}

@@ -9,7 +9,7 @@ import ./rules/entry { Entry }
 import ./rules/forecast { Forecast }
 import ./rules/logbook { Logbook }
 import ./rules/plan { Plan }
-import ./sample { sample_log }
+import ./sample { is_untouched_sample, sample_log }
 
 data Saved { log: Logbook, is_sample: Bool = false }
 Saved is Json
@@ -35,7 +35,7 @@ pub live shown = if @is_looking_back { Forecast.of(@log.through(@shown_day)) } e
 
 pub live is_unreadable = @slot.is_unreadable
 pub live is_sample = @slot.value.is_sample
-pub live has_own_entries = not @is_sample and not @log.days.is_empty()
+pub live has_own_work = not is_untouched_sample(@log)
 pub live can_undo = @history.can_undo()
 pub live can_redo = @history.can_redo()
 

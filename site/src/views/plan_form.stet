@@ -38,7 +38,7 @@ pub view PlanForm(purpose: Purpose, on.close) {
       if purpose == :revision { "The plan" } else { "A new traverse" }
     </h2>
     <form edits={edit @draft} key={purpose} autocomplete="off" on.submit={save(form)}>
-      if purpose == :new_traverse and store.has_own_entries {
+      if purpose == :new_traverse and store.has_own_work {
         <p class="alert warning">
           "This replaces the current log. To keep that, save a backup first."
         </p>
