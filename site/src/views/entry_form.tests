@@ -191,3 +191,11 @@ test "a handover that's waiting for an answer doesn't overwrite another tab's da
   first.click("Log it anyway")
   expect books(second) == ["15,220 L", "0 L", "0 L", "34,780 L"]
 }
+
+test "tonight's typing outlasts an Undo of the day before" {
+  tab = open_log([])
+  log_drive(tab, 1, "100", "5000")
+  tab.type("Note", "Crevasse flagged at km 140")
+  tab.click("Undo")
+  expect tab.value("Note") == "Crevasse flagged at km 140"
+}

@@ -81,3 +81,11 @@ test "a plan that's open doesn't undo another tab's change" {
   first.click("Save the plan")
   expect words_in(second, "h1, #balance h2") == "Renamed | 60,000 L loaded"
 }
+
+test "Escape doesn't throw away a plan that's being typed" {
+  tab = open_log([])
+  tab.click("Plan")
+  tab.type("Name", "Dome C resupply")
+  tab.press("escape")
+  expect tab.is_visible("Save the plan")
+}
