@@ -47,7 +47,7 @@ pub view PlanForm(purpose: Purpose, on.close) {
         <label>"Name" <input value={edit @draft.name}/></label>
         <label>"Base" <input value={edit @draft.base}/></label>
         <label>"Departure" <input type="date" value={edit @draft.departure}/></label>
-        <label>"Fuel loaded (L)" <input inputmode="numeric" value={edit @draft.loaded}/></label>
+        <label>"Fuel loaded (L)" <input inputmode="numeric" name="loaded" value={edit @draft.loaded}/></label>
         <label>
           "Weight without fuel (t)" <input inputmode="numeric" value={edit @draft.dry_tonnes}/>
         </label>

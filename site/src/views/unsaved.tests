@@ -1,0 +1,90 @@
+import test_tabs { BrowserTab, css, open_tab }
+import ../rules/fixtures { out }
+import ../testing { log_drive, open_log }
+
+with test_tabs
+
+// `opener` is the button that opens the form's dialog, and `refused` is a number that it won't
+// save.
+table Form | opener: Str?    | field: Str               | refused: Str | submit: Str {
+  tonight  | none            | "#tonight [name=burned]" | "99000"      | "Log day 3"
+  day      | "Correct day 1" | "dialog [name=burned]"   | "99000"      | "Save"
+  plan     | "Plan"          | "dialog [name=loaded]"   | "1"          | "Save the plan"
+  traverse | "New traverse"  | "dialog [name=loaded]"   | "0"          | "Start the traverse"
+}
+
+fn open_form(form: Form) -> BrowserTab {
+  tab = open_log([out(100, 5000, depot: 3000)])
+  log_drive(tab, 2, "200", "9000")
+  if form.opener is some(button) { tab.click(button) }
+  tab
+}
+
+fn with_typing(form: Form, was_refused: Bool = false) -> BrowserTab {
+  tab = open_form(form)
+  tab.type(css(form.field), form.refused)
+  if was_refused { tab.click(form.submit) }
+  tab
+}
+
+test "the browser asks before it leaves any form that has unsaved typing" {
+  tab = with_typing(each(Form.all), was_refused: each(false, true))
+  tab.reload()
+  expect tab.browser_messages() == ["Leave site?"]
+}
+
+test "Escape asks before it closes any dialog that has unsaved typing" {
+  form = each(Form.all.filter(it => it.opener is not none))
+  tab = with_typing(form, was_refused: each(false, true))
+  tab.press("escape")
+  tab.click("Keep editing")
+  expect tab.value(css(form.field)) == form.refused
+  tab.press("escape")
+  tab.click("Discard")
+  expect tab.count(css("dialog")) == 0
+}
+
+test "nothing is asked if there's nothing to lose" {
+  tab = open_form(each(Form.all))
+  tab.press("escape")
+  expect tab.count(css("dialog")) == 0
+  tab.reload()
+  expect tab.browser_messages().is_empty()
+}
+
+type Interruption = undo | removal | other_tab
+
+test "tonight's typing outlasts any change to the days before it" {
+  tab = with_typing(:tonight)
+  match each(Interruption.all) {
+    :undo => tab.click("Undo")
+    :removal => {
+      tab.click("Correct day 2")
+      tab.click("Remove this day")
+    }
+    :other_tab => {
+      other = open_tab("/")
+      other.type("Fuel drawn (L)", "100")
+      other.type("Left in a depot (L)", "500")
+      other.click("Log day 3")
+    }
+  }
+
+  expect not tab.is_visible("Log day 3") and tab.value("Fuel drawn (L)") == Form.tonight.refused
+}
+
+test "what the leader hasn't chosen follows a change to the days before it" {
+  tab = open_log([out(200, 10_000), out(50, 2500)])
+  tab.click("Correct day 2")
+  tab.click(css("dialog label", text: "Drove back"))
+  tab.click("Save")
+  expect tab.is_checked("Drove back")
+}
+
+test "a long note is kept whole" {
+  tab = open_log([])
+  note = "Crevasse flagged, ".repeat(20) + "so keep to the east."
+  tab.paste("Note", note)
+  log_drive(tab, 1, "100", "5000")
+  expect tab.has_text(css("#logbook"), note)
+}
