@@ -8,6 +8,8 @@ import ./rules/logbook { Day, Logbook }
 import ./store
 import ./words { days, describe }
 
+var opening: Logbook? = none
+
 pub fn save_backup() {
   Files.download(File([json.encode(store.log)], "traverse-day-{store.log.days.size}.json"))
 }
@@ -19,8 +21,20 @@ pub action open_backup(file: File) {
   opened = json.try_decode<Logbook>(text)
     else return toasts.show("That file isn't a valid backup, so nothing has changed.", kind: :error)
 
-  if store.has_own_work and not await confirm_replacing(opened) { return }
-  if store.replace_log(opened) { toasts.show("Opened {opened.plan.name}.", kind: :success) }
+  @opening = opened
+}
+
+// On a page that uses the router, Stet withdraws a question that the file button's handler asks.
+task finish_opening {
+  restart on @opening
+
+  opened = copy @opening else return
+  is_agreed = not store.has_own_work or await confirm_replacing(opened)
+  if is_agreed and store.replace_log(opened) {
+    toasts.show("Opened {opened.plan.name}.", kind: :success)
+  }
+
+  @opening = none
 }
 
 fn confirm_replacing(opened: Logbook) -> Bool {

@@ -1,8 +1,10 @@
 // The form for one day's entry, whether it's new or being corrected.
 import widgets/dialog
+import ../rules/convoy { Depot }
 import ../rules/entry { Activity, Drive, Entry, ShortPickup }
 import ../rules/hints
 import ../rules/logbook { Logbook }
+import ../rules/plan { Plan }
 import ../rules/units { DailyKm, Liters }
 import ../store
 import ../words { liters, place }
@@ -14,24 +16,21 @@ fn blank_if_zero(amount: Liters?) -> Liters? {
 }
 
 // `children` are the form's buttons.
-pub view EntryForm(log: Logbook, day: Int, children: view(), on.saved) {
+pub view EntryForm(log: Logbook, day: Int, children: view(), on.saved, ...form) {
   live before = log.through(day - 1)
   live written = log.days.get(day - 1)?.entry
 
   var opened_with = copy @written
-  var kind = @written.map(entry => kind_of(entry.activity)) else likely_kind(@before.convoy)
+  var chosen_kind = @written.map(entry => kind_of(entry.activity))
   var km: DailyKm? = @written?.drive()?.km
   var chosen_surface = @written?.drive()?.surface
   var burned: Liters? = @written?.burned
   var left_in_depot = blank_if_zero(@written?.left_in_depot)
   var delivered = blank_if_zero(@written?.delivered)
+  var short_pickups: List<ShortPickup> = @written?.short_pickups else []
   var note: Text = @written?.note else ""
 
-  // This is indexed by the day on which a depot was laid. A blank means that all of it was found.
-  var recovered: List<Liters?> = List.filled_by(day, laid_on => {
-    (try @written).short_pickups.first_where(pickup => pickup.laid_on == laid_on)?.recovered
-  })
-
+  live kind = @chosen_kind else likely_kind(@before.convoy)
   live surface = @chosen_surface else hints.surface_ahead(@before, @kind.heading else :outbound)
   live activity: Activity? = match @kind.heading {
     some(heading) => @km.map(km => Activity.drive(Drive { km, surface: @surface, heading }))
@@ -40,7 +39,7 @@ pub view EntryForm(log: Logbook, day: Int, children: view(), on.saved) {
 
   // An amount that's been typed stays in sight, so that it's never dropped without a word.
   live reached = @before.convoy.depots.filter(depot => {
-    is_typed = @recovered[depot.laid_on] is not none
+    is_typed = recovered_from(depot) is not none
     is_typed or (@activity is some(activity) and @before.convoy.reaches(depot, activity))
   })
 
@@ -51,6 +50,16 @@ pub view EntryForm(log: Logbook, day: Int, children: view(), on.saved) {
   // Advice for an earlier day would ignore what's been done since.
   live gives_advice = day >= log.days.size
 
+  // This is none if all of it was found.
+  fn recovered_from(depot: Depot) -> Liters? {
+    @short_pickups.first_where(pickup => pickup.laid_on == depot.laid_on)?.recovered
+  }
+
+  fn set_recovered(laid_on: Int, amount: Liters?) {
+    @short_pickups.retain(pickup => pickup.laid_on != laid_on)
+    if amount is some(recovered) { @short_pickups.push(ShortPickup { laid_on, recovered }) }
+  }
+
   fn read_entry() -> Entry? {
     Entry {
       activity: try @activity,
@@ -59,7 +68,7 @@ pub view EntryForm(log: Logbook, day: Int, children: view(), on.saved) {
       delivered: @delivered else 0,
       short_pickups: @reached.filter_map(depot => ShortPickup {
         laid_on: depot.laid_on,
-        recovered: try @recovered[depot.laid_on],
+        recovered: try recovered_from(depot),
       }),
       note: @note.trim(),
     }
@@ -78,8 +87,8 @@ pub view EntryForm(log: Logbook, day: Int, children: view(), on.saved) {
     if is_saved { await on.saved() }
   }
 
-  <form autocomplete="off" on.submit={save()}>
-    <KindChoice chosen={@kind} on.choose={@kind = value}/>
+  <form autocomplete="off" on.submit={save()} ...>
+    <KindChoice chosen={@kind} on.choose={@chosen_kind = value}/>
     if @kind.heading is not none {
       <SurfaceChoice chosen={@surface} on.choose={@chosen_surface = value}/>
     }
@@ -101,14 +110,12 @@ pub view EntryForm(log: Logbook, day: Int, children: view(), on.saved) {
       </small>
     </div>
     for depot in @reached key depot.laid_on {
-      <label>
-        "Recovered from day {depot.laid_on}'s depot (L)"
-        <input
-          inputmode="numeric"
-          placeholder="All {liters(depot.left)} at {place(log.plan, depot.km)}"
-          value={edit @recovered[depot.laid_on]}
-        />
-      </label>
+      <RecoveredField
+        plan={log.plan}
+        depot={depot}
+        at_first={recovered_from(depot)}
+        on.type={set_recovered(depot.laid_on, value)}
+      />
     }
     if @shows_handover {
       <div class="amounts">
@@ -138,10 +145,24 @@ pub view EntryForm(log: Logbook, day: Int, children: view(), on.saved) {
         </Suggestion>
       }
     </div>
-    <label>"Note" <input maxlength="200" value={edit @note}/></label>
+    <label>"Note" <input value={edit @note}/></label>
     <Preview log={log} day={day} entry={@entry}/>
     <footer>children()</footer>
   </form>
+}
+
+view RecoveredField(plan: Plan, depot: Depot, at_first: Liters?, on.type: Liters?) {
+  var amount = at_first
+
+  <label>
+    "Recovered from day {depot.laid_on}'s depot (L)"
+    <input
+      inputmode="numeric"
+      placeholder="All {liters(depot.left)} at {place(plan, depot.km)}"
+      value={edit @amount}
+      on.input={on.type(@amount)}
+    />
+  </label>
 }
 
 view Suggestion(button: Str, children: view(), on.accept) {

@@ -2,13 +2,13 @@
 import fields
 import icons { Icon }
 import extra/data_table
-import widgets/dialog
 import widgets/toasts
 import ../rules/entry { Surface }
 import ../rules/logbook { Day, Logbook }
 import ../store
 import ../words { date, describe }
 import ./entry_form { EntryForm }
+import ./unsaved { FormDialog }
 
 // `depot` is what was left, less what was picked up.
 data Row {
@@ -121,9 +121,9 @@ view Correction(day: Int, on.close) {
     on.close()
   }
 
-  <dialog.AlertDialog aria-label="Correction" on.close={on.close()}>
+  <FormDialog form="correction" aria-label="Correction" on.close={on.close()}>
     <h2>"Day {day}, {date(store.log.plan, day)}"</h2>
-    <EntryForm log={store.log} day={day} on.saved={finish("Corrected day {day}.")}>
+    <EntryForm id="correction" log={store.log} day={day} on.saved={finish("Corrected day {day}.")}>
       if day == store.log.days.size {
         <button
           type="button"
@@ -136,5 +136,5 @@ view Correction(day: Int, on.close) {
       <button type="button" on.click={on.close()}>"Cancel"</button>
       <button class="primary">"Save"</button>
     </EntryForm>
-  </dialog.AlertDialog>
+  </FormDialog>
 }

@@ -3,11 +3,11 @@ import calls
 import editing { Draft }
 import form_state
 import icons { Icon }
-import widgets/dialog
 import ../rules/entry { Surface }
 import ../rules/plan { Guesses, Leg, Plan }
 import ../store
 import ../words { explain, kilometers }
+import ./unsaved { FormDialog }
 
 pub type Purpose = new_traverse | revision
 
@@ -33,11 +33,11 @@ pub view PlanForm(purpose: Purpose, on.close) {
     if is_saved { on.close() }
   }
 
-  <dialog.AlertDialog class="plan" aria-label="Plan" on.close={on.close()}>
+  <FormDialog form="plan" class="plan" aria-label="Plan" on.close={on.close()}>
     <h2>
       if purpose == :revision { "The plan" } else { "A new traverse" }
     </h2>
-    <form edits={edit @draft} key={purpose} autocomplete="off" on.submit={save(form)}>
+    <form id="plan" edits={edit @draft} key={purpose} autocomplete="off" on.submit={save(form)}>
       if purpose == :new_traverse and store.has_own_work {
         <p class="alert warning">
           "This replaces the current log. To keep that, save a backup first."
@@ -47,7 +47,9 @@ pub view PlanForm(purpose: Purpose, on.close) {
         <label>"Name" <input value={edit @draft.name}/></label>
         <label>"Base" <input value={edit @draft.base}/></label>
         <label>"Departure" <input type="date" value={edit @draft.departure}/></label>
-        <label>"Fuel loaded (L)" <input inputmode="numeric" name="loaded" value={edit @draft.loaded}/></label>
+        <label>
+          "Fuel loaded (L)" <input inputmode="numeric" name="loaded" value={edit @draft.loaded}/>
+        </label>
         <label>
           "Weight without fuel (t)" <input inputmode="numeric" value={edit @draft.dry_tonnes}/>
         </label>
@@ -101,7 +103,7 @@ pub view PlanForm(purpose: Purpose, on.close) {
         </button>
       </footer>
     </form>
-  </dialog.AlertDialog>
+  </FormDialog>
 }
 
 view LegFields(number: Int, edit leg: Draft<Leg>, is_only: Bool, on.insert, on.remove) {

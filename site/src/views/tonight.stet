@@ -3,9 +3,18 @@ import widgets/toasts
 import ../store
 import ../words { date }
 import ./entry_form { EntryForm }
+import ./unsaved { AskBeforeLeaving }
 
 pub view Tonight() {
+  // The form starts afresh only once it's saved, so typing outlasts a change to the days before it.
+  var times_saved = 0
+
   live day = store.log.days.size + 1
+
+  fn finish() {
+    toasts.show("Logged day {store.log.days.size}.", kind: :success)
+    @times_saved += 1
+  }
 
   <section class="panel" id="tonight" tabindex="-1">
     if store.log.convoy.is_home() {
@@ -16,12 +25,8 @@ pub view Tonight() {
         <h2>"This evening's entry"</h2>
         <p>"Day {@day}, {date(store.log.plan, @day)}"</p>
       </hgroup>
-      <EntryForm
-        key={@day}
-        log={store.log}
-        day={@day}
-        on.saved={toasts.show("Logged day {store.log.days.size}.", kind: :success)}
-      >
+      <AskBeforeLeaving form="entry"/>
+      <EntryForm id="entry" key={@times_saved} log={store.log} day={@day} on.saved={finish()}>
         <button class="primary" style.width="100%">"Log day {@day}"</button>
       </EntryForm>
     }

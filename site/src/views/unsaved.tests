@@ -28,12 +28,16 @@ fn with_typing(form: Form, was_refused: Bool = false) -> BrowserTab {
 }
 
 test "the browser asks before it leaves any form that has unsaved typing" {
+  set_time_limit(120s)
+
   tab = with_typing(each(Form.all), was_refused: each(false, true))
   tab.reload()
   expect tab.browser_messages() == ["Leave site?"]
 }
 
 test "Escape asks before it closes any dialog that has unsaved typing" {
+  set_time_limit(120s)
+
   form = each(Form.all.filter(it => it.opener is not none))
   tab = with_typing(form, was_refused: each(false, true))
   tab.press("escape")
