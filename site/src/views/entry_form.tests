@@ -162,6 +162,16 @@ test "a depot is counted on the day that it's reached, and as much as is found" 
   expect books(tab) == ["13,150 L", "0 L", "500 L", "36,350 L"]
 }
 
+test "driving to a depot on its own fuel is pointed out" {
+  tab = open_log([out(100, 5100, depot: 20_000), out(200, 7000), halt(100, 17_800)])
+  expect books(tab)[3] == "0 L"
+  tab.click("Drove back")
+  tab.type("Distance (km)", "200")
+  tab.type("Fuel drawn (L)", "5000")
+  expect tab.texts(css("[data-tone=caution]"))
+    == ["At that rate, the fuel ran out before the depot at Ridge. Check the figures."]
+}
+
 test "two tabs write to one log" {
   first = open_log([])
   second = open_tab("/")
