@@ -1,9 +1,10 @@
 // What the leader might want to know while filling in a day's entry.
+import ./convoy { Depot }
 import ./course { ground, rounded }
 import ./entry { Activity, Entry, Heading, Surface }
 import ./forecast { Forecast, handover_against_offer }
 import ./learning { dry_weight, learn }
-import ./logbook { Logbook, last_handover_changes_nothing_else }
+import ./logbook { Day, Logbook, last_handover_changes_nothing_else }
 import ./units { Liters }
 
 // In each of these, `before` is the log up to the previous evening.
@@ -22,6 +23,18 @@ pub fn expected_burn(before: Logbook, activity: Activity) -> Int {
     :storm => rates.storm_liters
     :halt => rates.camp_liters
   })
+}
+
+// The first depot that the day hadn't the fuel to reach, if it burned evenly over its distance.
+pub fn depot_out_of_range(day: Day) -> Depot? {
+  drive = try day.entry.drive()
+  var had: Int = day.morning.aboard
+  for depot in day.depots_reached().sorted_by(depot => -depot.km) {
+    if day.entry.burned * (day.morning.km - depot.km) > had * drive.km { return depot }
+    had += depot.recovered
+  }
+
+  none
 }
 
 pub fn forecast_after(before: Logbook, entry: Entry) -> Forecast? {

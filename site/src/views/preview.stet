@@ -1,8 +1,9 @@
 // Says what an entry would do, before it's logged.
 import ../rules/entry { Entry }
 import ../rules/forecast { Forecast }
-import ../rules/hints { expected_burn }
+import ../rules/hints { depot_out_of_range, expected_burn }
 import ../rules/logbook { Day, Logbook }
+import ../rules/plan { Plan }
 import ../words { explain, kilometers, liters, place }
 import ./figures { warning }
 
@@ -32,6 +33,7 @@ fn remarks(log: Logbook, day: Int, entry: Entry) -> List<Remark> {
   facts = [some(camp), offer_change(Forecast.of(log), ahead)]
   cautions = [
     odd_burn(log.through(day - 1), entry),
+    ran_dry(log.plan, written),
     overshoot(written),
     dropped(written),
     warning(ahead),
@@ -61,6 +63,12 @@ fn odd_burn(before: Logbook, entry: Entry) -> Text? {
   }
 
   none
+}
+
+// This isn't refused, since the fuel may have been drawn after the depot was dug up.
+fn ran_dry(plan: Plan, day: Day) -> Text? {
+  depot = try depot_out_of_range(day)
+  "At that rate, the fuel ran out before the depot at {place(plan, depot.km)}. Check the figures."
 }
 
 fn overshoot(day: Day) -> Text? {
