@@ -28,6 +28,12 @@ test "the logbook lists the days, with the latest first" {
   expect words_in(open_log([]), "#logbook").contains("Nothing is logged yet.")
 }
 
+test "a day that digs up one depot and leaves another shows both" {
+  tab = open_log([out(100, 5100, depot: 3000), Entry { ..back(20, 1000), left_in_depot: 3000 }])
+  expect tab.texts(css("#logbook tbody tr:has(button)"))[0]
+    == "2 Dec 2 Firm snow, homeward 20 1,000 took 3,000, left 3,000 – 40,900"
+}
+
 test "saving a day untouched changes nothing" {
   tab = open_log(trip)
   before = words_in(tab, "#logbook")
