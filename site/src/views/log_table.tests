@@ -34,6 +34,16 @@ test "a day that digs up one depot and leaves another shows both" {
     == "2 Dec 2 Firm snow, homeward 20 1,000 took 3,000, left 3,000 – 40,900"
 }
 
+test "a row has just the amounts that were taken and left" {
+  (took, left) = (each(0, 300, 500), each(0, 300, 500))
+  short = ShortPickup { laid_on: 1, recovered: took }
+  day = Entry { ..back(20, 1000), left_in_depot: left, short_pickups: [short] }
+  row = open_log([out(100, 5100, depot: 500), day]).texts(css("#logbook tbody tr:has(button)"))[0]
+  for (verb, amount) in [("took", took), ("left", left)] {
+    expect if amount > 0 { row.contains("{verb} {amount}") } else { not row.contains(verb) }
+  }
+}
+
 test "saving a day untouched changes nothing" {
   tab = open_log(trip)
   before = words_in(tab, "#logbook")
