@@ -10,13 +10,15 @@ import ../words { date, describe }
 import ./entry_form { EntryForm }
 import ./unsaved { FormDialog }
 
-// `depot` is what was left, less what was picked up.
+// `depot` is what was left, less what was picked up, and is for sorting.
 data Row {
   day: Int,
   activity: Text,
   surface: Surface?,
   km: Int,
   burned: Int,
+  picked_up: Int,
+  left: Int,
   depot: Int,
   delivered: Int,
   aboard: Int,
@@ -33,6 +35,8 @@ fn row_of(day: Day) -> Row {
     surface: drive?.surface,
     km: drive?.km else 0,
     burned: day.entry.burned,
+    picked_up: day.depots_reached().sum(depot => depot.recovered),
+    left: day.entry.left_in_depot,
     depot: day.evening.in_depots() - day.morning.in_depots(),
     delivered: day.entry.delivered,
     aboard: day.evening.aboard,
@@ -79,7 +83,7 @@ pub view LogTable(log: Logbook) {
         "activity" => <Conditions row={row}/>
         "km" => "{count(row.km)}"
         "burned" => "{row.burned.with_commas()}"
-        "depot" => "{depot_change(row.depot)}"
+        "depot" => "{depot_change(row)}"
         "delivered" => "{count(row.delivered)}"
         "aboard" => "{row.aboard.with_commas()}"
         else => <button
@@ -110,9 +114,10 @@ fn count(amount: Int) -> Text {
   if amount == 0 { "–" } else { amount.with_commas() }
 }
 
-fn depot_change(amount: Int) -> Text {
-  if amount == 0 { return "–" }
-  "{if amount > 0 { "left" } else { "took" }} {amount.abs().with_commas()}"
+fn depot_change(row: Row) -> Text {
+  moves = [("took", row.picked_up), ("left", row.left)].filter(((_, amount)) => amount > 0)
+  if moves.is_empty() { return "–" }
+  moves.map(((verb, amount)) => "{verb} {amount.with_commas()}").join(", ")
 }
 
 view Correction(day: Int, on.close) {
