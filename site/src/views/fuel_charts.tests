@@ -39,6 +39,13 @@ test "pointing at a chart reads off the nearest camp" {
   expect words_in(tab, "#way-out .pin") == "Dec 1, Coast: 50,000 L"
 }
 
+test "the arrow keys read off the camps too" {
+  tab = open_log([out(100, 5100, depot: 3083)])
+  tab.press_in(css("#way-home .frame"), "right")
+  tab.press("right")
+  expect words_in(tab, "#way-home .pin") == "Dec 8, km 200: 3,683 L"
+}
+
 test "the way home stops at a depot that's out of reach, and no date home is promised" {
   tab = open_log([out(100, 5100, depot: 36_000)])
   expect line(tab, "way-home", "projected") == "0,2707 100,-322 200,-3202"
