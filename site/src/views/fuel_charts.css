@@ -1,7 +1,7 @@
 .charts { display: grid; grid-template-columns: repeat(auto-fit, minmax(min(20rem, 100%), 1fr)); gap: 1rem }
 
-#way-out .callout { --pin: var(--aboard) }
-#way-home .callout { --pin: var(--destructive) }
+#way-out :global(.callout) { --pin: var(--aboard) }
+#way-home :global(.callout) { --pin: var(--destructive) }
 
 polyline { stroke: var(--aboard) }
 polyline.projected { stroke-dasharray: 5 4 }

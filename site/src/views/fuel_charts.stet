@@ -5,7 +5,7 @@ import ../rules/forecast { Forecast }
 import ../rules/plan { Plan }
 import ../words { date, liters, place }
 import ./curves { Curves, Mark, way_home, way_out }
-import ./plot { Pin, Plot, Scale, svg_points }
+import ./plot { Plot, Reading, Scale, svg_points }
 
 pub view FuelCharts(ahead: Forecast) {
   <div class="charts">
@@ -61,14 +61,9 @@ fn tightest(ahead: Forecast) -> Callout? {
 }
 
 view FuelChart(plan: Plan, heading: Heading, curves: Curves, callout: Callout?, floor: Int = 0) {
-  var pointer: (Int, Int)? = none
-
   live marks = curves.logged + curves.projected
   live levels = (@marks + curves.hopeful).map(mark => mark.liters) + [0, floor]
   live scale = Scale.around(plan.station_km(), @levels.min() else 0, @levels.max() else 0)
-  live nearest = @pointer.map(
-    ((x, y)) => @marks.min_by(mark => ((along(mark.km) - x).abs(), (mark.liters - y).abs()))
-  ) else none
 
   // Both charts read from left to right.
   fn along(km: Int) -> Int {
@@ -77,6 +72,12 @@ view FuelChart(plan: Plan, heading: Heading, curves: Curves, callout: Callout?, 
 
   fn points(line: [Mark]) -> Text { svg_points(line.map(mark => (along(mark.km), mark.liters))) }
 
+  fn reading(km: Int, aboard: Int, words: Str) -> Reading {
+    Reading { x: along(km), y: F64(aboard), label: "{words}: {liters(aboard)}" }
+  }
+
+  readings =
+    @marks.map(it => reading(it.km, it.liters, "{date(plan, it.day)}, {place(plan, it.km)}"))
   (from, to) = if heading == :outbound {
     (plan.base[..], plan.station())
   } else {
@@ -88,7 +89,8 @@ view FuelChart(plan: Plan, heading: Heading, curves: Curves, callout: Callout?, 
     label="Fuel aboard from {from} to {to}"
     from={from}
     to={to}
-    on.point={@pointer = value}
+    readings={readings}
+    callout={callout.map(it => reading(it.km, it.liters, it.words))}
   >
     view lines() {
       <rect class="floor" width={@scale.span} height={floor}/>
@@ -97,18 +99,6 @@ view FuelChart(plan: Plan, heading: Heading, curves: Curves, callout: Callout?, 
       <polygon class="hopeful" points={points(margin_band(curves))}/>
       <polyline class="projected" points={points(curves.projected)}/>
       <polyline class="logged" points={points(curves.logged)}/>
-    }
-    if @nearest is some(mark) {
-      label = "{date(plan, mark.day)}, {place(plan, mark.km)}: {liters(mark.liters)}"
-      <Pin scale={@scale} x={along(mark.km)} y={mark.liters} label={label}/>
-    } else if callout is some(it) {
-      <Pin
-        class="callout"
-        scale={@scale}
-        x={along(it.km)}
-        y={it.liters}
-        label="{it.words}: {liters(it.liters)}"
-      />
     }
   </Plot>
 }

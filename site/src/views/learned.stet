@@ -8,7 +8,7 @@ import ../rules/learning {
   Haul, Rates, dry_weight, full_weight, hauls, liters_per_tonne, planned_rate,
 }
 import ../words { liters }
-import ./plot { Plot, Scale }
+import ./plot { Plot, Reading, Scale }
 
 pub view Learned(ahead: Forecast) {
   <section class="panel" id="learned">
@@ -89,6 +89,11 @@ view Lightening(ahead: Forecast) {
   levels =
     drives.map(haul => haul.liters / haul.km) + rates.surfaces.map(rate => rate.burn * F64(full))
   scale = Scale.around(plan.loaded, 0, rounded((levels.max() else 0.0).ceil()))
+  readings = drives.map(haul => Reading {
+    x: full - rounded(haul.weight),
+    y: haul.liters / haul.km,
+    label: summary(haul),
+  })
 
   <figure>
     <figcaption>"Liters a kilometer as the sleds lighten. Each dot is a day's drive."</figcaption>
@@ -97,6 +102,7 @@ view Lightening(ahead: Forecast) {
       label="Consumption against weight"
       from="Full, {full / liters_per_tonne} t"
       to="Empty, {plan.dry_tonnes} t"
+      readings={readings}
     >
       view lines() {
         for surface in Surface.all {
@@ -105,13 +111,12 @@ view Lightening(ahead: Forecast) {
           <polyline data-surface={surface} class.unseen={rate.days_logged == 0} points={ends}/>
         }
       }
-      for haul in drives key haul.day {
+      for i, haul in drives key haul.day {
         <span
           class="dot"
           data-surface={haul.surface}
-          data-tip={summary(haul)}
-          style.left="{scale.across(full - rounded(haul.weight))}%"
-          style.bottom="{haul.liters / haul.km * 100.0 / F64(scale.high)}%"
+          style.left="{scale.across(readings[i].x)}%"
+          style.bottom="{scale.up(readings[i].y)}%"
         ></span>
       }
     </Plot>

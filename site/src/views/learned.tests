@@ -18,6 +18,7 @@ test "the table, the lines and the dots show what's been learned" {
 
   expect tab.texts(css("#learned dd")) == ["450 L", "100 L a day", "1.7"]
   expect tab.attribute(css("polyline[data-surface=soft]"), "points") == "0,108.33 50000,54.17"
-  expect tab.attribute(css(".dot[data-surface=soft]"), "data-tip") == "Day 2, Soft snow: 120.0 L/km"
   expect tab.attribute(css(".dot[data-surface=soft]"), "style") == "left: 40%; bottom: 80%;"
+  tab.hover(css(".dot[data-surface=soft]"))
+  expect tab.texts(css("#learned .pin")) == ["Day 2, Soft snow: 120.0 L/km"]
 }

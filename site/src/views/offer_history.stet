@@ -2,21 +2,23 @@
 import ../rules/forecast { Forecast }
 import ../rules/logbook { Logbook }
 import ../words { liters }
-import ./plot { Pin, Plot, Scale, svg_points }
+import ./plot { Plot, Reading, Scale, svg_points }
 
 fn evening(day: Int) -> Text {
   if day == 0 { "The plan" } else { "Day {day}" }
 }
 
 pub view OfferHistory(log: Logbook) {
-  var pointed_day: Int? = none
-
   live totals =
     List.filled_by(log.days.size + 1, day => Forecast.of(log.through(day)).for_station())
   live request = log.plan.requested
   live levels = if @request > 0 { @totals + [@request] } else { @totals }
   live scale = Scale.around(log.days.size, @levels.min() else 0, @levels.max() else 0)
-  live shown_day = min(@pointed_day else log.days.size, log.days.size)
+  live readings = List.filled_by(@totals.size, day => Reading {
+    x: day,
+    y: F64(@totals[day]),
+    label: "{evening(day)}: {liters(@totals[day])}",
+  })
 
   <figure id="history">
     <figcaption>
@@ -28,7 +30,8 @@ pub view OfferHistory(log: Logbook) {
       label="The projected delivery on each evening"
       from={evening(0)}
       to={evening(@scale.span)}
-      on.point={@pointed_day = value.map(((day, _)) => day)}
+      readings={@readings}
+      callout={@readings.last()}
     >
       view lines() {
         if @request > 0 {
@@ -39,12 +42,6 @@ pub view OfferHistory(log: Logbook) {
           points={svg_points(List.filled_by(@totals.size, day => (day, @totals[day])))}
         />
       }
-      <Pin
-        scale={@scale}
-        x={@shown_day}
-        y={@totals[@shown_day]}
-        label="{evening(@shown_day)}: {liters(@totals[@shown_day])}"
-      />
     </Plot>
   </figure>
 }

@@ -28,34 +28,58 @@ expect Scale.around(0, 0, 0) == Scale { span: 1, low: 0, high: 1, step: 1 }
 
 // These two give a percentage of the frame.
 pub fn Scale.across(self, x: Int) -> F64 { F64(x * 100) / F64(@span) }
-pub fn Scale.up(self, y: Int) -> F64 { F64((y - @low) * 100) / F64(@high - @low) }
+pub fn Scale.up(self, y: F64) -> F64 { (y - F64(@low)) * 100.0 / F64(@high - @low) }
 
 pub fn svg_points(points: [(Int, Int)]) -> Text { points.map(((x, y)) => "{x},{y}").join(" ") }
 
-// `on.point` gives where the pointer is in the data's units, or none when it leaves.
+// A point of a chart, and what's to be read there.
+pub data Reading { x: Int, y: F64, label: Text }
+
+// The pointer picks the nearest of the `readings`, and the arrow keys step through them. While none
+// is picked, the chart shows its `callout`.
 pub view Plot(
   scale: Scale,
   label: Str,
   from: Str,
   to: Str,
+  readings: [Reading],
+  callout: Reading? = none,
   lines: view(),
   children: view(),
-  on.point: (Int, Int)?,
 ) {
+  var picked: Int? = none
+  live reading = @picked.map(i => readings.get(i)) else none
+
   fn point_at(event: PointerEvent) {
-    x = (event.x / event.width * F64(scale.span)).round().to_int_clamped(0, scale.span)
-    down = event.y / event.height * F64(scale.high - scale.low)
-    on.point((x, scale.high - down.to_int_clamped(0, scale.high - scale.low)))
+    x = event.x / event.width * F64(scale.span)
+    y = F64(scale.high) - event.y / event.height * F64(scale.high - scale.low)
+    nearest = readings.min_by(it => ((F64(it.x) - x).abs(), (it.y - y).abs())) else return
+    @picked = readings.find(nearest)
+  }
+
+  fn step(steps: Int) {
+    if readings.is_empty() { return }
+    @picked = @picked.map(i => (i + steps).clamp(0, readings.size - 1)) else 0
   }
 
   <div class="plot">
-    <div class="frame" on.pointermove={point_at(event)} on.pointerleave={on.point(none)}>
+    <div
+      class="frame"
+      tabindex="0"
+      role="group"
+      aria-label="{label}. The left and right arrow keys read it."
+      on.pointermove={point_at(event)}
+      on.pointerleave={@picked = none}
+      on.keydown.left.prevent={step(-1)}
+      on.keydown.right.prevent={step(1)}
+      on.blur={@picked = none}
+    >
       for i in 0..=(scale.high - scale.low) / scale.step {
         level = scale.low + i * scale.step
         <div
           class="level"
           class.zero={level == 0}
-          style.bottom="{scale.up(level)}%"
+          style.bottom="{scale.up(F64(level))}%"
           aria-hidden="true"
         >
           <span>{level.with_commas()}</span>
@@ -70,14 +94,21 @@ pub view Plot(
         lines()
       </svg>
       children()
+      if @reading is some(it) {
+        <Pin scale={scale} reading={it}/>
+      } else if callout is some(it) {
+        <Pin class="callout" scale={scale} reading={it}/>
+      }
     </div>
     <div class="ends"><span>{from}</span><span>{to}</span></div>
   </div>
 }
 
 // A dot on a chart. Its label is above the frame, where it can't hide a line.
-pub view Pin(scale: Scale, x: Int, y: Int, label: Str, ...div) {
-  <div class="pin" style.left="{scale.across(x)}%" style.bottom="{scale.up(y)}%" ...>
-    <span style.translate="{-scale.across(x)}%">{label}</span>
+view Pin(scale: Scale, reading: Reading, ...div) {
+  across = scale.across(reading.x)
+
+  <div class="pin" style.left="{across}%" style.bottom="{scale.up(reading.y)}%" ...>
+    <span style.translate="{-across}%">{reading.label}</span>
   </div>
 }
