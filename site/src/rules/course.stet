@@ -5,7 +5,7 @@ import ./learning { Rates }
 import ./logbook { Day, Logbook, are_days_alike, differ_only_in_handover }
 import ./plan { Leg }
 import ./reserve { Amount, Stretch, million }
-import ./units { Km }
+import ./units { Km, max_liters }
 
 part proofs/course
 
@@ -159,6 +159,43 @@ fn Trail.drive(self, surface: Surface, km: Int, to_km: Km) -> Stretch {
 fn Trail.stay(self, km: Km, days: Amount) -> Stretch {
   upkeep = @with_margin(F64(days) * @rates.camp_liters)
   Stretch { to_km: km, minutes: days * minutes_per_day, share: 0, upkeep }
+}
+
+// Whether a burn is the margin more than the expected one, give or take the rounding of each.
+spec fn has_margin(burn: Int, expected: Int, percent: Int) -> Bool {
+  (burn * 100 - expected * (100 + percent)).abs() <= 200
+}
+
+// The margin is on all that's burned: by hauling, by the camp on the trail, and by the stay.
+pub proof fn the_margin_is_on_every_burn(
+  trail: Trail,
+  surface: Surface,
+  km: Km,
+  to_km: Km,
+  days: Amount,
+) {
+  require 0 <= trail.margin_percent <= 100
+
+  spec percent = trail.margin_percent
+  spec bare = Trail { ..trail, margin_percent: 0 }
+
+  claim if trail.drive(surface, km, to_km) returns priced
+      and bare.drive(surface, km, to_km) returns expected {
+    (priced.share == million - 1 or has_margin(priced.share, expected.share, percent))
+      and (expected.upkeep > max_liters or has_margin(priced.upkeep, expected.upkeep, percent))
+  }
+
+  claim if trail.stay(to_km, days) returns priced and bare.stay(to_km, days) returns expected {
+    expected.upkeep > max_liters or has_margin(priced.upkeep, expected.upkeep, percent)
+  }
+
+  prove every burn: F64 {
+    if trail.with_margin(burn) returns priced and bare.with_margin(burn) returns expected {
+      if expected > max_liters { priced >= million } else { has_margin(priced, expected, percent) }
+    }
+  } by {
+    margin_on_one_burn(trail, bare, burn)
+  }
 }
 
 fn Trail.with_margin(self, burn: F64) -> Amount {
