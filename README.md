@@ -21,6 +21,7 @@ The first visit shows a made-up traverse to the South Pole. Try it, or press **S
 - **At the station,** it says how much can be spared. **Going home,** it picks up each depot that the
   day reaches, and you can say if less was found.
 - **Rewind** shows the forecast of any earlier evening. The pencil in the logbook corrects a day.
+- To read a chart, point at it, or tab to it and use the left and right arrow keys.
 - The log is kept in the browser. Backups and a CSV are at the foot of the page.
 
 ## Open questions
@@ -35,7 +36,19 @@ The brief leaves these open, and this is what the page does for now.
    log has to match the tanks. The page then warns of the shortfall. A correction to a day before
    the last gets only the warning.
 3. **Is fuel that's drawn the same as fuel that's burned?** Yes. A leak from a sled has to be logged
-   as drawn, and is then learned from. What isn't found in a depot stays under "In depots".
+   as drawn, and is then learned from, which can lower the offer by several times the leak. What
+   isn't found in a depot stays under "In depots". The alternative is a field for losses.
+4. **Should a day be refused if it seems to reach a depot on that depot's fuel?** No, the form only
+   points it out, since the tractors may have been filled there. Refusing would be truer to the brief's
+   third rule, but saved logs that have such a day would need converting.
+5. **Is the odometer the convoy's position?** Yes, and distance past either end of the route counts
+   as detours. If the route is really longer than planned, the reserve is too small and depots are
+   counted early, until the leader corrects the plan. A detour on the way home also counts one early.
+   The alternative is to log each camp's position as well as the distance.
+6. **Can a depot be used other than by driving over it homeward?** No. A convoy that's stormbound
+   beside one can't draw on it, backtracking over one digs it up for good, and one that's laid while
+   backtracking is written off. Going back to the base ends the traverse. The leader has to correct
+   an earlier day instead. The alternative is to log each pickup by hand.
 
 ## The rules, and what's proved
 
@@ -49,7 +62,9 @@ proved of every ledger, including one that's read from a backup (convoy.stet, lo
 - The four add up to the load, and none is negative. Burned and delivered are the entries' sums.
 - The ledger is the plan's load with each entry applied in turn. A day moves the convoy, lays a depot
   and digs one up just as its entry says. A correction changes no other entry.
-- The ledger refuses a day only if it couldn't have happened.
+- The ledger refuses a day only if the convoy is home, drives off an end of the route, hands over
+  away from the station, names a depot that it doesn't dig up, finds more than it left, or spends more
+  than it has aboard and digs up. Some such days could really happen, as question 6 says.
 
 **The offer never eats into the projected return reserve.** These are proved (course.stet,
 reserve.stet, handover.stet, forecast.stet, hints.stet):
@@ -57,8 +72,8 @@ reserve.stet, handover.stet, forecast.stet, hints.stet):
 - The way out starts with tonight's fuel, and pays for every kilometer to the station. The offer is
   all that's then left above the reserve, and is nothing while the convoy heads home.
 - The reserve is the least that pays for the rest of the stay and every kilometer home, without going
-  below the plan's storm days. It has the plan's margin, whichever way the convoy is heading. It's
-  missing only if no load within the limits would do.
+  below the plan's storm days. It has the plan's margin on the hauling, the camp and the stay,
+  whichever way the convoy is heading. It's missing only if no load within the limits would do.
 - Nothing is offered while there's a warning. Until the convoy is home, and if there's a reserve,
   there's a warning just when the convoy is short of it.
 - The tightest point has the least fuel of the whole way home, even past a depot that's out of reach.
@@ -68,18 +83,18 @@ reserve.stet, handover.stet, forecast.stet, hints.stet):
 These take the learned rates and the price of one stretch as given, and would hold if those were
 wrong. Both are only tested.
 
-It's also proved that the page calls `store.write_entry` only after checking the handover, and that
-if the last day's takes from the reserve, the check passes only on a yes (app.stet,
-entry_form.stet). That rests on Stet's experimental model of a page. That the check is given the
-right log, and lets a sound entry through, is only tested. A change of plan, a backup, Undo and Redo
-aren't questioned, and get only the warning.
+It's also proved that the page calls `store.write_entry` only after checking the handover against
+the same log, and that if the last day's takes from the reserve, the check passes only on a yes
+(app.stet, entry_form.stet). That rests on Stet's experimental model of a page. That the check starts
+from the right evening of that log, and lets a sound entry through, is only tested. A change of plan,
+a backup, Undo and Redo aren't checked against the reserve, and get only the warning.
 
 **A depot's fuel counts only once the convoy has reached it.** These are proved (convoy.stet,
 course.stet, handover.stet, forecast.stet):
 
 - A depot changes only on a day that drives over it homeward, and gives its fuel once. No day spends
   fuel from a depot that's farther along. An entry doesn't say when in its day the fuel was burned,
-  so that holds to the day.
+  so that holds to the day. The caution within a day is only tested.
 - The projection adds each waiting depot once, at its own kilometer on the way home, after the drive
   to it is paid for. It passes none by, and ends at one that's out of reach.
 - No point of the way home has more than tonight's fuel, less the offer, plus the depots that it has
@@ -113,10 +128,16 @@ Opening without a network was only tried by hand, in Chromium.
 
 - There's one entry for each day, in whole liters and kilometers. Any day can be corrected, but only
   the last can be removed. A change that makes another day impossible is refused, and names it.
-- Distance past either end of the route counts as detours.
 - Fuel is handed over only at the station, and nothing is offered while the convoy heads home.
 - Fuel that's dropped on the way home isn't picked up again.
 - Only halts use up the planned stay at the station, and storms don't.
+- If a depot is out of reach, the chart ends there. The tightest point is beyond it if the convoy
+  would fall shorter still, even with that depot's fuel.
+- A tab that has missed another's change won't save over it, but catches up and says so. The browser
+  has no lock, though, so of two saves within a few milliseconds one may be lost.
+- Replacing anything but the untouched sample gets a warning or a question first.
+- Typing isn't stored until it's saved, so Escape and a reload ask first, though a phone may not.
+  Tonight's stays in its form when the log changes. A correction closes if another tab removes its day.
 - Undo goes back 100 changes, until the page is reloaded or another tab changes the log.
 - The limits are 10,000,000 L, 10,000 t without fuel, 5,000 km each way and 500 km a day.
 
