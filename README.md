@@ -24,31 +24,24 @@ The first visit shows a made-up traverse to the South Pole. Try it, or press **S
 - To read a chart, point at it, or tab to it and use the left and right arrow keys.
 - The log is kept in the browser. Backups and a CSV are at the foot of the page.
 
-## Open questions
+## Rules and limits
 
-The brief leaves these open, and this is what the page does for now.
-
-1. **What is the return reserve?** It's the least fuel that covers the rest of the stay and the way
-   home, burning a margin more than expected, with some storm days' fuel aboard at every point. The
-   plan sets both, and the sample has 10% and five days. So while anything is on offer, the tightest
-   point is at about that floor, and what changes is its place.
-2. **May the leader log a handover that's larger than the offer?** Yes, after a question, since the
-   log has to match the tanks. The page then warns of the shortfall. A correction to a day before
-   the last gets only the warning.
-3. **Is fuel that's drawn the same as fuel that's burned?** Yes. A leak from a sled has to be logged
-   as drawn, and is then learned from, which can lower the offer by several times the leak. What
-   isn't found in a depot stays under "In depots". The alternative is a field for losses.
-4. **Should a day be refused if it seems to reach a depot on that depot's fuel?** No, the form only
-   points it out, since the tractors may have been filled there. Refusing would be truer to the brief's
-   third rule, but saved logs that have such a day would need converting.
-5. **Is the odometer the convoy's position?** Yes, and distance past either end of the route counts
-   as detours. If the route is really longer than planned, the reserve is too small and depots are
-   counted early, until the leader corrects the plan. A detour on the way home also counts one early.
-   The alternative is to log each camp's position as well as the distance.
-6. **Can a depot be used other than by driving over it homeward?** No. A convoy that's stormbound
-   beside one can't draw on it, backtracking over one digs it up for good, and one that's laid while
-   backtracking is written off. Going back to the base ends the traverse. The leader has to correct
-   an earlier day instead. The alternative is to log each pickup by hand.
+- **The return reserve** is the least fuel that covers the rest of the stay and the way home, burning
+  a margin more than expected, with some storm days' fuel aboard at every point. The plan sets both,
+  and the sample has 10% and five days. So while anything is on offer, the tightest point is at about
+  that floor, and what changes is its place.
+- **A handover that's larger than the offer** can be logged after a question, since the log has to
+  match the tanks. The page then warns of the shortfall. A correction to a day before the last gets
+  only the warning.
+- **Fuel that's drawn is fuel that's burned,** for now. A leak from a sled has to be logged as drawn,
+  and is then learned from, which can lower the offer by several times the leak. What isn't found in
+  a depot stays under "In depots".
+- **A day that seems to reach a depot on that depot's fuel** gets a caution and isn't refused, since
+  the tractors may have been filled there.
+- **The camp follows from the distance,** and distance past either end of the route counts as
+  detours. The page can only trust it, so a detour can count a depot early.
+- **Driving homeward over a waiting depot digs it up,** and one that's been dug up stays dug up.
+- **Reaching the base ends the traverse.**
 
 ## The rules, and what's proved
 
@@ -64,7 +57,7 @@ proved of every ledger, including one that's read from a backup (convoy.stet, lo
   and digs one up just as its entry says. A correction changes no other entry.
 - The ledger refuses a day only if the convoy is home, drives off an end of the route, hands over
   away from the station, names a depot that it doesn't dig up, finds more than it left, or spends more
-  than it has aboard and digs up. Some such days could really happen, as question 6 says.
+  than it has aboard and digs up.
 
 **The offer never eats into the projected return reserve.** These are proved (course.stet,
 reserve.stet, handover.stet, forecast.stet, hints.stet):
@@ -135,7 +128,8 @@ Opening without a network was only tried by hand, in Chromium.
   would fall shorter still, even with that depot's fuel.
 - A tab that has missed another's change won't save over it, but catches up and says so. The browser
   has no lock, though, so of two saves within a few milliseconds one may be lost.
-- Replacing anything but the untouched sample gets a warning or a question first.
+- Replacing anything but the untouched sample gets a warning or a question first. An edited sample
+  keeps its banner.
 - Typing isn't stored until it's saved, so Escape and a reload ask first, though a phone may not.
   Tonight's stays in its form when the log changes. A correction closes if another tab removes its day.
 - Undo goes back 100 changes, until the page is reloaded or another tab changes the log.

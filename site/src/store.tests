@@ -98,6 +98,13 @@ test "after any change to the sample, neither a backup nor a new traverse replac
   expect words_in(tab, "dialog").contains("This replaces the current log.")
 }
 
+test "an edited sample keeps its banner" {
+  tab = open_tab("/")
+  tab.click(prepare(tab, each(Command.log, Command.revise_plan), last_day: 15))
+  tab.reload()
+  expect tab.is_visible("This is a sample traverse.")
+}
+
 test "days that a full device couldn't store are saved with the next that it can" {
   tab = open_log([])
   tab.set_storage_full(true)
