@@ -101,8 +101,8 @@ course.stet, handover.stet, forecast.stet):
   model suits real snow.
 - The dates, the size of a suggested depot, and that "You can spare" can always be logged.
 - Saving, two tabs on one log, and all that the page shows.
-
-Opening without a network was only tried by hand, in Chromium.
+- Opening without a network. That test's browser is simulated, and goes by the page's settings, so
+  the service worker itself was only tried by hand, in Chromium.
 
 ## How it learns and projects
 

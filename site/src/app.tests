@@ -30,6 +30,14 @@ test "a leader who follows the page's advice gets home with fuel in hand" {
   expect books(tab) == ["23,317 L", "25,521 L", "0 L", "1,162 L"]
 }
 
+test "after its first visit, the page opens without a network" {
+  first = open_log([])
+  log_drive(first, 1, "100", "5100")
+  first.set_network(:offline)
+  first.close()
+  expect books(open_tab("/")) == ["5,100 L", "0 L", "0 L", "44,900 L"]
+}
+
 test "the page fits a phone" {
   tab = open_tab("/")
   tab.resize(360, 740)
