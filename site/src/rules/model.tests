@@ -32,18 +32,17 @@ fn kilograms(plan: Plan, liters: F64) -> F64 {
   F64(plan.dry_tonnes * 1000) + 0.8 * max(liters, 0.0)
 }
 
-// The day's distance times its weight, added up a kilometer at a time.
-fn kilogram_km(plan: Plan, day: Day, drive: Drive) -> F64 {
-  var total = 0.0
-  for driven in 0..drive.km {
-    // Detours count as coming first.
-    km = day.evening.km + drive.km - driven
+// The kilometers that the day gained along the route times its weight, added up one at a time.
+fn kilogram_km(plan: Plan, day: Day) -> F64 {
+  var total = 0.0, km: Int = day.morning.km
+  while km != day.evening.km {
     var aboard: Int = day.morning.aboard
     for i, depot in day.morning.depots {
       if depot.km >= km { aboard += day.evening.depots[i].recovered - depot.recovered }
     }
 
     total += kilograms(plan, F64(aboard))
+    km += if km < day.evening.km { 1 } else { -1 }
   }
 
   total
@@ -63,9 +62,9 @@ fn record(log: Logbook, includes: fn(Surface) -> Bool) -> Record {
     day_liters =
       F64(guesses.drive_liters - guesses.camp_liters) * drive.surface.pace * drive.surface.drag
     total.fuel += max(F64(day.entry.burned) - camp, 0.0) / day_liters
-    total.hauling += kilogram_km(plan, day, drive) / (day_km * kilograms(plan, F64(plan.loaded)))
+    total.hauling += kilogram_km(plan, day) / (day_km * kilograms(plan, F64(plan.loaded)))
     if 0 < day.evening.km < day.evening.station_km {
-      total.distance += F64(drive.km) / day_km
+      total.distance += F64((day.evening.km - day.morning.km).abs()) / day_km
       total.time += 1.0
     }
   }
@@ -286,4 +285,19 @@ test "turning back where it's advised keeps the reserve, and no later camp does"
       }
     }
   }
+}
+
+test "what the odometer reads changes no forecast, so long as the camps are the same" (seed: u32) {
+  set_time_limit(120s)
+
+  ahead = made_up_traverse(seed).last() else panic("there's the plan's forecast")
+  long_way = ahead.log.days.map(day => {
+    :drive(drive) = day.entry.activity else return day.entry
+    if not day.evening.is_at_station() and not day.evening.is_home() { return day.entry }
+    Entry { ..day.entry, activity: :drive(Drive { ..drive, km: 500 }) }
+  })
+
+  other = Forecast.of(Logbook.of(ahead.log.plan, long_way))
+  expect (other.way_out, other.handover) == (ahead.way_out, ahead.handover)
+  expect other.trail.rates == ahead.trail.rates
 }
