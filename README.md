@@ -108,6 +108,8 @@ course.stet, handover.stet, forecast.stet):
 
 - A day's drive burns a camp day's fuel, plus a rate times the distance times the convoy's weight.
   Fuel weighs 0.8 kg a liter. Each surface has its own rate and pace.
+- Both are learned from the kilometers gained along the route, so the forecast pays for detours. The
+  form's expected burn goes by the distance driven, which the logbook and the CSV show.
 - The plan's guess counts as one day's evidence. For a surface, that guess is first scaled by how
   the other surfaces have compared with the plan.
 - Storm days and halts each have their own mean burn, and a halt's is the camp's. They're expected

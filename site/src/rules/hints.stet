@@ -25,12 +25,11 @@ pub fn expected_burn(before: Logbook, activity: Activity) -> Int {
   })
 }
 
-// The first depot that the day hadn't the fuel to reach, if it burned evenly over its distance.
+// The first depot that the day hadn't the fuel to reach, if it burned evenly along the route.
 pub fn depot_out_of_range(day: Day) -> Depot? {
-  drive = try day.entry.drive()
   var had: Int = day.morning.aboard
   for depot in day.depots_reached().sorted_by(depot => -depot.km) {
-    if day.entry.burned * (day.morning.km - depot.km) > had * drive.km { return depot }
+    if day.entry.burned * (day.morning.km - depot.km) > had * day.km_gained() { return depot }
     had += depot.recovered
   }
 

@@ -2,8 +2,9 @@
 //
 // A day's drive burns what a day in camp does, plus an amount in proportion to the distance and to
 // the weight that's hauled. That proportion is learned for each surface. Since it's per unit of
-// weight, what's learned from heavy sleds still holds for light ones.
-import ./entry { Activity, Drive, Entry, Surface }
+// weight, what's learned from heavy sleds still holds for light ones. The distance is what was
+// gained along the route, so the forecast pays for detours like those so far.
+import ./entry { Activity, Entry, Surface }
 import ./logbook { Day, Logbook, are_days_alike, differ_only_in_handover, is_day_alike }
 import ./plan { Plan }
 
@@ -70,17 +71,17 @@ fn haul_on(plan: Plan, day: Day, camp_liters: F64) -> Haul? {
   Haul {
     day: day.evening.day,
     surface: drive.surface,
-    km: F64(drive.km),
-    weight: F64(dry_weight(plan) + day.morning.aboard) + weight_picked_up(day, drive),
+    km: F64(day.km_gained()),
+    weight: F64(dry_weight(plan) + day.morning.aboard) + weight_picked_up(day),
     liters: max(F64(day.entry.burned) - camp_liters, 0.0),
     is_full_day: not day.evening.is_at_station() and not day.evening.is_home(),
   }
 }
 
 // A depot's fuel is only hauled for the part of the drive that came after it.
-fn weight_picked_up(day: Day, drive: Drive) -> F64 {
+fn weight_picked_up(day: Day) -> F64 {
   F64(day.depots_reached().sum(depot => depot.recovered * (depot.km - day.evening.km)))
-    / F64(drive.km)
+    / F64(day.km_gained())
 }
 
 pub fn planned_rate(plan: Plan, surface: Surface) -> SurfaceRate {

@@ -14,6 +14,9 @@ pub type Day {
 }
   claim @morning.after(@entry) returns _ and @morning.after(@entry) == @evening
 
+// How far the day moved the camp along the route, which leaves out any detours.
+pub fn Day.km_gained(self) -> Int { (@evening.km - @morning.km).abs() }
+
 // The depots that the convoy came back to on this day, as it left them.
 pub fn Day.depots_reached(self) -> List<Depot> {
   var reached = List<Depot>()

@@ -57,7 +57,7 @@ fn marks_of_day(logged: Day) -> List<Mark> {
   day = evening.day
   var marks = List<Mark>(), had = morning.aboard
   for depot in logged.depots_reached().sorted_by(depot => -depot.km) {
-    burned = min(entry.burned * (morning.km - depot.km) / (morning.km - evening.km), had)
+    burned = min(entry.burned * (morning.km - depot.km) / logged.km_gained(), had)
     marks.push(Mark { km: depot.km, liters: had - burned, day })
     had += depot.recovered
     marks.push(Mark { km: depot.km, liters: had - burned, day })

@@ -179,6 +179,18 @@ test "driving to a depot on its own fuel is pointed out" {
     == ["At that rate, the fuel ran out before the depot at Ridge. Check the figures."]
 }
 
+test "distance past the base doesn't hide that the fuel ran out before a depot" {
+  tab = open_log([out(100, 5100, depot: 20_000), out(200, 7000), halt(100, 14_800)])
+  tab.click("Drove back")
+  tab.type("Distance (km)", "500")
+
+  // The depot is two thirds of the way home, and there's 3,000 L aboard.
+  for (burned, is_dry) in [("4500", false), ("4501", true)] {
+    tab.type("Fuel drawn (L)", burned)
+    expect words_in(tab, ".preview").contains("ran out before the depot at Ridge") == is_dry
+  }
+}
+
 test "two tabs write to one log" {
   first = open_log([])
   second = open_tab("/")

@@ -73,7 +73,7 @@ fn ran_dry(plan: Plan, day: Day) -> Text? {
 
 fn overshoot(day: Day) -> Text? {
   :drive(drive) = day.entry.activity else return none
-  extra = drive.km - (day.evening.km - day.morning.km).abs()
+  extra = drive.km - day.km_gained()
   if extra == 0 { return none }
   "That's {kilometers(extra)} more than the route has left, which will count as detours."
 }
