@@ -85,6 +85,12 @@ spec fn Convoy.is_possible(self, entry: Entry) -> Bool {
     :storm | :halt => true
   }
 
+  is_camp_ahead = match entry.drive()?.camp_km {
+    some(camp) if entry.drive()?.heading == :outbound => @km < camp <= @station_km
+    some(camp) => camp < @km
+    none => true
+  }
+
   names_reached_depots = every pickup in entry.short_pickups {
     any depot in @depots {
       depot.laid_on == pickup.laid_on and @reaches(depot, entry.activity)
@@ -100,6 +106,7 @@ spec fn Convoy.is_possible(self, entry: Entry) -> Bool {
 
   (@km > 0 or @heading == :outbound)
     and has_trail_ahead
+    and is_camp_ahead
     and names_reached_depots
     and finds_no_extra
     and (entry.delivered == 0 or @km_after(entry.activity) == @station_km)
@@ -118,14 +125,21 @@ pub fn Convoy.after(self, entry: Entry) -> Convoy fails Refusal {
 
   claim if succeeds and entry.delivered > 0 { result.km == @station_km }
 
-  // The convoy moves only by driving, and then as far as the entry says or to the route's end.
+  // The convoy moves only by driving. It camps where the entry says, and otherwise goes as far as
+  // the distance or the route's end.
   claim if succeeds {
     (result.km, result.heading) == match entry.activity {
+      :drive(drive) if drive.camp_km is some(camp) => (camp, drive.heading)
       :drive(drive) if drive.heading == :outbound =>
         (min(@km + drive.km, @station_km), Heading.outbound)
       :drive(drive) => (max(@km - drive.km, 0), Heading.homeward)
       :storm | :halt => (@km, @heading)
     }
+  }
+
+  // Every drive gains ground in its own direction.
+  claim if succeeds and entry.activity is :drive(drive) {
+    if drive.heading == :outbound { result.km > @km } else { result.km < @km }
   }
 
   // What the entry leaves is one new depot at the evening's camp, and there's no other.

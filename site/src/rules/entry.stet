@@ -1,5 +1,5 @@
 // What the leader writes down each evening.
-import ./units { DailyKm, Liters }
+import ./units { DailyKm, Km, Liters }
 
 // `drag` and `pace` are first guesses at how a surface compares with firm snow.
 pub table Surface | label: Str  | drag: F64 | pace: F64 {
@@ -10,7 +10,9 @@ pub table Surface | label: Str  | drag: F64 | pace: F64 {
 }
 
 pub type Heading = outbound | homeward
-pub data Drive { km: DailyKm, surface: Surface, heading: Heading }
+
+// `km` is the distance driven, and `camp_km` is the evening's position, if the leader gave it.
+pub data Drive { km: DailyKm, surface: Surface, heading: Heading, camp_km: Km? = none }
 
 // A halt is a day spent in camp for any reason but weather, such as repairs or unloading.
 pub type Activity = drive(Drive) | storm | halt

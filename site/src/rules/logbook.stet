@@ -43,6 +43,10 @@ pub type Logbook {
   // The ledger is what the entries make of the loaded convoy, one day after another.
   claim every i, day in @days { day.morning == convoy_after(@plan, @days, i) }
   claim @convoy == convoy_after(@plan, @days, @days.size)
+  // Whatever the plan and the other days say, a day that gives its position ends there.
+  claim every day in @days {
+    if day.entry.drive()?.camp_km is some(camp) { day.evening.km == camp }
+  }
 
 spec fn convoy_after(plan: Plan, days: [Day], count: Int) -> Convoy {
   require 0 <= count <= days.size

@@ -7,6 +7,7 @@ import ./forecast { Forecast }
 import ./logbook { Day, Logbook }
 import ./plan { Guesses, Leg, Plan }
 import ./reserve { Point }
+import ./units { Km }
 
 fn daily_burn(log: Logbook, activity: Activity) -> F64 {
   guesses = log.plan.guesses
@@ -192,7 +193,12 @@ fn made_up_entry(edit rng: random.Rng, log: Logbook) -> Entry {
   convoy = log.convoy
   turns = convoy.is_at_station() or rng.below(12) == 0
   heading = if turns == (convoy.heading == :outbound) { Heading.homeward } else { :outbound }
-  drive = Drive { km: 20 + rng.below(100), surface: Surface.all[rng.below(4)], heading }
+  var drive = Drive { km: 20 + rng.below(100), surface: Surface.all[rng.below(4)], heading }
+  if rng.below(3) == 0 {
+    gained = drive.km * (70 + rng.below(40)) / 100
+    drive.camp_km =
+      Km.of(if heading == :outbound { convoy.km + gained } else { convoy.km - gained })
+  }
 
   var entry = match rng.below(if convoy.is_at_station() { 4 } else { 12 }) {
     0 => Entry { activity: :storm, burned: rng.below(800) }
@@ -293,8 +299,9 @@ test "what the odometer reads changes no forecast, so long as the camps are the 
   ahead = made_up_traverse(seed).last() else panic("there's the plan's forecast")
   long_way = ahead.log.days.map(day => {
     :drive(drive) = day.entry.activity else return day.entry
-    if not day.evening.is_at_station() and not day.evening.is_home() { return day.entry }
-    Entry { ..day.entry, activity: :drive(Drive { ..drive, km: 500 }) }
+    is_at_an_end = day.evening.is_at_station() or day.evening.is_home()
+    camp_km = if is_at_an_end and drive.camp_km is none { none } else { some(day.evening.km) }
+    Entry { ..day.entry, activity: :drive(Drive { ..drive, km: 500, camp_km }) }
   })
 
   other = Forecast.of(Logbook.of(ahead.log.plan, long_way))
