@@ -16,8 +16,9 @@ opens without a network. Its model hasn't been compared with a real traverse.
 
 The first visit shows a made-up traverse to the South Pole. Try it, or press **Start your own**.
 
-- **Each evening,** enter the distance, the snow, the fuel drawn and anything left in a depot. The
-  form shows what that does to the offer, points out likely slips, and suggests a depot.
+- **Each evening,** enter the distance, the snow, the fuel drawn and anything left in a depot. Give
+  the camp's position too, if you know it. The form shows what the day does to the offer, points out
+  likely slips, and suggests a depot.
 - **At the station,** it says how much can be spared. **Going home,** it picks up each depot that the
   day reaches, and you can say if less was found.
 - **Rewind** shows the forecast of any earlier evening. The pencil in the logbook corrects a day.
@@ -38,8 +39,14 @@ The first visit shows a made-up traverse to the South Pole. Try it, or press **S
   a depot stays under "In depots".
 - **A day that seems to reach a depot on that depot's fuel** gets a caution and isn't refused, since
   the tractors may have been filled there.
-- **The camp follows from the distance,** and distance past either end of the route counts as
-  detours. The page can only trust it, so a detour can count a depot early.
+- **A drive may give its camp's position,** in whole kilometers from the base, and that decides all
+  that depends on place. It has to be on the route, and beyond the morning's camp in the day's
+  direction, but may be farther than the distance driven. No other day or change of plan moves it.
+- **Without a position, the page can only trust the distance,** so a detour can count a depot early.
+  Distance past either end of the route counts as detours.
+- **A day that goes past the station** brings advice to lengthen the plan if the route is really
+  longer. It's refused if its position is past the station, or it starts there. A long distance with
+  a position short of the station is just a detour.
 - **Driving homeward over a waiting depot digs it up,** and one that's been dug up stays dug up.
 - **Reaching the base ends the traverse.**
 

@@ -25,6 +25,8 @@ pub fn describe(activity: Activity) -> Text {
   }
 }
 
+pub const lengthen_the_plan = "If the route is really longer, lengthen the plan."
+
 // A change can be refused because of another day than the one that's being written.
 pub fn explain(conflict: Conflict, writing_day: Int? = none) -> Text {
   why = reason(conflict.refusal)
@@ -38,8 +40,11 @@ pub fn explain(conflict: Conflict, writing_day: Int? = none) -> Text {
 fn reason(refusal: Refusal) -> Text {
   match refusal {
     :already_home => "The convoy is already home."
-    :already_at_station => "The convoy is already at the station."
+    :already_at_station => "The convoy is already at the station. {lengthen_the_plan}"
     :still_at_base => "The convoy hasn't left the base."
+    :camp_past_station(km) =>
+      "A camp at km {km.with_commas()} is past the station. {lengthen_the_plan}"
+    :camp_not_ahead(morning) => "The camp has to be beyond the morning's, at km {morning.with_commas()}, in the day's direction."
     :not_at_station => "Fuel can only be handed over at the station."
     :not_enough_fuel(available) => "The convoy has only {liters(available)} within reach."
     :depot_not_reached(laid_on) => "The depot from day {laid_on} isn't reached on that day."

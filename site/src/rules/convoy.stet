@@ -11,6 +11,8 @@ pub type Refusal =
   | already_home
   | already_at_station
   | still_at_base
+  | camp_past_station(Km)
+  | camp_not_ahead(morning: Km)
   | not_at_station
   | not_enough_fuel(available: Int)
   | depot_not_reached(laid_on: Int)
@@ -59,9 +61,11 @@ pub fn Convoy.in_depots(self) -> Int {
 pub fn Convoy.is_at_station(self) -> Bool { @km == @station_km }
 pub fn Convoy.is_home(self) -> Bool { @km == 0 and @heading == :homeward }
 
-// Odometers run long, so distance past either end of the route is taken to be detours.
+// Without a position, the distance has to be trusted. Odometers run long, though, so what's past
+// either end of the route is taken to be detours.
 pub fn Convoy.km_after(self, activity: Activity) -> Km {
   :drive(drive) = activity else return @km
+  if drive.camp_km is some(camp) { return camp }
   match drive.heading {
     :outbound => min(@km + drive.km, @station_km)
     :homeward => max(@km - drive.km, 0)
@@ -224,6 +228,11 @@ fn Convoy.check_travel(self, activity: Activity) {
   :drive(drive) = activity else return
   if drive.heading == :outbound and @is_at_station() { fail Refusal.already_at_station }
   if drive.heading == :homeward and @km == 0 { fail Refusal.still_at_base }
+
+  camp = drive.camp_km else return
+  if camp > @station_km { fail Refusal.camp_past_station(camp) }
+  is_ahead = if drive.heading == :outbound { camp > @km } else { camp < @km }
+  if not is_ahead { fail Refusal.camp_not_ahead(@km) }
 }
 
 fn Convoy.depots_after_pickups(self, entry: Entry) -> List<Depot> {

@@ -1,5 +1,5 @@
 import ./entry { ShortPickup }
-import ./fixtures { back, halt, out, storm }
+import ./fixtures { back, camped_at, halt, out, storm }
 
 // A convoy that set out with 10,000 L for a station 200 km away.
 fn after_all(entries: [Entry]) -> Convoy {
@@ -55,4 +55,12 @@ test "the convoy stays on the route, and hands fuel over only at the station" {
   expect after_all([out(200, 0), out(1, 0)]) fails :already_at_station
   expect after_all([back(1, 0)]) fails :still_at_base
   expect after_all([out(199, 0), halt(0, 1)]) fails :not_at_station
+}
+
+test "a position on the way home has to be nearer the base, and reaches depots as it says" {
+  convoy = after_all([out(120, 0, depot: 900), out(30, 0)])
+  expect convoy.after(camped_at(each(150, 151), back(10, 0))) fails :camp_not_ahead(150)
+  expect convoy.after(camped_at(121, back(500, 0))).in_depots() == 900
+  expect convoy.after(camped_at(120, back(1, 0))).in_depots() == 0
+  expect convoy.after(camped_at(0, back(1, 0))).is_home()
 }

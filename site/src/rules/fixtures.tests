@@ -2,7 +2,7 @@
 import time
 import ./entry { Drive, Entry, Surface }
 import ./plan { Guesses, Leg, Plan }
-import ./units { DailyKm, Liters }
+import ./units { DailyKm, Km, Liters }
 
 // The numbers are round so that answers can be worked out by hand. The loaded convoy weighs as much
 // as 100,000 L of fuel, and hauling it for a day on firm snow burns 5% of that.
@@ -35,6 +35,11 @@ pub fn out(km: DailyKm, burned: Liters, surface: Surface = :firm, depot: Liters 
 
 pub fn back(km: DailyKm, burned: Liters, surface: Surface = :firm) -> Entry {
   Entry { activity: :drive(Drive { km, surface, heading: :homeward }), burned }
+}
+
+pub fn camped_at(km: Km, entry: Entry) -> Entry {
+  drive = entry.drive() else panic("only a drive gives a position")
+  Entry { ..entry, activity: :drive(Drive { ..drive, camp_km: km }) }
 }
 
 pub fn storm(burned: Liters) -> Entry { Entry { activity: :storm, burned } }

@@ -234,8 +234,8 @@ pub fn made_up_traverse(seed: u32) -> List<Forecast> {
 }
 
 test "the made-up traverses get into every kind of state" {
-  seen = List.filled_by(40, seed => u32(seed)).flat_map(made_up_traverse)
-  expect seen.count(it => it.handover.offer > 0 and it.log.convoy.in_depots() > 0) >= 20
+  seen = List.filled_by(100, seed => u32(seed)).flat_map(made_up_traverse)
+  expect seen.count(it => it.handover.offer > 0 and it.log.convoy.in_depots() > 0) >= 50
   for heading in Heading.all {
     outlooks = seen.filter(it => it.log.convoy.heading == heading).map(it => it.outlook())
     expect outlooks.has(:sound)

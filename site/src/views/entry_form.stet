@@ -5,7 +5,7 @@ import ../rules/entry { Activity, Drive, Entry, ShortPickup }
 import ../rules/hints
 import ../rules/logbook { Logbook }
 import ../rules/plan { Plan }
-import ../rules/units { DailyKm, Liters }
+import ../rules/units { DailyKm, Km, Liters }
 import ../store
 import ../words { liters, place }
 import ./choices { KindChoice, SurfaceChoice, kind_of, likely_kind }
@@ -23,6 +23,7 @@ pub view EntryForm(log: Logbook, day: Int, children: view(), on.saved, ...form) 
   var opened_with = copy @written
   var chosen_kind = @written.map(entry => kind_of(entry.activity))
   var km: DailyKm? = @written?.drive()?.km
+  var camp_km: Km? = @written?.drive()?.camp_km
   var chosen_surface = @written?.drive()?.surface
   var burned: Liters? = @written?.burned
   var left_in_depot = blank_if_zero(@written?.left_in_depot)
@@ -33,7 +34,8 @@ pub view EntryForm(log: Logbook, day: Int, children: view(), on.saved, ...form) 
   live kind = @chosen_kind else likely_kind(@before.convoy)
   live surface = @chosen_surface else hints.surface_ahead(@before, @kind.heading else :outbound)
   live activity: Activity? = match @kind.heading {
-    some(heading) => @km.map(km => Activity.drive(Drive { km, surface: @surface, heading }))
+    some(heading) =>
+      @km.map(km => Activity.drive(Drive { km, surface: @surface, heading, camp_km: @camp_km }))
     none => if @kind == :storm { Activity.storm } else { Activity.halt }
   }
 
@@ -43,8 +45,8 @@ pub view EntryForm(log: Logbook, day: Int, children: view(), on.saved, ...form) 
     is_typed or (@activity is some(activity) and @before.convoy.reaches(depot, activity))
   })
 
-  live camp_km = @activity.map(activity => @before.convoy.km_after(activity))
-  live shows_handover = @delivered is not none or @camp_km == log.convoy.station_km
+  live ends_at = @activity.map(activity => @before.convoy.km_after(activity))
+  live shows_handover = @delivered is not none or @ends_at == log.convoy.station_km
   live entry = read_entry()
 
   // Advice for an earlier day would ignore what's been done since.
@@ -109,6 +111,17 @@ pub view EntryForm(log: Logbook, day: Int, children: view(), on.saved, ...form) 
         }
       </small>
     </div>
+    if @kind.heading is not none {
+      <label>
+        "Camp (km from the base)"
+        <input
+          inputmode="numeric"
+          name="camp"
+          placeholder="Follows from the distance"
+          value={edit @camp_km}
+        />
+      </label>
+    }
     for depot in @reached key depot.laid_on {
       <RecoveredField
         plan={log.plan}

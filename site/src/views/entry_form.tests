@@ -35,9 +35,10 @@ test "a blank, nonsense or impossible entry isn't logged" {
   expect books(tab) == ["0 L", "0 L", "0 L", "50,000 L"]
 }
 
-test "a storm day ignores a distance that was typed first" {
+test "a storm day ignores a distance and a position that were typed first" {
   tab = open_log([out(100, 5100)])
   tab.type("Distance (km)", "80")
+  tab.type("Camp (km from the base)", "175")
   tab.click("Storm")
   tab.type("Fuel drawn (L)", "250")
   tab.click("Log day 2")
@@ -52,7 +53,7 @@ test "likely slips are pointed out" {
   tab.type("Fuel drawn (L)", "2400")
   expect tab.texts(css("[data-tone=caution]")) == [
     "That's under half the expected burn. Check the figures.",
-    "That's 20 km more than the route has left, which will count as detours.",
+    "That's 20 km more than the route has left, which will count as detours. If the route is really longer, lengthen the plan.",
   ]
 }
 

@@ -4,7 +4,7 @@ import ../rules/forecast { Forecast }
 import ../rules/hints { depot_out_of_range, expected_burn }
 import ../rules/logbook { Day, Logbook }
 import ../rules/plan { Plan }
-import ../words { explain, kilometers, liters, place }
+import ../words { explain, kilometers, lengthen_the_plan, liters, place }
 import ./figures { warning }
 
 type Tone = plain | caution | refusal
@@ -71,11 +71,14 @@ fn ran_dry(plan: Plan, day: Day) -> Text? {
   "At that rate, the fuel ran out before the depot at {place(plan, depot.km)}. Check the figures."
 }
 
+// A position that's short of the route's end has already accounted for the distance.
 fn overshoot(day: Day) -> Text? {
   :drive(drive) = day.entry.activity else return none
   extra = drive.km - day.km_gained()
-  if extra == 0 { return none }
-  "That's {kilometers(extra)} more than the route has left, which will count as detours."
+  if extra <= 0 { return none }
+  detours = "That's {kilometers(extra)} more than the route has left, which will count as detours."
+  if day.evening.is_at_station() { return "{detours} {lengthen_the_plan}" }
+  if day.evening.is_home() { detours } else { none }
 }
 
 fn dropped(day: Day) -> Text? {

@@ -1,5 +1,5 @@
 import ../rules/entry { ShortPickup }
-import ../rules/fixtures { back, out, small_plan }
+import ../rules/fixtures { back, camped_at, out, small_plan, storm }
 
 type Gap = Int where 1 <= it <= 30
 type Little = Int where 0 <= it <= 300
@@ -21,6 +21,7 @@ test "a day gets a caution just when it burns a depot's fuel before getting ther
   aboard: Little,
   found: Little,
   burned: Little,
+  odometer: Gap?,
 ) {
   // The day passes one depot of 1,000 L that has only `found` in it, and then a full one.
   log = Logbook.of(small_plan(), [
@@ -31,11 +32,29 @@ test "a day gets a caution just when it burns a depot's fuel before getting ther
 
   driven = gaps.0 + gaps.1 + gaps.2 - 1
   short = ShortPickup { laid_on: 2, recovered: found }
-  entry = Entry { ..back(driven, burned * 3), short_pickups: [short] }
+  drive = odometer.map(km => camped_at(log.convoy.km - driven, back(km * 3, burned * 3)))
+    else back(driven, burned * 3)
+  entry = Entry { ..drive, short_pickups: [short] }
   missed = first_depot_missed(log.with_entry(4, entry).days[3], driven)
 
   expect remarks(log, 4, entry).first_where(it => it.text.contains("ran out before"))?.text
     == missed.map(
       km => "At that rate, the fuel ran out before the depot at km {km}. Check the figures."
     )
+}
+
+test "the leader is told to lengthen the plan just when the day goes past the station" {
+  (earlier, entry, is_told) = each(
+    (storm(200), out(390, 19_600), true),
+    (storm(200), out(300, 15_100), false),
+    (storm(200), camped_at(301, out(290, 15_100)), true),
+    (storm(200), camped_at(300, out(390, 19_600)), true),
+    (storm(200), camped_at(299, out(390, 19_600)), false),
+    (out(300, 15_100), out(1, 100), true),
+    (out(300, 15_100), back(390, 9000), false),
+  )
+
+  said = remarks(Logbook.of(small_plan(), [earlier]), 2, entry)
+  expect said.any(it => it.text.ends_with("If the route is really longer, lengthen the plan."))
+    == is_told
 }
