@@ -1,5 +1,6 @@
 // A slow, plain forecast, written from README.md, and whole traverses to compare it on. It takes
-// the ledger from the log, and shares none of the code that learns, prices or projects.
+// the ledger from the log, and shares none of the code that learns, prices or projects. The
+// ledger's depots are compared with a plain account of their own.
 import random
 import ./entry { Activity, Drive, Entry, Heading, ShortPickup, Surface }
 import ./fixtures { small_plan }
@@ -107,6 +108,36 @@ fn surface_between(log: Logbook, a: Int, b: Int) -> Surface {
 
 fn waiting(log: Logbook, km: Int) -> Int {
   log.convoy.depots.filter(depot => depot.is_waiting and depot.km == km).sum(depot => depot.left)
+}
+
+data Cache { km: Int, liters: Int, is_waiting: Bool }
+
+// What has become of the depot that was laid on the first of these days.
+fn cache_after(days: [Day]) -> Cache {
+  laid = days[0].evening
+  var cache = Cache {
+    km: laid.km,
+    liters: days[0].entry.left_in_depot,
+    is_waiting: laid.heading == :outbound,
+  }
+
+  for day in days[1..] {
+    :drive(drive) = day.entry.activity else continue
+    (from, to) = (day.morning.km, day.evening.km)
+    if not (from <= cache.km <= to or to <= cache.km <= from) { continue }
+    if drive.heading == :outbound {
+      cache.is_waiting = true
+    } else if cache.is_waiting {
+      short = day.entry.short_pickups.first_where(pickup => pickup.laid_on == laid.day)
+      return Cache {
+        ..cache,
+        liters: cache.liters - (short?.recovered else cache.liters),
+        is_waiting: false,
+      }
+    }
+  }
+
+  cache
 }
 
 data Stop { km: Int, days: F64, aboard: F64 }
@@ -268,6 +299,20 @@ test "each evening's forecast agrees with the plain one" (seed: u32) {
     expect_alike(ahead.if_all_goes_well, way_home(log, kept, 0.0)[..shown])
     last = handover.way_home[shown - 1]
     expect last.km == 0 or (last.on_arrival < 0 and waiting(log, last.km) > 0)
+  }
+}
+
+test "each evening, every depot holds what the camps and entries since it was laid say" (
+  seed: u32,
+) {
+  set_time_limit(120s)
+
+  for ahead in made_up_traverse(seed) {
+    days = ahead.log.days
+    laid = days.filter(day => day.entry.left_in_depot > 0)
+    expect ahead.log.convoy.depots.map(depot => {
+      Cache { km: depot.km, liters: depot.remaining(), is_waiting: depot.is_waiting }
+    }) == laid.map(day => cache_after(days[day.morning.day..]))
   }
 }
 
