@@ -48,6 +48,8 @@ The first visit shows a made-up traverse to the South Pole. Try it, or press **S
   longer. It's refused if its position is past the station, or it starts there. A long distance with
   a position short of the station is just a detour.
 - **Driving homeward over a waiting depot digs it up,** and one that's been dug up stays dug up.
+- **A depot that's laid while heading home** is left behind, until the convoy drives outbound to it or
+  past it. From then on it waits like any other, and the forecast counts it.
 - **Reaching the base ends the traverse.**
 
 ## The rules, and what's proved
@@ -131,7 +133,6 @@ course.stet, handover.stet, forecast.stet):
 - There's one entry for each day, in whole liters and kilometers. Any day can be corrected, but only
   the last can be removed. A change that makes another day impossible is refused, and names it.
 - Fuel is handed over only at the station, and nothing is offered while the convoy heads home.
-- Fuel that's dropped on the way home isn't picked up again.
 - Only halts use up the planned stay at the station, and storms don't.
 - If a depot is out of reach, the chart ends there. The tightest point is beyond it if the convoy
   would fall shorter still, even with that depot's fuel.

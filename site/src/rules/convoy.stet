@@ -2,9 +2,13 @@
 import ./entry { Activity, Entry, Heading }
 import ./units { Km, Liters }
 
-// A depot is waiting while it still lies on the convoy's way home.
-pub data Depot { laid_on: Int, km: Km, left: Liters, recovered: Liters = 0, is_waiting: Bool }
+// A depot is waiting while it lies on the convoy's way home. One that's laid while heading home is
+// dropped, until the convoy drives out to it again.
+pub type DepotState = waiting | dropped | dug_up
 
+pub data Depot { laid_on: Int, km: Km, left: Liters, recovered: Liters = 0, state: DepotState }
+
+pub fn Depot.is_waiting(self) -> Bool { @state == :waiting }
 pub fn Depot.remaining(self) -> Int { @left - @recovered }
 
 pub type Refusal =
@@ -34,15 +38,22 @@ pub type Convoy {
   // The books are never balanced by a negative amount.
   claim @burned >= 0 and @delivered >= 0
   claim every depot in @depots { depot.recovered <= depot.left }
-  // A waiting depot is untouched, and lies between the convoy and home.
+  // A depot is untouched until it's dug up.
+  claim every depot in @depots { depot.state == :dug_up or depot.recovered == 0 }
+  // A waiting depot lies between the convoy and home, and a dropped one never does.
   claim every depot in @depots {
-    if depot.is_waiting { depot.recovered == 0 and depot.km <= @km }
+    if depot.is_waiting() { depot.km <= @km }
+  }
+  claim every depot in @depots {
+    if depot.state == :dropped {
+      depot.km > @km or (depot.km == @km and @heading == :homeward)
+    }
   }
   claim @km <= @station_km
   claim if @heading == :homeward { @km < @station_km }
   // A homeward convoy has dug up every depot that it has come to.
   claim every depot in @depots {
-    if depot.is_waiting and @heading == :homeward { depot.km < @km }
+    if depot.is_waiting() and @heading == :homeward { depot.km < @km }
   }
 
 pub fn Convoy.new(station_km: Km, loaded: Liters) -> Convoy {
@@ -75,7 +86,7 @@ pub fn Convoy.km_after(self, activity: Activity) -> Km {
 // Whether a day spent like this brings the convoy back to the depot.
 pub fn Convoy.reaches(self, depot: Depot, activity: Activity) -> Bool {
   :drive(drive) = activity else return false
-  depot.is_waiting and drive.heading == :homeward and @km_after(activity) <= depot.km
+  depot.is_waiting() and drive.heading == :homeward and @km_after(activity) <= depot.km
 }
 
 spec fn found_in(depot: Depot, entry: Entry) -> Liters {
@@ -156,22 +167,23 @@ pub fn Convoy.after(self, entry: Entry) -> Convoy fails Refusal {
       laid_on: result.day,
       km: result.km,
       left: entry.left_in_depot,
-      is_waiting: result.heading == :outbound,
+      state: if result.heading == :outbound { :waiting } else { :dropped },
     }
   }
 
-  // A depot's fuel counts only once the convoy has reached it. No depot changes unless the day's
+  // A depot's fuel counts only once the convoy has reached it. No depot gives any unless the day's
   // drive passed over it on the way home.
   claim if succeeds {
     every i, depot in @depots {
-      result.depots[i] == depot or (result.heading == :homeward and result.km <= depot.km <= @km)
+      result.depots[i].remaining() == depot.remaining()
+        or (result.heading == :homeward and result.km <= depot.km <= @km)
     }
   }
 
   // So a day can't spend more than was aboard that morning and in the depots that it came to.
   claim if succeeds {
     entry.burned + entry.left_in_depot + entry.delivered + result.aboard
-      <= @aboard + @depots.sum(depot => if depot.is_waiting and depot.km >= result.km {
+      <= @aboard + @depots.sum(depot => if depot.is_waiting() and depot.km >= result.km {
         depot.left
       } else {
         0
@@ -179,15 +191,19 @@ pub fn Convoy.after(self, entry: Entry) -> Convoy fails Refusal {
   }
 
   // A waiting depot that it comes back to gives what the entry says was found, or else all of it.
-  // No depot gives anything twice.
+  // No depot gives anything twice. A dropped one waits again once the convoy is back out to it.
   claim if succeeds {
     every i, depot in @depots {
       result.depots[i]
-        == if depot.is_waiting and result.heading == :homeward and result.km <= depot.km {
-          Depot { ..depot, recovered: found_in(depot, entry), is_waiting: false }
-        } else {
-          depot
-        }
+        == if depot.is_waiting() and result.heading == :homeward and result.km <= depot.km {
+          Depot { ..depot, recovered: found_in(depot, entry), state: :dug_up }
+        } else if depot.state == :dropped
+            and result.heading == :outbound
+            and depot.km <= result.km {
+              Depot { ..depot, state: :waiting }
+            } else {
+              depot
+            }
     }
   }
 
@@ -206,9 +222,8 @@ pub fn Convoy.after(self, entry: Entry) -> Convoy fails Refusal {
 
   day = @day + 1
   if entry.left_in_depot > 0 {
-    // Fuel that's dropped on the way home stays where it is.
-    is_waiting = heading == :outbound
-    depots.push(Depot { laid_on: day, km, left: entry.left_in_depot, is_waiting })
+    state = if heading == :outbound { DepotState.waiting } else { :dropped }
+    depots.push(Depot { laid_on: day, km, left: entry.left_in_depot, state })
   }
 
   Convoy {
@@ -244,8 +259,7 @@ fn Convoy.depots_after_pickups(self, entry: Entry) -> List<Depot> {
     }
   }
 
-  depots =
-    @depots.map(depot => if @reaches(depot, entry.activity) { dug_up(depot, entry) } else { depot })
+  depots = @depots.map(depot => @depot_after(depot, entry))
   if depots.first_where(depot => depot.recovered > depot.left) is some(overdrawn) {
     fail Refusal.more_than_depot_holds(overdrawn)
   }
@@ -253,7 +267,12 @@ fn Convoy.depots_after_pickups(self, entry: Entry) -> List<Depot> {
   depots
 }
 
-fn dug_up(depot: Depot, entry: Entry) -> Depot {
-  short = entry.short_pickups.first_where(pickup => pickup.laid_on == depot.laid_on)
-  Depot { ..depot, recovered: short?.recovered else depot.left, is_waiting: false }
+fn Convoy.depot_after(self, depot: Depot, entry: Entry) -> Depot {
+  if @reaches(depot, entry.activity) {
+    short = entry.short_pickups.first_where(pickup => pickup.laid_on == depot.laid_on)
+    return Depot { ..depot, recovered: short?.recovered else depot.left, state: :dug_up }
+  }
+
+  is_regained = entry.drive()?.heading == :outbound and depot.km <= @km_after(entry.activity)
+  if depot.state == :dropped and is_regained { Depot { ..depot, state: :waiting } } else { depot }
 }

@@ -44,9 +44,21 @@ test "fuel that isn't recovered stays on the books as left in a depot" {
   expect convoy.after(recovering(back(79, 0), 1, 600)) fails :depot_not_reached(1)
 }
 
-test "fuel that's dropped on the way home is never picked up" {
+test "fuel that's dropped on the way home isn't picked up by driving on home" {
   dropped = Entry { ..back(50, 0), left_in_depot: 400 }
   expect books(after_all([out(200, 0), dropped, back(150, 0)])) == (0, 0, 400, 9600)
+}
+
+test "a depot that's laid while backtracking waits once the convoy drives out to it or past it" {
+  backtrack = [out(150, 0), Entry { ..back(50, 0), left_in_depot: 400 }, back(20, 0)]
+  (km, in_depots) = each((19, 400), (20, 0), (21, 0))
+  expect after_all(backtrack + [out(km, 0), back(200, 0)]).in_depots() == in_depots
+}
+
+test "a depot that's been dug up stays dug up, even if nothing was found in it" {
+  found = each(0, 300)
+  dug = [out(90, 0, depot: 700), recovering(back(10, 0), 1, found)]
+  expect after_all(dug + [out(20, 0), back(100, 0)]).in_depots() == 700 - found
 }
 
 test "the convoy stays on the route, and hands fuel over only at the station" {

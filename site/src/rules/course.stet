@@ -91,7 +91,7 @@ pub fn Trail.homeward(self, from: Km, stay_days: Amount, depots: [Depot]) -> Lis
 
   // Fuel is picked up only at the very kilometer where it's waiting.
   claim every stretch in result {
-    stretch.pickup == depots.sum(depot => if depot.is_waiting and depot.km == stretch.to_km {
+    stretch.pickup == depots.sum(depot => if depot.is_waiting() and depot.km == stretch.to_km {
       depot.left
     } else {
       0
@@ -100,7 +100,7 @@ pub fn Trail.homeward(self, from: Km, stay_days: Amount, depots: [Depot]) -> Lis
 
   // No waiting depot is passed without a stop.
   claim every depot in depots {
-    if depot.is_waiting and depot.left > 0 {
+    if depot.is_waiting() and depot.left > 0 {
       every i in 1..result.size { not (result[i].to_km < depot.km < result[i - 1].to_km) }
     }
   }
@@ -135,7 +135,7 @@ fn Trail.next_stop_homeward(self, from: Km, depots: [Depot]) -> Km {
 }
 
 fn waiting_at(depots: [Depot], km: Km) -> Amount {
-  depots.sum(depot => if depot.is_waiting and depot.km == km { depot.left } else { 0 })
+  depots.sum(depot => if depot.is_waiting() and depot.km == km { depot.left } else { 0 })
 }
 
 fn Trail.day_km(self, surface: Surface) -> Int { max(rounded(@rates.on(surface).km_per_day), 1) }

@@ -21,9 +21,9 @@ test "the way out is cut into days, and at a change of surface" {
 
 test "the way home begins with the stay, has the margin in it, and stops at each waiting depot" {
   depots = [
-    Depot { laid_on: 1, km: 170, left: 500, is_waiting: true },
-    Depot { laid_on: 2, km: 170, left: 70, is_waiting: true },
-    Depot { laid_on: 3, km: 250, left: 900, is_waiting: false },
+    Depot { laid_on: 1, km: 170, left: 500, state: :waiting },
+    Depot { laid_on: 2, km: 170, left: 70, state: :waiting },
+    Depot { laid_on: 3, km: 250, left: 900, state: :dropped },
   ]
 
   expect planned_trail(margin_percent: 10)
@@ -36,7 +36,7 @@ test "the way home begins with the stay, has the margin in it, and stops at each
 }
 
 test "the way home misses no depot" (places: List<u8>) {
-  depots = places.map(km => Depot { laid_on: 1, km, left: 7, is_waiting: true })
+  depots = places.map(km => Depot { laid_on: 1, km, left: 7, state: :waiting })
   expect planned_trail().homeward(255, 0, depots).sum(it => it.pickup) == 7 * places.size
 }
 

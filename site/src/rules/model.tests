@@ -107,7 +107,7 @@ fn surface_between(log: Logbook, a: Int, b: Int) -> Surface {
 }
 
 fn waiting(log: Logbook, km: Int) -> Int {
-  log.convoy.depots.filter(depot => depot.is_waiting and depot.km == km).sum(depot => depot.left)
+  log.convoy.depots.filter(depot => depot.is_waiting() and depot.km == km).sum(depot => depot.left)
 }
 
 data Cache { km: Int, liters: Int, is_waiting: Bool }
@@ -311,7 +311,7 @@ test "each evening, every depot holds what the camps and entries since it was la
     days = ahead.log.days
     laid = days.filter(day => day.entry.left_in_depot > 0)
     expect ahead.log.convoy.depots.map(depot => {
-      Cache { km: depot.km, liters: depot.remaining(), is_waiting: depot.is_waiting }
+      Cache { km: depot.km, liters: depot.remaining(), is_waiting: depot.is_waiting() }
     }) == laid.map(day => cache_after(days[day.morning.day..]))
   }
 }

@@ -45,7 +45,7 @@ pub view DepotTable(ahead: Forecast) {
 
 fn status(ahead: Forecast, depot: Depot) -> Text {
   if depot.remaining() == 0 { return "Picked up." }
-  if not depot.is_waiting { return "{liters(depot.remaining())} left behind." }
+  if not depot.is_waiting() { return "{liters(depot.remaining())} left behind." }
   if not ahead.gets_back_to(depot.km) { return "Not counted yet, and the fuel runs out before it." }
 
   point = ahead.handover.way_home.first_where(point => point.km == depot.km)

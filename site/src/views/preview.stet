@@ -83,5 +83,5 @@ fn overshoot(day: Day) -> Text? {
 
 fn dropped(day: Day) -> Text? {
   if day.entry.left_in_depot == 0 or day.evening.heading == :outbound { return none }
-  "Fuel that's left on the way home won't be picked up again."
+  "Fuel that's left on the way home won't be picked up again, unless the convoy drives back out to it."
 }

@@ -45,7 +45,7 @@ pub view Route(ahead: Forecast) {
         label = "{liters(depot.remaining())} at {place(@plan, depot.km)}"
         <div
           class="depot"
-          class.abandoned={not depot.is_waiting}
+          class.abandoned={not depot.is_waiting()}
           style.left="{percent(@convoy, depot.km)}%"
           role="img"
           aria-label={label}
