@@ -1,6 +1,7 @@
 // What the convoy can get from its depots, from the form to the files.
-import test_tabs { css }
-import ./rules/fixtures { out }
+import test_tabs { BrowserTab, css }
+import ./rules/entry { Entry }
+import ./rules/fixtures { back, halt, out, storm }
 import ./testing { books, log_drive, open_log, words_in }
 
 with test_tabs
@@ -23,4 +24,114 @@ test "a depot that's laid while backtracking is waiting once the convoy drives o
   tab.click("Drove back")
   log_drive(tab, 5, "130", "5000")
   expect books(tab) == ["21,245 L", "0 L", "0 L", "28,755 L"]
+}
+
+const taken = "Taken from day 2's depot (L)"
+
+// The convoy has 110 L aboard, and is camped on 10,200 L.
+fn stormbound() -> BrowserTab {
+  unloading = Entry { ..halt(100, 23_890), left_in_depot: 10_200 }
+  tab = open_log([out(300, 15_100), unloading, storm(200), storm(200), storm(200)])
+  tab.click("Storm")
+  tab.type("Fuel drawn (L)", "200")
+  tab
+}
+
+fn after_taking_1000_liters() -> BrowserTab {
+  tab = stormbound()
+  tab.type(taken, "1000")
+  tab.click("Log day 6")
+  tab
+}
+
+test "a storm day can take fuel from the camp's depot, up to what it holds" {
+  tab = stormbound()
+  tab.click("Log day 6")
+  expect words_in(tab, ".preview") == "The convoy has only 110 L within reach."
+  tab.type(taken, "10201")
+  tab.click("Log day 6")
+  expect words_in(tab, ".preview") == "The depot from day 2 holds only 10,200 L."
+  tab.type(taken, "1000")
+  tab.click("Log day 6")
+  tab.reload()
+  expect books(tab) == ["16,000 L", "23,890 L", "9,200 L", "910 L"]
+}
+
+test "what's taken shows as picked up, and only the rest is counted on" {
+  tab = after_taking_1000_liters()
+  expect words_in(tab, "#logbook tbody").starts_with("6 Dec 6 Storm – 200 took 1,000 – 910")
+  tab.click("Save as CSV")
+  expect tab.downloads()[0].text().lines()[6] == "6,2026-12-06,Storm,0,300,200,0,1000,0,910,"
+  expect (tab.attribute(css("#way-out polyline.logged"), "points") else "").ends_with(
+    "300,110 300,1110 300,910"
+  )
+
+  // The stay's last day takes 110 L, and then the depot is dug up.
+  expect (tab.attribute(css("#way-home polyline.projected"), "points") else "").starts_with(
+    "0,800 0,10000 "
+  )
+  tab.click("Depots")
+  expect words_in(tab, "#depots tbody tr")
+    == "Dome Day 2 10,200 L 9,200 L remains. Not counted yet. Due about Dec 7, with 800 L still aboard."
+}
+
+test "a later pickup gives only the rest" {
+  tab = after_taking_1000_liters()
+  tab.click("Drove back")
+  tab.type("Recovered from day 2's depot (L)", "9201")
+  log_drive(tab, 7, "100", "3100")
+  expect words_in(tab, ".preview") == "The depot from day 2 holds only 9,200 L."
+  tab.type("Recovered from day 2's depot (L)", "")
+  expect tab.attribute("Recovered from day 2's depot (L)", "placeholder")
+    == "All 9,200\u{a0}L at Dome"
+  tab.click("Log day 7")
+  expect books(tab) == ["19,100 L", "23,890 L", "0 L", "7,010 L"]
+  expect words_in(tab, "#logbook tbody").contains("100 3,100 took 9,200 – 7,010")
+}
+
+test "a correction keeps what was taken, and can't leave a later day too little to take" {
+  tab = after_taking_1000_liters()
+  tab.click("Correct day 6")
+  tab.type(css("dialog [name=burned]"), "300")
+  tab.click("Save")
+  expect books(tab) == ["16,100 L", "23,890 L", "9,200 L", "810 L"]
+
+  tab.click("Correct day 5")
+  tab.type(css("dialog [name=taken]"), "9201")
+  expect words_in(tab, "dialog .preview")
+    == "That would make day 6 impossible. The depot from day 2 holds only 999 L."
+}
+
+test "an amount that was typed for a storm day isn't dropped from a drive without a word" {
+  tab = stormbound()
+  tab.type(taken, "1000")
+  tab.click("Drove back")
+  tab.type("Distance (km)", "5")
+  expect words_in(tab, ".preview")
+    == "Fuel can only be taken from day 2's depot on a storm day or a halt in its camp."
+  tab.type(taken, "")
+  tab.click("Log day 6")
+  expect books(tab) == ["16,000 L", "23,890 L", "0 L", "10,110 L"]
+}
+
+test "a halt can take from each depot in its camp, even on the way home, until it's empty" {
+  tab = open_log([
+    out(100, 5000, depot: 900),
+    out(100, 5000),
+    Entry { ..back(20, 1000), left_in_depot: 500 },
+    Entry { ..halt(100), left_in_depot: 300 },
+  ])
+
+  tab.click("Halt")
+  expect tab.count(css("[name=taken]")) == 2
+  tab.type("Fuel drawn (L)", "100")
+  tab.type("Taken from day 3's depot (L)", "500")
+  tab.type("Taken from day 4's depot (L)", "100")
+  tab.click("Log day 5")
+  expect books(tab) == ["11,200 L", "0 L", "1,100 L", "37,700 L"]
+  tab.click("Halt")
+  expect tab.count(css("[name=taken]")) == 1
+  tab.click("Depots")
+  expect tab.texts(css("#depots tbody tr"))[1..]
+    == ["km 180 Day 3 500 L Picked up.", "km 180 Day 4 300 L 200 L left behind."]
 }
