@@ -38,8 +38,6 @@ pub type Convoy {
   // The books are never balanced by a negative amount.
   claim @burned >= 0 and @delivered >= 0
   claim every depot in @depots { depot.recovered <= depot.left }
-  // A depot is untouched until it's dug up.
-  claim every depot in @depots { depot.state == :dug_up or depot.recovered == 0 }
   // A waiting depot lies between the convoy and home, and a dropped one never does.
   claim every depot in @depots {
     if depot.is_waiting() { depot.km <= @km }
@@ -89,9 +87,22 @@ pub fn Convoy.reaches(self, depot: Depot, activity: Activity) -> Bool {
   depot.is_waiting() and drive.heading == :homeward and @km_after(activity) <= depot.km
 }
 
-spec fn found_in(depot: Depot, entry: Entry) -> Liters {
+spec fn found_in(depot: Depot, entry: Entry) -> Int {
   entry.short_pickups.first_where(pickup => pickup.laid_on == depot.laid_on)?.recovered
-    else depot.left
+    else (depot.left - depot.recovered)
+}
+
+spec fn taken_from(depot: Depot, entry: Entry) -> Int {
+  entry.withdrawals.sum(it => if it.laid_on == depot.laid_on { it.liters } else { 0 })
+}
+
+spec fn Convoy.stays_beside(self, depot: Depot, entry: Entry) -> Bool {
+  entry.activity is :storm | :halt and depot.km == @km and depot.state != :dug_up
+}
+
+spec fn Convoy.asked_of(self, depot: Depot, entry: Entry) -> Int {
+  if @reaches(depot, entry.activity) { return found_in(depot, entry) }
+  if @stays_beside(depot, entry) { taken_from(depot, entry) } else { 0 }
 }
 
 spec fn Convoy.is_possible(self, entry: Entry) -> Bool {
@@ -112,17 +123,23 @@ spec fn Convoy.is_possible(self, entry: Entry) -> Bool {
     }
   }
 
-  finds_no_extra = every depot in @depots {
-    if @reaches(depot, entry.activity) { found_in(depot, entry) <= depot.left }
+  takes_from_the_camp = every withdrawal in entry.withdrawals {
+    any depot in @depots {
+      depot.laid_on == withdrawal.laid_on and @stays_beside(depot, entry)
+    }
   }
 
-  found =
-    @depots.sum(depot => if @reaches(depot, entry.activity) { found_in(depot, entry) } else { 0 })
+  finds_no_extra = every depot in @depots {
+    depot.recovered + @asked_of(depot, entry) <= depot.left
+  }
+
+  found = @depots.sum(depot => @asked_of(depot, entry))
 
   (@km > 0 or @heading == :outbound)
     and has_trail_ahead
     and is_camp_ahead
     and names_reached_depots
+    and takes_from_the_camp
     and finds_no_extra
     and (entry.delivered == 0 or @km_after(entry.activity) == @station_km)
     and entry.burned + entry.left_in_depot + entry.delivered <= @aboard + found
@@ -171,39 +188,47 @@ pub fn Convoy.after(self, entry: Entry) -> Convoy fails Refusal {
     }
   }
 
-  // A depot's fuel counts only once the convoy has reached it. No depot gives any unless the day's
-  // drive passed over it on the way home.
+  // A depot's fuel counts only once the convoy has reached it. No depot gives any unless the day
+  // passed over it on the way home or was spent beside it, and none does once it's been dug up.
   claim if succeeds {
     every i, depot in @depots {
       result.depots[i].remaining() == depot.remaining()
-        or (result.heading == :homeward and result.km <= depot.km <= @km)
+        or (depot.state != :dug_up and result.km <= depot.km <= @km)
     }
   }
 
   // So a day can't spend more than was aboard that morning and in the depots that it came to.
   claim if succeeds {
     entry.burned + entry.left_in_depot + entry.delivered + result.aboard
-      <= @aboard + @depots.sum(depot => if depot.is_waiting() and depot.km >= result.km {
-        depot.left
-      } else {
-        0
+      <= @aboard + @depots.sum(depot => {
+        if depot.state != :dug_up and result.km <= depot.km <= @km { depot.remaining() } else { 0 }
       })
   }
 
-  // A waiting depot that it comes back to gives what the entry says was found, or else all of it.
-  // No depot gives anything twice. A dropped one waits again once the convoy is back out to it.
+  // A waiting depot that it comes back to gives what the entry says was found, or else all that it
+  // still holds. One that it stays beside gives what the entry takes.
   claim if succeeds {
     every i, depot in @depots {
-      result.depots[i]
+      result.depots[i].recovered - depot.recovered
         == if depot.is_waiting() and result.heading == :homeward and result.km <= depot.km {
-          Depot { ..depot, recovered: found_in(depot, entry), state: :dug_up }
-        } else if depot.state == :dropped
-            and result.heading == :outbound
-            and depot.km <= result.km {
-              Depot { ..depot, state: :waiting }
-            } else {
-              depot
-            }
+          found_in(depot, entry)
+        } else {
+          if @stays_beside(depot, entry) { taken_from(depot, entry) } else { 0 }
+        }
+    }
+  }
+
+  // Driving homeward over a waiting depot digs it up for good, and a dropped one waits once the
+  // convoy is back out to it. Nothing else about a depot changes.
+  claim if succeeds {
+    every i, depot in @depots {
+      state = match (depot.state, result.heading) {
+        (:waiting, :homeward) if result.km <= depot.km => DepotState.dug_up
+        (:dropped, :outbound) if result.km >= depot.km => DepotState.waiting
+        else => depot.state
+      }
+
+      result.depots[i] == Depot { ..depot, recovered: result.depots[i].recovered, state }
     }
   }
 

@@ -89,10 +89,10 @@ pub fn Trail.homeward(self, from: Km, stay_days: Amount, depots: [Depot]) -> Lis
   claim result.size >= 1 and result[0].to_km == from and result[result.size - 1].to_km == 0
   claim every i in 1..result.size { result[i].to_km < result[i - 1].to_km }
 
-  // Fuel is picked up only at the very kilometer where it's waiting.
+  // Fuel is picked up only at the very kilometer where it's waiting, and only what's still there.
   claim every stretch in result {
     stretch.pickup == depots.sum(depot => if depot.is_waiting() and depot.km == stretch.to_km {
-      depot.left
+      depot.left - depot.recovered
     } else {
       0
     })
@@ -100,7 +100,7 @@ pub fn Trail.homeward(self, from: Km, stay_days: Amount, depots: [Depot]) -> Lis
 
   // No waiting depot is passed without a stop.
   claim every depot in depots {
-    if depot.is_waiting() and depot.left > 0 {
+    if depot.is_waiting() and depot.left > depot.recovered {
       every i in 1..result.size { not (result[i].to_km < depot.km < result[i - 1].to_km) }
     }
   }

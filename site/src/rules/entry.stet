@@ -17,8 +17,12 @@ pub data Drive { km: DailyKm, surface: Surface, heading: Heading, camp_km: Km? =
 // A halt is a day spent in camp for any reason but weather, such as repairs or unloading.
 pub type Activity = drive(Drive) | storm | halt
 
-// A depot that gave back less than was left in it. A depot is known by the day it was laid.
+// A depot that gave back less than it held when it was dug up. A depot is known by the day it was
+// laid.
 pub data ShortPickup { laid_on: Int, recovered: Liters }
+
+// Fuel that's taken from a depot in the camp, on a storm day or a halt. The rest of it stays there.
+pub data Withdrawal { laid_on: Int, liters: Liters }
 
 pub data Entry {
   activity: Activity,
@@ -26,6 +30,7 @@ pub data Entry {
   left_in_depot: Liters = 0,
   delivered: Liters = 0,
   short_pickups: List<ShortPickup> = [],
+  withdrawals: List<Withdrawal> = [],
   note: Text = "",
 }
 

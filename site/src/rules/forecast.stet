@@ -41,11 +41,19 @@ spec fn halts_at_station(days: [Day]) -> Int {
 }
 
 spec fn waiting_at(depots: [Depot], km: Km) -> Int {
-  depots.sum(depot => if depot.is_waiting() and depot.km == km { depot.left } else { 0 })
+  depots.sum(depot => if depot.is_waiting() and depot.km == km {
+    depot.left - depot.recovered
+  } else {
+    0
+  })
 }
 
 spec fn waiting_beyond(depots: [Depot], km: Km) -> Int {
-  depots.sum(depot => if depot.is_waiting() and depot.km > km { depot.left } else { 0 })
+  depots.sum(depot => if depot.is_waiting() and depot.km > km {
+    depot.left - depot.recovered
+  } else {
+    0
+  })
 }
 
 pub fn Forecast.of(log: Logbook) -> Forecast {

@@ -37,7 +37,10 @@ const first_backup: [u8] = embed "first_backup.json"
 test "a backup from the first release still opens, and is saved as it was" {
   log = json.decode<Logbook>(first_backup)
   expect log.days.map(day => day.evening.aboard) == [33_000, 32_800, 12_700, 11_200]
-  expect json.encode(log) == first_backup.utf8_lossy().trim()
+
+  // Each entry has since gained a list of withdrawals.
+  expect json.encode(log)
+    == first_backup.utf8_lossy().trim().replace(`"note"`, `"withdrawals":[],"note"`)
 }
 
 test "the plan gives dates and places" {

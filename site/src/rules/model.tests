@@ -2,7 +2,8 @@
 // the ledger from the log, and shares none of the code that learns, prices or projects. The
 // ledger's depots are compared with a plain account of their own.
 import random
-import ./entry { Activity, Drive, Entry, Heading, ShortPickup, Surface }
+import ./convoy { DepotState }
+import ./entry { Activity, Drive, Entry, Heading, ShortPickup, Surface, Withdrawal }
 import ./fixtures { small_plan }
 import ./forecast { Forecast }
 import ./logbook { Day, Logbook }
@@ -107,7 +108,9 @@ fn surface_between(log: Logbook, a: Int, b: Int) -> Surface {
 }
 
 fn waiting(log: Logbook, km: Int) -> Int {
-  log.convoy.depots.filter(depot => depot.is_waiting() and depot.km == km).sum(depot => depot.left)
+  log.convoy.depots
+    .filter(depot => depot.is_waiting() and depot.km == km)
+    .sum(depot => depot.left - depot.recovered)
 }
 
 data Cache { km: Int, liters: Int, is_waiting: Bool }
@@ -122,6 +125,7 @@ fn cache_after(days: [Day]) -> Cache {
   }
 
   for day in days[1..] {
+    cache.liters -= day.entry.withdrawals.filter(it => it.laid_on == laid.day).sum(it => it.liters)
     :drive(drive) = day.entry.activity else continue
     (from, to) = (day.morning.km, day.evening.km)
     if not (from <= cache.km <= to or to <= cache.km <= from) { continue }
@@ -244,7 +248,15 @@ fn made_up_entry(edit rng: random.Rng, log: Logbook) -> Entry {
 
   for depot in convoy.depots {
     if convoy.reaches(depot, entry.activity) and rng.below(3) == 0 {
-      entry.short_pickups.push(ShortPickup { laid_on: depot.laid_on, recovered: depot.left / 2 })
+      entry.short_pickups.push(ShortPickup {
+        laid_on: depot.laid_on,
+        recovered: depot.remaining() / 2,
+      })
+    }
+
+    if entry.drive() is none and depot.km == convoy.km and depot.state != :dug_up {
+      liters = if rng.below(4) == 0 { depot.remaining() } else { rng.below(depot.remaining() + 1) }
+      entry.withdrawals.push(Withdrawal { laid_on: depot.laid_on, liters })
     }
   }
 
@@ -267,6 +279,12 @@ pub fn made_up_traverse(seed: u32) -> List<Forecast> {
 test "the made-up traverses get into every kind of state" {
   seen = List.filled_by(100, seed => u32(seed)).flat_map(made_up_traverse)
   expect seen.count(it => it.handover.offer > 0 and it.log.convoy.in_depots() > 0) >= 50
+  for state in [DepotState.waiting, :dropped] {
+    expect seen.any(
+      it => it.log.convoy.depots.any(depot => depot.state == state and depot.recovered > 0)
+    )
+  }
+
   for heading in Heading.all {
     outlooks = seen.filter(it => it.log.convoy.heading == heading).map(it => it.outlook())
     expect outlooks.has(:sound)
