@@ -19,6 +19,7 @@ The first visit shows a made-up traverse to the South Pole. Try it, or press **S
 - **Each evening,** enter the distance, the snow, the fuel drawn and anything left in a depot. Give
   the camp's position too, if you know it. The form shows what the day does to the offer, points out
   likely slips, and suggests a depot.
+- **In a storm or a halt,** you can take fuel from a depot in the camp.
 - **At the station,** it says how much can be spared. **Going home,** it picks up each depot that the
   day reaches, and you can say if less was found.
 - **Rewind** shows the forecast of any earlier evening. The pencil in the logbook corrects a day.
@@ -47,6 +48,9 @@ The first visit shows a made-up traverse to the South Pole. Try it, or press **S
 - **A day that goes past the station** brings advice to lengthen the plan if the route is really
   longer. It's refused if its position is past the station, or it starts there. A long distance with
   a position short of the station is just a detour.
+- **A storm day or a halt can take fuel from a depot** that was laid in that camp on an earlier day
+  and hasn't been dug up, up to what it holds. That goes aboard, can be used that day, and shows as
+  picked up. The rest is all that the forecast counts, or that a later pickup gives.
 - **Driving homeward over a waiting depot digs it up,** and one that's been dug up stays dug up.
 - **A depot that's laid while heading home** is left behind, until the convoy drives outbound to it or
   past it. From then on it waits like any other, and the forecast counts it.

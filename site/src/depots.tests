@@ -78,6 +78,7 @@ test "what's taken shows as picked up, and only the rest is counted on" {
 test "a later pickup gives only the rest" {
   tab = after_taking_1000_liters()
   tab.click("Drove back")
+  tab.type("Distance (km)", "100")
   tab.type("Recovered from day 2's depot (L)", "9201")
   log_drive(tab, 7, "100", "3100")
   expect words_in(tab, ".preview") == "The depot from day 2 holds only 9,200 L."

@@ -62,7 +62,7 @@ pub fn save_spreadsheet() {
 
 fn cells(log: Logbook, day: Day) -> List<Text> {
   (entry, evening) = (day.entry, day.evening)
-  picked_up = day.depots_reached().sum(depot => depot.recovered)
+  picked_up = day.pickups().sum(pickup => pickup.liters)
 
   [
     "{evening.day}",

@@ -48,7 +48,9 @@ fn reason(refusal: Refusal) -> Text {
     :not_at_station => "Fuel can only be handed over at the station."
     :not_enough_fuel(available) => "The convoy has only {liters(available)} within reach."
     :depot_not_reached(laid_on) => "The depot from day {laid_on} isn't reached on that day."
+    :depot_not_in_camp(laid_on) =>
+      "Fuel can only be taken from day {laid_on}'s depot on a storm day or a halt in its camp."
     :more_than_depot_holds(depot) =>
-      "The depot from day {depot.laid_on} holds only {liters(depot.left)}."
+      "The depot from day {depot.laid_on} holds only {liters(depot.remaining())}."
   }
 }

@@ -6,6 +6,7 @@ import ./units { Km, Liters }
 // dropped, until the convoy drives out to it again.
 pub type DepotState = waiting | dropped | dug_up
 
+// `recovered` is all that it has given so far, in its camp or on being dug up.
 pub data Depot { laid_on: Int, km: Km, left: Liters, recovered: Liters = 0, state: DepotState }
 
 pub fn Depot.is_waiting(self) -> Bool { @state == :waiting }
@@ -20,6 +21,7 @@ pub type Refusal =
   | not_at_station
   | not_enough_fuel(available: Int)
   | depot_not_reached(laid_on: Int)
+  | depot_not_in_camp(laid_on: Int)
   | more_than_depot_holds(Depot)
 
 pub type Convoy {
@@ -37,6 +39,7 @@ pub type Convoy {
   claim @loaded == @burned + @delivered + @depots.sum(depot => depot.remaining()) + @aboard
   // The books are never balanced by a negative amount.
   claim @burned >= 0 and @delivered >= 0
+  // No depot gives more in all than was left in it.
   claim every depot in @depots { depot.recovered <= depot.left }
   // A waiting depot lies between the convoy and home, and a dropped one never does.
   claim every depot in @depots {
@@ -85,6 +88,11 @@ pub fn Convoy.km_after(self, activity: Activity) -> Km {
 pub fn Convoy.reaches(self, depot: Depot, activity: Activity) -> Bool {
   :drive(drive) = activity else return false
   depot.is_waiting() and drive.heading == :homeward and @km_after(activity) <= depot.km
+}
+
+// Whether a day spent like this can take some of the depot's fuel and leave the rest.
+pub fn Convoy.can_take_from(self, depot: Depot, activity: Activity) -> Bool {
+  activity is not :drive(_) and depot.km == @km and depot.state != :dug_up
 }
 
 spec fn found_in(depot: Depot, entry: Entry) -> Int {
@@ -240,7 +248,7 @@ pub fn Convoy.after(self, entry: Entry) -> Convoy fails Refusal {
   heading = if entry.activity is :drive(drive) { drive.heading } else { @heading }
   if entry.delivered > 0 and km != @station_km { fail Refusal.not_at_station }
 
-  var depots = @depots_after_pickups(entry)
+  var depots = @depots_after(entry)
   available = @aboard + @in_depots() - depots.sum(depot => depot.remaining())
   spent = entry.burned + entry.left_in_depot + entry.delivered
   if spent > available { fail Refusal.not_enough_fuel(available) }
@@ -275,7 +283,7 @@ fn Convoy.check_travel(self, activity: Activity) {
   if not is_ahead { fail Refusal.camp_not_ahead(@km) }
 }
 
-fn Convoy.depots_after_pickups(self, entry: Entry) -> List<Depot> {
+fn Convoy.depots_after(self, entry: Entry) -> List<Depot> {
   for pickup in entry.short_pickups {
     if not @depots.any(
       depot => depot.laid_on == pickup.laid_on and @reaches(depot, entry.activity)
@@ -284,20 +292,38 @@ fn Convoy.depots_after_pickups(self, entry: Entry) -> List<Depot> {
     }
   }
 
-  depots = @depots.map(depot => @depot_after(depot, entry))
-  if depots.first_where(depot => depot.recovered > depot.left) is some(overdrawn) {
+  for withdrawal in entry.withdrawals {
+    if not @depots.any(
+      depot => depot.laid_on == withdrawal.laid_on and @can_take_from(depot, entry.activity)
+    ) {
+      fail Refusal.depot_not_in_camp(withdrawal.laid_on)
+    }
+  }
+
+  if @depots.first_where(depot => @given_by(depot, entry) > depot.remaining()) is some(overdrawn) {
     fail Refusal.more_than_depot_holds(overdrawn)
   }
 
-  depots
+  @depots.map(depot => Depot {
+    ..depot,
+    recovered: depot.recovered + @given_by(depot, entry),
+    state: @state_after(depot, entry.activity),
+  })
 }
 
-fn Convoy.depot_after(self, depot: Depot, entry: Entry) -> Depot {
+fn Convoy.given_by(self, depot: Depot, entry: Entry) -> Int {
   if @reaches(depot, entry.activity) {
     short = entry.short_pickups.first_where(pickup => pickup.laid_on == depot.laid_on)
-    return Depot { ..depot, recovered: short?.recovered else depot.left, state: :dug_up }
+    return short?.recovered else depot.remaining()
   }
 
-  is_regained = entry.drive()?.heading == :outbound and depot.km <= @km_after(entry.activity)
-  if depot.state == :dropped and is_regained { Depot { ..depot, state: :waiting } } else { depot }
+  if not @can_take_from(depot, entry.activity) { return 0 }
+  entry.withdrawals.sum(it => if it.laid_on == depot.laid_on { it.liters } else { 0 })
+}
+
+fn Convoy.state_after(self, depot: Depot, activity: Activity) -> DepotState {
+  if @reaches(depot, activity) { return :dug_up }
+  :drive(drive) = activity else return depot.state
+  is_regained = drive.heading == :outbound and depot.km <= @km_after(activity)
+  if depot.state == :dropped and is_regained { :waiting } else { depot.state }
 }

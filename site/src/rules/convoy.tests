@@ -1,4 +1,4 @@
-import ./entry { ShortPickup }
+import ./entry { ShortPickup, Withdrawal }
 import ./fixtures { back, camped_at, halt, out, storm }
 
 // A convoy that set out with 10,000 L for a station 200 km away.
@@ -14,6 +14,10 @@ fn books(convoy: Convoy) -> (Int, Int, Int, Int) {
 
 fn recovering(entry: Entry, laid_on: Int, recovered: Liters) -> Entry {
   Entry { ..entry, short_pickups: [ShortPickup { laid_on, recovered }] }
+}
+
+fn taking(entry: Entry, laid_on: Int, liters: Liters) -> Entry {
+  Entry { ..entry, withdrawals: [Withdrawal { laid_on, liters }] }
 }
 
 test "a round trip accounts for every liter" {
@@ -59,6 +63,23 @@ test "a depot that's been dug up stays dug up, even if nothing was found in it" 
   found = each(0, 300)
   dug = [out(90, 0, depot: 700), recovering(back(10, 0), 1, found)]
   expect after_all(dug + [out(20, 0), back(100, 0)]).in_depots() == 700 - found
+}
+
+test "fuel is taken only from a depot that's in the camp already, and hasn't been dug up" {
+  laid = out(90, 0, depot: 700)
+  expect books(after_all([laid, taking(storm(9500), 1, 700)])) == (9500, 0, 0, 500)
+
+  earlier = each(
+    [laid, out(1, 0)].list(),
+    [laid, recovering(back(10, 0), 1, 0), out(10, 0)].list(),
+    [out(90, 0), storm(0)].list(),
+  )
+
+  expect after_all(earlier + [taking(halt(0), 1, 1)]) fails :depot_not_in_camp(1)
+  expect after_all([laid, taking(out(1, 0), 1, 1)]) fails :depot_not_in_camp(1)
+  expect after_all([taking(Entry { ..halt(0), left_in_depot: 5 }, 1, 1)]) fails :depot_not_in_camp(
+    1
+  )
 }
 
 test "the convoy stays on the route, and hands fuel over only at the station" {

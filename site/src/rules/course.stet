@@ -85,6 +85,8 @@ pub fn Trail.outward(self, from: Km) -> List<Stretch> {
 
 // The first stretch is the stay in camp before leaving, which may take no time.
 pub fn Trail.homeward(self, from: Km, stay_days: Amount, depots: [Depot]) -> List<Stretch> {
+  require every depot in depots { depot.recovered <= depot.left }
+
   // The course goes all the way home, and passes no place twice.
   claim result.size >= 1 and result[0].to_km == from and result[result.size - 1].to_km == 0
   claim every i in 1..result.size { result[i].to_km < result[i - 1].to_km }
@@ -135,7 +137,7 @@ fn Trail.next_stop_homeward(self, from: Km, depots: [Depot]) -> Km {
 }
 
 fn waiting_at(depots: [Depot], km: Km) -> Amount {
-  depots.sum(depot => if depot.is_waiting() and depot.km == km { depot.left } else { 0 })
+  depots.sum(depot => if depot.is_waiting() and depot.km == km { depot.remaining() } else { 0 })
 }
 
 fn Trail.day_km(self, surface: Surface) -> Int { max(rounded(@rates.on(surface).km_per_day), 1) }

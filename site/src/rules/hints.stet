@@ -1,11 +1,10 @@
 // What the leader might want to know while filling in a day's entry.
-import ./convoy { Depot }
 import ./course { ground, rounded }
 import ./entry { Activity, Entry, Heading, Surface }
 import ./forecast { Forecast, handover_against_offer }
 import ./learning { dry_weight, learn }
 import ./logbook { Day, Logbook, last_handover_changes_nothing_else }
-import ./units { Liters }
+import ./units { Km, Liters }
 
 // In each of these, `before` is the log up to the previous evening.
 pub fn surface_ahead(before: Logbook, heading: Heading) -> Surface {
@@ -25,12 +24,13 @@ pub fn expected_burn(before: Logbook, activity: Activity) -> Int {
   })
 }
 
-// The first depot that the day hadn't the fuel to reach, if it burned evenly along the route.
-pub fn depot_out_of_range(day: Day) -> Depot? {
+// The place of the first depot that the day hadn't the fuel to reach, if it burned evenly along the
+// route.
+pub fn depot_out_of_range(day: Day) -> Km? {
   var had: Int = day.morning.aboard
-  for depot in day.depots_reached().sorted_by(depot => -depot.km) {
-    if day.entry.burned * (day.morning.km - depot.km) > had * day.km_gained() { return depot }
-    had += depot.recovered
+  for pickup in day.pickups().sorted_by(pickup => -pickup.km) {
+    if day.entry.burned * (day.morning.km - pickup.km) > had * day.km_gained() { return pickup.km }
+    had += pickup.liters
   }
 
   none

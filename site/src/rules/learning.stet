@@ -80,7 +80,7 @@ fn haul_on(plan: Plan, day: Day, camp_liters: F64) -> Haul? {
 
 // A depot's fuel is only hauled for the part of the drive that came after it.
 fn weight_picked_up(day: Day) -> F64 {
-  F64(day.depots_reached().sum(depot => depot.recovered * (depot.km - day.evening.km)))
+  F64(day.pickups().sum(pickup => pickup.liters * (pickup.km - day.evening.km)))
     / F64(day.km_gained())
 }
 

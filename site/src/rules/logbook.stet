@@ -1,9 +1,10 @@
 // A plan and its evenings' entries. Only those are saved, and the ledger is worked out from them,
 // so a correction to one day carries through all the days after it.
 import json { Json }
-import ./convoy { Convoy, Depot, Refusal }
+import ./convoy { Convoy, Refusal }
 import ./entry { Entry }
 import ./plan { Plan }
+import ./units { Km }
 
 part proofs/logbook
 
@@ -17,14 +18,23 @@ pub type Day {
 // How far the day moved the camp along the route, which leaves out any detours.
 pub fn Day.km_gained(self) -> Int { (@evening.km - @morning.km).abs() }
 
-// The depots that the convoy came back to on this day, as it left them.
-pub fn Day.depots_reached(self) -> List<Depot> {
-  var reached = List<Depot>()
+pub data Pickup { km: Km, liters: Int }
+
+// What the day got from each depot that it dug up or took fuel from.
+pub fn Day.pickups(self) -> List<Pickup> {
+  // They account for all the fuel that came aboard.
+  claim @morning.aboard + result.sum(pickup => pickup.liters)
+    == @entry.burned + @entry.left_in_depot + @entry.delivered + @evening.aboard
+
+  var pickups = List<Pickup>()
   for i, depot in @morning.depots {
-    if @morning.reaches(depot, @entry.activity) { reached.push(@evening.depots[i]) }
+    liters = @evening.depots[i].recovered - depot.recovered
+    if liters > 0 or @morning.reaches(depot, @entry.activity) {
+      pickups.push(Pickup { km: depot.km, liters })
+    }
   }
 
-  reached
+  pickups
 }
 
 // The first day that couldn't have happened, and why.

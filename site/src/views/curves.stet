@@ -56,11 +56,12 @@ fn marks_of_day(logged: Day) -> List<Mark> {
   (morning, evening, entry) = (logged.morning, logged.evening, logged.entry)
   day = evening.day
   var marks = List<Mark>(), had = morning.aboard
-  for depot in logged.depots_reached().sorted_by(depot => -depot.km) {
-    burned = min(entry.burned * (morning.km - depot.km) / logged.km_gained(), had)
-    marks.push(Mark { km: depot.km, liters: had - burned, day })
-    had += depot.recovered
-    marks.push(Mark { km: depot.km, liters: had - burned, day })
+  for pickup in logged.pickups().sorted_by(pickup => -pickup.km) {
+    gone = morning.km - pickup.km
+    burned = if gone == 0 { 0 } else { min(entry.burned * gone / logged.km_gained(), had) }
+    marks.push(Mark { km: pickup.km, liters: had - burned, day })
+    had += pickup.liters
+    marks.push(Mark { km: pickup.km, liters: had - burned, day })
   }
 
   marks.push(Mark { km: evening.km, liters: had - entry.burned, day })

@@ -46,10 +46,13 @@ pub view DepotTable(ahead: Forecast) {
 fn status(ahead: Forecast, depot: Depot) -> Text {
   if depot.remaining() == 0 { return "Picked up." }
   if not depot.is_waiting() { return "{liters(depot.remaining())} left behind." }
-  if not ahead.gets_back_to(depot.km) { return "Not counted yet, and the fuel runs out before it." }
+  rest = if depot.recovered > 0 { "{liters(depot.remaining())} remains. " } else { "" }
+  if not ahead.gets_back_to(depot.km) {
+    return "{rest}Not counted yet, and the fuel runs out before it."
+  }
 
   point = ahead.handover.way_home.first_where(point => point.km == depot.km)
     else panic("the way home stops at every waiting depot")
   due = date(ahead.log.plan, ahead.homeward_day(point))
-  "Not counted yet. Due about {due}, with {liters(point.on_arrival)} still aboard."
+  "{rest}Not counted yet. Due about {due}, with {liters(point.on_arrival)} still aboard."
 }

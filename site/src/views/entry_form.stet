@@ -1,10 +1,9 @@
 // The form for one day's entry, whether it's new or being corrected.
 import widgets/dialog
 import ../rules/convoy { Depot }
-import ../rules/entry { Activity, Drive, Entry, ShortPickup }
+import ../rules/entry { Activity, Drive, Entry, ShortPickup, Withdrawal }
 import ../rules/hints
 import ../rules/logbook { Logbook }
-import ../rules/plan { Plan }
 import ../rules/units { DailyKm, Km, Liters }
 import ../store
 import ../words { liters, place }
@@ -29,6 +28,7 @@ pub view EntryForm(log: Logbook, day: Int, children: view(), on.saved, ...form) 
   var left_in_depot = blank_if_zero(@written?.left_in_depot)
   var delivered = blank_if_zero(@written?.delivered)
   var short_pickups: List<ShortPickup> = @written?.short_pickups else []
+  var withdrawals: List<Withdrawal> = @written?.withdrawals else []
   var note: Text = @written?.note else ""
 
   live kind = @chosen_kind else likely_kind(@before.convoy)
@@ -42,7 +42,14 @@ pub view EntryForm(log: Logbook, day: Int, children: view(), on.saved, ...form) 
   // An amount that's been typed stays in sight, so that it's never dropped without a word.
   live reached = @before.convoy.depots.filter(depot => {
     is_typed = recovered_from(depot) is not none
-    is_typed or (@activity is some(activity) and @before.convoy.reaches(depot, activity))
+    is_reached = @activity is some(activity) and @before.convoy.reaches(depot, activity)
+    is_typed or (is_reached and depot.remaining() > 0)
+  })
+
+  live in_camp = @before.convoy.depots.filter(depot => {
+    is_typed = taken_from(depot) is not none
+    can_take = @activity is some(activity) and @before.convoy.can_take_from(depot, activity)
+    is_typed or (can_take and depot.remaining() > 0)
   })
 
   live ends_at = @activity.map(activity => @before.convoy.km_after(activity))
@@ -62,6 +69,15 @@ pub view EntryForm(log: Logbook, day: Int, children: view(), on.saved, ...form) 
     if amount is some(recovered) { @short_pickups.push(ShortPickup { laid_on, recovered }) }
   }
 
+  fn taken_from(depot: Depot) -> Liters? {
+    @withdrawals.first_where(withdrawal => withdrawal.laid_on == depot.laid_on)?.liters
+  }
+
+  fn set_taken(laid_on: Int, amount: Liters?) {
+    @withdrawals.retain(withdrawal => withdrawal.laid_on != laid_on)
+    if amount is some(taken) { @withdrawals.push(Withdrawal { laid_on, liters: taken }) }
+  }
+
   fn read_entry() -> Entry? {
     Entry {
       activity: try @activity,
@@ -71,6 +87,10 @@ pub view EntryForm(log: Logbook, day: Int, children: view(), on.saved, ...form) 
       short_pickups: @reached.filter_map(depot => ShortPickup {
         laid_on: depot.laid_on,
         recovered: try recovered_from(depot),
+      }),
+      withdrawals: @in_camp.filter_map(depot => Withdrawal {
+        laid_on: depot.laid_on,
+        liters: try blank_if_zero(taken_from(depot)),
       }),
       note: @note.trim(),
     }
@@ -123,11 +143,20 @@ pub view EntryForm(log: Logbook, day: Int, children: view(), on.saved, ...form) 
       </label>
     }
     for depot in @reached key depot.laid_on {
-      <RecoveredField
-        plan={log.plan}
-        depot={depot}
+      <DepotField
+        label="Recovered from day {depot.laid_on}'s depot (L)"
+        placeholder="All {liters(depot.remaining())} at {place(log.plan, depot.km)}"
         at_first={recovered_from(depot)}
         on.type={set_recovered(depot.laid_on, value)}
+      />
+    }
+    for depot in @in_camp key depot.laid_on {
+      <DepotField
+        label="Taken from day {depot.laid_on}'s depot (L)"
+        name="taken"
+        placeholder="None of its {liters(depot.remaining())}"
+        at_first={taken_from(depot)}
+        on.type={set_taken(depot.laid_on, value)}
       />
     }
     if @shows_handover {
@@ -164,17 +193,11 @@ pub view EntryForm(log: Logbook, day: Int, children: view(), on.saved, ...form) 
   </form>
 }
 
-view RecoveredField(plan: Plan, depot: Depot, at_first: Liters?, on.type: Liters?) {
+view DepotField(label: Str, at_first: Liters?, on.type: Liters?, ...input) {
   var amount = at_first
 
   <label>
-    "Recovered from day {depot.laid_on}'s depot (L)"
-    <input
-      inputmode="numeric"
-      placeholder="All {liters(depot.left)} at {place(plan, depot.km)}"
-      value={edit @amount}
-      on.input={on.type(@amount)}
-    />
+    {label} <input inputmode="numeric" value={edit @amount} on.input={on.type(@amount)} .../>
   </label>
 }
 

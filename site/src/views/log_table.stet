@@ -35,7 +35,7 @@ fn row_of(day: Day) -> Row {
     surface: drive?.surface,
     km: drive?.km else 0,
     burned: day.entry.burned,
-    picked_up: day.depots_reached().sum(depot => depot.recovered),
+    picked_up: day.pickups().sum(pickup => pickup.liters),
     left: day.entry.left_in_depot,
     depot: day.evening.in_depots() - day.morning.in_depots(),
     delivered: day.entry.delivered,

@@ -67,8 +67,8 @@ fn odd_burn(before: Logbook, entry: Entry) -> Text? {
 
 // This isn't refused, since the fuel may have been drawn after the depot was dug up.
 fn ran_dry(plan: Plan, day: Day) -> Text? {
-  depot = try depot_out_of_range(day)
-  "At that rate, the fuel ran out before the depot at {place(plan, depot.km)}. Check the figures."
+  km = try depot_out_of_range(day)
+  "At that rate, the fuel ran out before the depot at {place(plan, km)}. Check the figures."
 }
 
 // A position that's short of the route's end has already accounted for the distance.
