@@ -65,12 +65,15 @@ tested.
 **Fuel loaded always equals fuel burned, delivered, left in depots and still aboard.** These are
 proved of every ledger, including one that's read from a backup (convoy.stet, logbook.stet):
 
-- The four add up to the load, and none is negative. Burned and delivered are the entries' sums.
-- The ledger is the plan's load with each entry applied in turn. A day moves the convoy, lays a depot
-  and digs one up just as its entry says. A correction changes no other entry.
-- The ledger refuses a day only if the convoy is home, drives off an end of the route, hands over
-  away from the station, names a depot that it doesn't dig up, finds more than it left, or spends more
-  than it has aboard and digs up.
+- The four add up to the load, and none is negative. Burned and delivered are the entries' sums. No
+  depot gives more in all than was left in it, and a day's pickups are all that came aboard.
+- The ledger is the plan's load with each entry applied in turn. A day moves the convoy, lays a depot,
+  takes from one and digs one up just as its entry says. A correction changes no other entry.
+- A day that gives its position ends there, whatever the plan and the other days say.
+- The ledger refuses a day just when the convoy is home, drives on from an end of the route, gives a
+  position that's off the route or not ahead, hands over away from the station, names a depot that it
+  can't dig up or take from, asks more of one than it holds, or spends more than it has aboard and
+  picks up.
 
 **The offer never eats into the projected return reserve.** These are proved (course.stet,
 reserve.stet, handover.stet, forecast.stet, hints.stet):
@@ -98,11 +101,12 @@ a backup, Undo and Redo aren't checked against the reserve, and get only the war
 **A depot's fuel counts only once the convoy has reached it.** These are proved (convoy.stet,
 course.stet, handover.stet, forecast.stet):
 
-- A depot changes only on a day that drives over it homeward, and gives its fuel once. No day spends
-  fuel from a depot that's farther along. An entry doesn't say when in its day the fuel was burned,
-  so that holds to the day. The caution within a day is only tested.
-- The projection adds each waiting depot once, at its own kilometer on the way home, after the drive
-  to it is paid for. It passes none by, and ends at one that's out of reach.
+- A depot gives fuel only on a day that drives over it homeward or is spent in its camp, by the
+  position where one is given, and never once it's been dug up. An entry doesn't say when in its day
+  the fuel was burned, so that holds to the day. The caution within a day is only tested.
+- A depot that was laid heading home waits just when the convoy has driven back out to it.
+- The projection adds what remains in each waiting depot once, at its own kilometer on the way home,
+  after the drive to it is paid for. It passes none by, and ends at one that's out of reach.
 - No point of the way home has more than tonight's fuel, less the offer, plus the depots that it has
   passed. The offer is never more than what's aboard.
 

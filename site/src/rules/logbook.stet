@@ -28,6 +28,10 @@ pub fn Day.pickups(self) -> List<Pickup> {
 
   var pickups = List<Pickup>()
   for i, depot in @morning.depots {
+    invariant pickups.sum(pickup => pickup.liters)
+      == @morning.depots[..i].sum(it => it.remaining())
+        - @evening.depots[..i].sum(it => it.remaining())
+
     liters = @evening.depots[i].recovered - depot.recovered
     if liters > 0 or @morning.reaches(depot, @entry.activity) {
       pickups.push(Pickup { km: depot.km, liters })

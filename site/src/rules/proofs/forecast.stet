@@ -8,6 +8,7 @@ proof fn no_fuel_appears(
   start: Int,
   depots: [Depot],
 ) {
+  require every depot in depots { depot.recovered <= depot.left }
   require are_on_course(points, course, weight, start)
   require every i in 1..points.size { points[i].km < points[i - 1].km }
   require every point in points { point.pickup == waiting_at(depots, point.km) }
@@ -23,6 +24,7 @@ proof fn no_fuel_appears(
 
 proof fn passing_adds(depots: [Depot], from: Km, to: Km) {
   require to < from
+  require every depot in depots { depot.recovered <= depot.left }
 
   claim waiting_beyond(depots, from) + waiting_at(depots, from) <= waiting_beyond(depots, to)
 }
