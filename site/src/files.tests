@@ -1,4 +1,4 @@
-import test_tabs { css, open_tab }
+import test_tabs { BrowserTab, css, open_tab }
 import ./rules/entry { Entry, ShortPickup }
 import ./rules/fixtures { back, halt, out }
 import ./testing { books, choose_backup, open_log, words_in }
@@ -62,4 +62,17 @@ test "a damaged log isn't passed off as a first visit, or erased" {
   tab.click("Start your own")
   tab.click("Start the traverse")
   expect tab.stored(:unsent, "traverse.unread") == "damaged"
+}
+
+fn open_damaged(text: Str) -> BrowserTab {
+  tab = open_tab("/")
+  tab.store(:unsent, "traverse", text)
+  tab.reload()
+  tab
+}
+
+test "a damaged log can be downloaded from the notice" {
+  tab = open_damaged("damaged")
+  tab.click("Download its text")
+  expect tab.downloads().map(file => file.text()) == ["damaged"]
 }
