@@ -1,7 +1,7 @@
 import test_tabs { BrowserTab, css, open_tab }
 import ./rules/entry { Entry, ShortPickup }
 import ./rules/fixtures { back, halt, out }
-import ./testing { books, choose_backup, open_log, words_in }
+import ./testing { books, choose_backup, open_log, saved_text, words_in }
 
 with test_tabs
 
@@ -75,4 +75,36 @@ test "a damaged log can be downloaded from the notice" {
   tab = open_damaged("damaged")
   tab.click("Download its text")
   expect tab.downloads().map(file => file.text()) == ["damaged"]
+}
+
+test "whatever the damage, the download is the stored text, which stays as it is" (junk: Text) {
+  set_time_limit(120s)
+
+  good = saved_text([out(100, 5100)])
+  text = each(
+    junk,
+    "\u{feff} {junk}\r\n",
+    good.first_bytes(junk.size % good.size),
+    good.replace("5100,", "51000,"),
+  )
+  tab = open_damaged(text)
+  tab.click("Download its text")
+  expect tab.downloads()[0].body == text.bytes and tab.stored(:unsent, "traverse") == text
+}
+
+test "a tab that slept through another's fresh start still downloads the damaged text" {
+  tab = open_damaged("damaged")
+  tab.store(:unsent, "traverse.unread", "damaged", is_heard: false)
+  tab.store(:unsent, "traverse", saved_text([]), is_heard: false)
+  tab.click("Download its text")
+  expect tab.downloads()[0].text() == "damaged"
+}
+
+test "a damaged log can be downloaded after a full device has failed to replace it" {
+  tab = open_damaged("damaged")
+  tab.set_storage_full(true)
+  tab.click("Start your own")
+  tab.click("Start the traverse")
+  tab.click("Download its text")
+  expect tab.downloads()[0].text() == "damaged"
 }
