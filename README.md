@@ -148,6 +148,8 @@ course.stet, handover.stet, forecast.stet):
   has no lock, though, so of two saves within a few milliseconds one may be lost.
 - Replacing anything but the untouched sample gets a warning or a question first. An edited sample
   keeps its banner.
+- If the stored log can't be read, the page shows the sample, and a notice that offers the log's text
+  as a download, unchanged. The notice goes with the next change that's saved.
 - Typing isn't stored until it's saved, so Escape and a reload ask first, though a phone may not.
   Tonight's stays in its form when the log changes. A correction closes if another tab removes its day.
 - Undo goes back 100 changes, until the page is reloaded or another tab changes the log.

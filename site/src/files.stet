@@ -14,6 +14,13 @@ pub fn save_backup() {
   Files.download(File([json.encode(store.log)], "traverse-day-{store.log.days.size}.json"))
 }
 
+pub fn save_unreadable_log() {
+  text = store.unreadable_text()
+    else return toasts.show("That log is no longer in this browser.", kind: :error)
+
+  Files.download(File([text], "traverse-unreadable.txt"))
+}
+
 pub action open_backup(file: File) {
   queue if running
 

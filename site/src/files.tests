@@ -77,16 +77,16 @@ test "a damaged log can be downloaded from the notice" {
   expect tab.downloads().map(file => file.text()) == ["damaged"]
 }
 
-test "whatever the damage, the download is the stored text, which stays as it is" (junk: Text) {
-  set_time_limit(120s)
-
+test "whatever the damage, the download is the stored text, which stays as it is" {
   good = saved_text([out(100, 5100)])
   text = each(
-    junk,
-    "\u{feff} {junk}\r\n",
-    good.first_bytes(junk.size % good.size),
+    "",
+    "\u{feff} Dôme \u{0} \"<&>\" 🚜\r\n\n",
+    good.first_bytes(good.size - 1),
     good.replace("5100,", "51000,"),
+    good.repeat(100),
   )
+
   tab = open_damaged(text)
   tab.click("Download its text")
   expect tab.downloads()[0].body == text.bytes and tab.stored(:unsent, "traverse") == text

@@ -14,12 +14,14 @@ import ./sample { is_untouched_sample, sample_log }
 data Saved { log: Logbook, is_sample: Bool = false }
 Saved is Json
 
+const slot_key = "traverse"
+
 var opened_on = today()
 var history = undo.History<Saved>.new(max_steps: 100)
 var rewound_to: Int? = none
 
 live slot = storage.slot(
-  "traverse",
+  slot_key,
   Saved { log: sample_log(@opened_on), is_sample: true },
   area: :unsent,
   on.outside_change: @history.clear(),
@@ -40,6 +42,12 @@ pub live can_undo = @history.can_undo()
 pub live can_redo = @history.can_redo()
 
 pub fn today() -> time.Date { locale.local_date(Clock.now()) else time.date(Clock.now()) }
+
+// If another tab has saved over that text meanwhile, the slot has kept a copy of it.
+pub fn unreadable_text() -> Text? {
+  @slot.read_again()
+  Storage.get(:unsent, if @is_unreadable { slot_key } else { "{slot_key}.unread" })
+}
 
 pub fn look_back(day: Int) {
   @rewound_to = if day < @log.days.size { day } else { none }

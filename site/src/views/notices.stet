@@ -1,11 +1,16 @@
 // What a reader has to know before trusting the figures below.
+import ../files
 import ../store
 import ./figures { warning }
 
 pub view Notices(on.start) {
   if store.is_unreadable {
     <p class="alert warning" role="alert">
-      "The log in this browser couldn't be read. You can open a backup at the foot of the page."
+      <span>
+        "The log in this browser couldn't be read. "
+        <button class="link" on.click={files.save_unreadable_log()}>"Download its text"</button>
+        " before you change anything. You can open a backup at the foot of the page."
+      </span>
     </p>
   }
   if store.is_looking_back {
