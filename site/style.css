@@ -57,6 +57,9 @@
 
 html, body { background: var(--page) }
 
+/* A name that the leader chooses may be one long word. */
+p, dt, dd, [role="tooltip"], .toasts { overflow-wrap: anywhere }
+
 [data-surface="ice"] { --surface: var(--ice) }
 [data-surface="firm"] { --surface: var(--firm) }
 [data-surface="sastrugi"] { --surface: var(--sastrugi) }

@@ -1,6 +1,6 @@
 .plot { padding: 1.7rem 0.3rem 0 3.4rem; font-size: 0.75rem; color: var(--muted-foreground); direction: ltr }
 
-.frame { position: relative; height: 12.5rem }
+.frame { position: relative; height: 12.5rem; container-type: inline-size }
 
 /* An SVG counts downward, and a chart upward. */
 svg { position: absolute; inset: 0; width: 100%; height: 100%; overflow: visible; scale: 1 -1 }
@@ -37,8 +37,10 @@ svg :global(polyline) { fill: none; stroke-width: 2.5; stroke-linejoin: round; v
   bottom: 100%;
   padding: 0.05rem 0.45rem;
   border-radius: 3px;
+  width: max-content;
+  max-width: 100cqw;
   font-weight: 600;
-  white-space: nowrap;
+  overflow-wrap: anywhere;
   color: var(--panel);
   background: inherit;
 }
