@@ -32,6 +32,16 @@ The first visit shows a made-up traverse to the South Pole. Try it, or press **S
   a margin more than expected, with some storm days' fuel aboard at every point. The plan sets both,
   and the sample has 10% and five days. So while anything is on offer, the tightest point is at about
   that floor, and what changes is its place.
+- **The return is every drive after the day that first reaches the station,** whichever way it heads.
+  It hauls the cargo for home. Every other drive is part of the way out and hauls the station's cargo,
+  so a convoy that turns back early takes that home.
+- **Cargo** is on top of the weight without fuel, and is never in the fuel's books. The full load is
+  that weight, the station's cargo and the fuel loaded.
+- **The plan may give a day's drive with empty sleds,** which has to burn more than a day in camp and
+  no more than the full-load drive. Without it, a note beside any offer says that hauling is taken to
+  be in proportion to weight.
+- **The advised turning point** is the last camp up to which every camp could turn back with the
+  reserve whole. So it isn't the station if a camp before that couldn't take the station's cargo home.
 - **A handover that's larger than the offer** can be logged after a question, since the log has to
   match the tanks. The page then warns of the shortfall. A correction to a day before the last gets
   only the warning.
@@ -42,7 +52,8 @@ The first visit shows a made-up traverse to the South Pole. Try it, or press **S
   the tractors may have been filled there.
 - **A drive may give its camp's position,** in whole kilometers from the base, and that decides all
   that depends on place. It has to be on the route, and beyond the morning's camp in the day's
-  direction, but may be farther than the distance driven. No other day or change of plan moves it.
+  direction, but may be farther than the distance driven. If it's over 20 km farther, it gets a
+  caution. No other day or change of plan moves it.
 - **Without a position, the page can only trust the distance,** so a detour can count a depot early.
   Distance past either end of the route counts as detours.
 - **A day that goes past the station** brings advice to lengthen the plan if the route is really
@@ -123,14 +134,20 @@ course.stet, handover.stet, forecast.stet):
 
 ## How it learns and projects
 
-- A day's drive burns a camp day's fuel, plus a rate times the distance times the convoy's weight.
-  Fuel weighs 0.8 kg a liter. Each surface has its own rate and pace.
+- A day's drive burns a camp day's fuel, plus the hauling for each kilometer. Fuel weighs 0.8 kg a
+  liter. Hauling follows the straight line, by weight, through the plan's empty and full-load drives,
+  each less the plan's day in camp, and the line carries on above the full load. With no empty figure,
+  it's in proportion to weight. Each surface has its own rate, which scales all of that, and pace.
 - Both are learned from the kilometers gained along the route, so the forecast pays for detours. The
   form's expected burn goes by the distance driven, which the logbook and the CSV show.
 - The plan's guess counts as one day's evidence. For a surface, that guess is first scaled by how
   the other surfaces have compared with the plan.
-- Storm days and halts each have their own mean burn, and a halt's is the camp's. They're expected
-  as often as they've happened away from the station, starting from one storm in ten drives.
+- The way out learns only from drives before the return, and its rates also price turning back early.
+  The return learns from its own drives in the same way, with the way out's rates in place of the
+  plan's, counting as one full-load day.
+- Storm days and halts each have their own mean burn over the whole log, and a halt's is the camp's.
+  They're expected as often as they've happened away from the station, starting from one storm in ten
+  drives. The camp's burn comes off every drive, so a halt on the return can move the way out's rates.
 - The snow ahead is as it was last logged there, or else as planned.
 - A stretch is up to a day's drive on one surface, and is hauled at the weight that it starts with.
   Its rate is rounded to a millionth of that weight, and its burn to whole liters.
@@ -153,7 +170,8 @@ course.stet, handover.stet, forecast.stet):
 - Typing isn't stored until it's saved, so Escape and a reload ask first, though a phone may not.
   Tonight's stays in its form when the log changes. A correction closes if another tab removes its day.
 - Undo goes back 100 changes, until the page is reloaded or another tab changes the log.
-- The limits are 10,000,000 L, 10,000 t without fuel, 5,000 km each way and 500 km a day.
+- The limits are 10,000,000 L, 10,000 t without fuel, 10,000 t of each cargo, 5,000 km each way and
+  500 km a day.
 
 ## The code
 
