@@ -103,3 +103,16 @@ test "a correction keeps its own day's position, until that's cleared" {
   correct(tab, 2, "camp", "")
   expect words_in(tab, "#position") == "Day 2, Dec 2: at km 160, outbound"
 }
+
+test "a camp that's far beyond the distance gets a caution, and can still be logged" {
+  tab = open_log([out(100, 5100)])
+  tab.type("Distance (km)", "100")
+  tab.type("Fuel drawn (L)", "4845")
+  tab.type(camp, "220")
+  expect tab.count(css("[data-tone=caution]")) == 0
+  tab.type(camp, "221")
+  expect words_in(tab, "[data-tone=caution]")
+    == "That camp is 21 km farther than the distance driven. Check the position."
+  tab.click("Log day 2")
+  expect words_in(tab, "#position") == "Day 2, Dec 2: at km 221, outbound"
+}

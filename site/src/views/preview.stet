@@ -35,6 +35,7 @@ fn remarks(log: Logbook, day: Int, entry: Entry) -> List<Remark> {
     odd_burn(log.through(day - 1), entry),
     ran_dry(log.plan, written),
     overshoot(written),
+    far_camp(written),
     dropped(written),
     warning(ahead),
   ]
@@ -79,6 +80,15 @@ fn overshoot(day: Day) -> Text? {
   detours = "That's {kilometers(extra)} more than the route has left, which will count as detours."
   if day.evening.is_at_station() { return "{detours} {lengthen_the_plan}" }
   if day.evening.is_home() { detours } else { none }
+}
+
+// An odometer may read this much short of a day's gain before the position is doubted.
+const odometer_slack_km = 20
+
+fn far_camp(day: Day) -> Text? {
+  extra = day.km_gained() - (try day.entry.drive()).km
+  if extra <= odometer_slack_km { return none }
+  "That camp is {kilometers(extra)} farther than the distance driven. Check the position."
 }
 
 fn dropped(day: Day) -> Text? {

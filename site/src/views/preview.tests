@@ -58,3 +58,17 @@ test "the leader is told to lengthen the plan just when the day goes past the st
   expect said.any(it => it.text.ends_with("If the route is really longer, lengthen the plan."))
     == is_told
 }
+
+test "a position is doubted just when it gains over 20 km more than was driven, either way" {
+  (entry, is_doubted) = each(
+    (camped_at(270, out(100, 4700)), false),
+    (camped_at(271, out(100, 4700)), true),
+    (camped_at(30, back(100, 4700)), false),
+    (camped_at(29, back(100, 4700)), true),
+    (camped_at(160, out(100, 4700)), false),
+    (storm(200), false),
+  )
+
+  said = remarks(Logbook.of(small_plan(), [out(150, 7600)]), 2, entry)
+  expect said.any(it => it.text.ends_with("Check the position.")) == is_doubted
+}
