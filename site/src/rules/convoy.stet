@@ -12,6 +12,13 @@ pub data Depot { laid_on: Int, km: Km, left: Liters, recovered: Liters = 0, stat
 pub fn Depot.is_waiting(self) -> Bool { @state == :waiting }
 pub fn Depot.remaining(self) -> Int { @left - @recovered }
 
+// The return is every drive after the day that first reaches the station, whichever way it heads.
+// Turning back before that is still part of the way out.
+pub table Trip | label: Str {
+  way_out      | "The way out"
+  return_trip  | "The return"
+}
+
 pub type Refusal =
   | already_home
   | already_at_station
@@ -24,12 +31,14 @@ pub type Refusal =
   | depot_not_in_camp(laid_on: Int)
   | more_than_depot_holds(Depot)
 
+// `trip` is the one that the next drive will belong to.
 pub type Convoy {
   pub readonly station_km: Km,
   pub readonly loaded: Liters,
   pub readonly day: Int = 0,
   pub readonly km: Km = 0,
   pub readonly heading: Heading = :outbound,
+  pub readonly trip: Trip = :way_out,
   pub readonly burned: Int = 0,
   pub readonly delivered: Int = 0,
   pub readonly depots: List<Depot> = [],
@@ -177,6 +186,11 @@ pub fn Convoy.after(self, entry: Entry) -> Convoy fails Refusal {
     }
   }
 
+  // The return begins once the station has been reached, and nothing ends it.
+  claim if succeeds {
+    (result.trip == :return_trip) == (@trip == :return_trip or result.km == @station_km)
+  }
+
   // Every drive gains ground in its own direction.
   claim if succeeds and entry.activity is :drive(drive) {
     if drive.heading == :outbound { result.km > @km } else { result.km < @km }
@@ -264,6 +278,7 @@ pub fn Convoy.after(self, entry: Entry) -> Convoy fails Refusal {
     day,
     km,
     heading,
+    trip: if km == @station_km { :return_trip } else { @trip },
     burned: @burned + entry.burned,
     delivered: @delivered + entry.delivered,
     depots,

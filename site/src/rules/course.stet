@@ -1,5 +1,5 @@
 // Cuts the trip that's still to come into stretches, and prices each from what's been learned.
-import ./convoy { Depot }
+import ./convoy { Depot, Trip }
 import ./entry { Surface }
 import ./learning { Rates }
 import ./logbook { Day, Logbook, are_days_alike, differ_only_in_handover }
@@ -11,8 +11,9 @@ part proofs/course
 
 pub const minutes_per_day = 1440
 
-// `ground` has the surface of each kilometer. Every burn is raised by `margin_percent`.
-pub data Trail { ground: List<Surface>, rates: Rates, margin_percent: Int = 0 }
+// `ground` has the surface of each kilometer. Drives go by the rates of `trip`, and every burn is
+// raised by `margin_percent`.
+pub data Trail { ground: List<Surface>, rates: Rates, trip: Trip, margin_percent: Int = 0 }
 
 spec fn last_logged(days: [Day], km: Int) -> Surface? {
   day = try days.last()
@@ -140,11 +141,13 @@ fn waiting_at(depots: [Depot], km: Km) -> Amount {
   depots.sum(depot => if depot.is_waiting() and depot.km == km { depot.remaining() } else { 0 })
 }
 
-fn Trail.day_km(self, surface: Surface) -> Int { max(rounded(@rates.on(surface).km_per_day), 1) }
+fn Trail.day_km(self, surface: Surface) -> Int {
+  max(rounded(@rates.on(@trip, surface).km_per_day), 1)
+}
 
 // Each drive bears its share of the storms and halts that are expected.
 fn Trail.drive(self, surface: Surface, km: Int, to_km: Km) -> Stretch {
-  rate = @rates.on(surface)
+  rate = @rates.on(@trip, surface)
   drives = F64(km) / rate.km_per_day
   camp_days = drives * (1.0 + @rates.halts_per_drive)
   storm_days = drives * @rates.storms_per_drive

@@ -5,7 +5,7 @@ fn planned_trail(margin_percent: Int = 0) -> Trail {
   var plan = small_plan()
   plan.route[0].surface = :soft
   log = Logbook(plan)
-  Trail { ground: ground(log), rates: learn(log), margin_percent }
+  Trail { ground: ground(log), rates: learn(log), trip: :way_out, margin_percent }
 }
 
 test "the way out is cut into days, and at a change of surface" {
@@ -47,6 +47,6 @@ test "the latest word on the snow replaces the plan's" {
 
 test "a convoy that has halted is expected to halt again" {
   log = Logbook.of(small_plan(), [halt(100)])
-  day = Trail { ground: ground(log), rates: learn(log) }.outward(0)[0]
+  day = Trail { ground: ground(log), rates: learn(log), trip: :way_out }.outward(0)[0]
   expect (day.minutes, day.upkeep) == (1728, 130)
 }

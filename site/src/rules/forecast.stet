@@ -1,5 +1,5 @@
 // Projects the rest of the traverse from the log so far.
-import ./convoy { Depot }
+import ./convoy { Depot, Trip }
 import ./course { Trail, ground, handover_leaves_the_ground, minutes_per_day, rounded }
 import ./handover { Handover }
 import ./learning { dry_weight, handover_teaches_nothing, learn }
@@ -23,14 +23,31 @@ pub type Forecast {
 // check.
 spec fn empty_weight(log: Logbook) -> Amount { log.plan.dry_tonnes * 1000 * 10 / 8 }
 
+spec fn trip_now(log: Logbook) -> Trip {
+  if log.days.any(day => day.evening.km == log.convoy.station_km) { :return_trip } else { :way_out }
+}
+
+// An outbound convoy goes home by way of the station.
+spec fn trip_home(log: Logbook) -> Trip {
+  if log.convoy.heading == :outbound { :return_trip } else { trip_now(log) }
+}
+
 spec fn course_out(log: Logbook) -> [Stretch] {
   if log.convoy.heading == :homeward { return [] }
-  Trail { ground: ground(log), rates: learn(log), margin_percent: 0 }.outward(log.convoy.km)
+  Trail { ground: ground(log), rates: learn(log), trip: trip_now(log), margin_percent: 0 }.outward(
+    log.convoy.km
+  )
 }
 
 spec fn course_home(log: Logbook) -> [Stretch] {
   convoy = log.convoy
-  trail = Trail { ground: ground(log), rates: learn(log), margin_percent: log.plan.margin_percent }
+  trail = Trail {
+    ground: ground(log),
+    rates: learn(log),
+    trip: trip_home(log),
+    margin_percent: log.plan.margin_percent,
+  }
+
   if convoy.heading == :homeward { return trail.homeward(convoy.km, 0, convoy.depots) }
   stay = max(log.plan.station_days - halts_at_station(log.days), 0)
   trail.homeward(convoy.station_km, stay, convoy.depots)
@@ -132,19 +149,20 @@ pub fn Forecast.of(log: Logbook) -> Forecast {
   (plan, convoy) = (log.plan, log.convoy)
   weight = dry_weight(plan)
   is_outbound = convoy.heading == :outbound
-  trail = Trail { ground: ground(log), rates: learn(log) }
+  trail = Trail { ground: ground(log), rates: learn(log), trip: convoy.trip }
 
   way_out = if is_outbound { follow(trail.outward(convoy.km), weight, convoy.aboard) } else { [] }
   available = way_out.last()?.on_arrival else convoy.aboard
   prove every point in way_out { point.on_arrival >= available }
 
   (turn_km, stay) = if is_outbound { (convoy.station_km, stay_left(log)) } else { (convoy.km, 0) }
-  course = with_margin(trail, log).homeward(turn_km, stay, convoy.depots)
+  trail_home = Trail { ..trail, trip: if is_outbound { :return_trip } else { convoy.trip } }
+  course = with_margin(trail_home, log).homeward(turn_km, stay, convoy.depots)
   floor = rounded(trail.rates.storm_liters * F64(plan.storm_days_in_hand))
   handover = Handover(course, weight, floor, available, is_outbound)
 
   kept = available - handover.offer
-  var if_all_goes_well = follow(trail.homeward(turn_km, stay, convoy.depots), weight, kept)
+  var if_all_goes_well = follow(trail_home.homeward(turn_km, stay, convoy.depots), weight, kept)
   if_all_goes_well.truncate(handover.way_home.size)
   Forecast { log, trail, way_out, handover, if_all_goes_well }
 }
@@ -214,8 +232,8 @@ pub fn Forecast.gets_back_to(self, km: Km) -> Bool {
   @handover.way_home.all(point => point.km < km or point.on_arrival >= 0)
 }
 
-fn Forecast.reserve_from(self, km: Km) -> Amount? {
-  course = with_margin(@trail, @log).homeward(km, 0, @log.convoy.depots)
+fn Forecast.reserve_from(self, km: Km, trip: Trip) -> Amount? {
+  course = with_margin(Trail { ..@trail, trip }, @log).homeward(km, 0, @log.convoy.depots)
   least_needed(course, dry_weight(@log.plan), @handover.floor)
 }
 
@@ -227,13 +245,14 @@ pub fn Forecast.last_safe_km(self) -> Km? {
 }
 
 fn Forecast.can_turn_back(self, km: Km, aboard: Int) -> Bool {
-  @reserve_from(km) is some(needed) and aboard >= needed
+  trip = if km == @log.convoy.station_km { Trip.return_trip } else { @log.convoy.trip }
+  @reserve_from(km, trip) is some(needed) and aboard >= needed
 }
 
 // The fuel that would otherwise be hauled to the station and back to this camp, unburned.
 pub fn Forecast.worth_leaving(self) -> Amount {
   convoy = @log.convoy
   if convoy.heading == :homeward or convoy.is_at_station() or @outlook() != :sound { return 0 }
-  needed = @reserve_from(convoy.km) else return 0
+  needed = @reserve_from(convoy.km, :return_trip) else return 0
   needed - @handover.floor
 }

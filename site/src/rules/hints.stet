@@ -18,7 +18,8 @@ pub fn expected_burn(before: Logbook, activity: Activity) -> Int {
   weight = dry_weight(before.plan) + before.convoy.aboard
 
   rounded(match activity {
-    :drive(drive) => rates.camp_liters + rates.on(drive.surface).burn * F64(drive.km * weight)
+    :drive(drive) =>
+      rates.camp_liters + rates.on(before.convoy.trip, drive.surface).burn * F64(drive.km * weight)
     :storm => rates.storm_liters
     :halt => rates.camp_liters
   })

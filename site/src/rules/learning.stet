@@ -4,6 +4,10 @@
 // the weight that's hauled. That proportion is learned for each surface. Since it's per unit of
 // weight, what's learned from heavy sleds still holds for light ones. The distance is what was
 // gained along the route, so the forecast pays for detours like those so far.
+//
+// The way out starts from the plan's rates, and the return from the way out's. Each then learns
+// from its own drives alone.
+import ./convoy { Trip }
 import ./entry { Activity, Entry, Surface }
 import ./logbook { Day, Logbook, are_days_alike, differ_only_in_handover, is_day_alike }
 import ./plan { Plan }
@@ -20,18 +24,32 @@ const drives_per_storm = 10.0
 pub data SurfaceRate { burn: F64, km_per_day: F64, days_logged: Int }
 
 pub data Rates {
-  surfaces: List<SurfaceRate>,
+  way_out: List<SurfaceRate>,
+  return_trip: List<SurfaceRate>,
   storm_liters: F64,
   camp_liters: F64,
   storms_per_drive: F64,
   halts_per_drive: F64,
 }
 
-pub fn Rates.on(self, surface: Surface) -> SurfaceRate { @surfaces[Int(surface)] }
+pub fn Rates.on(self, trip: Trip, surface: Surface) -> SurfaceRate {
+  match trip {
+    :way_out => @way_out[Int(surface)]
+    :return_trip => @return_trip[Int(surface)]
+  }
+}
 
 // One day's drive. `weight` is the mean over its distance, and `liters` leaves out the camp's
 // share.
-pub data Haul { day: Int, surface: Surface, km: F64, weight: F64, liters: F64, is_full_day: Bool }
+pub data Haul {
+  day: Int,
+  trip: Trip,
+  surface: Surface,
+  km: F64,
+  weight: F64,
+  liters: F64,
+  is_full_day: Bool,
+}
 
 pub fn dry_weight(plan: Plan) -> Int { plan.dry_tonnes * liters_per_tonne }
 pub fn full_weight(plan: Plan) -> Int { dry_weight(plan) + plan.loaded }
@@ -39,9 +57,13 @@ pub fn full_weight(plan: Plan) -> Int { dry_weight(plan) + plan.loaded }
 pub fn learn(log: Logbook) -> Rates {
   camp_liters = mean_burn(log, :halt, log.plan.guesses.camp_liters)
   logged = hauls(log, camp_liters)
+  full = F64(full_weight(log.plan))
+  planned = Surface.all.map(surface => planned_rate(log.plan, surface))
+  way_out = learn_trip(planned, full, logged.filter(haul => haul.trip == :way_out))
 
   Rates {
-    surfaces: Surface.all.map(surface => learn_surface(log.plan, logged, surface)),
+    way_out,
+    return_trip: learn_trip(way_out, full, logged.filter(haul => haul.trip == :return_trip)),
     storm_liters: mean_burn(log, :storm, log.plan.guesses.storm_liters),
     camp_liters,
     storms_per_drive: (1.0 + days_lost(log, :storm)) / (drives_per_storm + F64(logged.size)),
@@ -70,6 +92,7 @@ fn haul_on(plan: Plan, day: Day, camp_liters: F64) -> Haul? {
   :drive(drive) = day.entry.activity else return none
   Haul {
     day: day.evening.day,
+    trip: day.morning.trip,
     surface: drive.surface,
     km: F64(day.km_gained()),
     weight: F64(dry_weight(plan) + day.morning.aboard) + weight_picked_up(day),
@@ -95,37 +118,37 @@ pub fn planned_rate(plan: Plan, surface: Surface) -> SurfaceRate {
   }
 }
 
-// What a drive took, and what the plan would have said. Each is 1 for an ordinary planned day.
+// What a drive took, and what the rates that its trip started from would have said. Each is 1 for
+// an ordinary day at those rates, with the full load.
 data Sample { surface: Surface, actual: F64, planned: F64 }
 
-fn fuel_sample(plan: Plan, haul: Haul) -> Sample {
-  rate = planned_rate(plan, haul.surface)
-  one_day = rate.burn * rate.km_per_day * F64(full_weight(plan))
+fn fuel_sample(rate: SurfaceRate, full: F64, haul: Haul) -> Sample {
+  one_day = rate.burn * rate.km_per_day * full
   planned = rate.burn * haul.km * haul.weight
   Sample { surface: haul.surface, actual: haul.liters / one_day, planned: planned / one_day }
 }
 
-fn pace_sample(plan: Plan, haul: Haul) -> Sample {
-  one_day = planned_rate(plan, haul.surface).km_per_day
-  Sample { surface: haul.surface, actual: haul.km / one_day, planned: 1.0 }
+fn pace_sample(rate: SurfaceRate, haul: Haul) -> Sample {
+  Sample { surface: haul.surface, actual: haul.km / rate.km_per_day, planned: 1.0 }
 }
 
-fn learn_surface(plan: Plan, logged: [Haul], surface: Surface) -> SurfaceRate {
-  planned = planned_rate(plan, surface)
-  fuel = logged.map(haul => fuel_sample(plan, haul))
+// Corrects each surface's rate in `start` by one trip's drives. `full` is the full load's weight.
+fn learn_trip(start: [SurfaceRate], full: F64, logged: [Haul]) -> List<SurfaceRate> {
+  fuel = logged.map(haul => fuel_sample(start[Int(haul.surface)], full, haul))
 
   // A day that ended early because the convoy had arrived would make it look slow.
-  pace = logged.filter(haul => haul.is_full_day).map(haul => pace_sample(plan, haul))
+  pace =
+    logged.filter(haul => haul.is_full_day).map(haul => pace_sample(start[Int(haul.surface)], haul))
 
-  SurfaceRate {
-    burn: planned.burn * correction(fuel, surface),
-    km_per_day: planned.km_per_day * correction(pace, surface),
+  Surface.all.map(surface => SurfaceRate {
+    burn: start[Int(surface)].burn * correction(fuel, surface),
+    km_per_day: start[Int(surface)].km_per_day * correction(pace, surface),
     days_logged: logged.count(haul => haul.surface == surface),
-  }
+  })
 }
 
-// What to multiply the plan's figure by. If the plan has been too hopeful on the other surfaces, it
-// probably is on this one too, so their record is the starting point.
+// What to multiply a starting figure by. If those have been too hopeful on the other surfaces, this
+// one probably is too, so their record is the starting point.
 fn correction(samples: [Sample], surface: Surface) -> F64 {
   elsewhere = blend(1.0, samples.filter(sample => sample.surface != surface))
   blend(elsewhere, samples.filter(sample => sample.surface == surface))

@@ -4,11 +4,13 @@ import ./fixtures { back, halt, out, small_plan, storm }
 fn learned(entries: [Entry]) -> Rates { learn(Logbook.of(small_plan(), entries)) }
 
 // Liters a kilometer with the full load, which the plan puts at 50 on firm snow.
-fn thirst(rates: Rates, surface: Surface) -> Text {
-  (rates.on(surface).burn * 100_000.0).to_fixed(2)
+fn thirst(rates: Rates, surface: Surface, trip: Trip = :way_out) -> Text {
+  (rates.on(trip, surface).burn * 100_000.0).to_fixed(2)
 }
 
-fn pace(rates: Rates, surface: Surface) -> Text { rates.on(surface).km_per_day.to_fixed(1) }
+fn pace(rates: Rates, surface: Surface, trip: Trip = :way_out) -> Text {
+  rates.on(trip, surface).km_per_day.to_fixed(1)
+}
 
 test "an empty log gives the plan's figures" {
   rates = learned([])
@@ -65,5 +67,27 @@ test "with enough days, a wrong plan hardly matters" {
     weight -= weight / 50 + 100
   }
 
-  expect 0.0195 < learn(Logbook.of(plan, entries)).on(:firm).burn * 100.0 < 0.02
+  expect 0.0195 < learn(Logbook.of(plan, entries)).on(:way_out, :firm).burn * 100.0 < 0.02
+}
+
+test "the return starts from the way out's rates, which count as one full-load day" {
+  // Both days' hauling takes 1.4 times the plan's.
+  there = [out(150, 10_600), out(150, 9487)].list()
+  before = learned(there)
+  expect before.return_trip == before.way_out.map(rate => SurfaceRate { ..rate, days_logged: 0 })
+  expect (thirst(before, :firm), pace(before, :firm)) == ("64.79", "125.0")
+
+  // A full-load day is now 8,099 L. At 79.9% of the weight, 75 km should take 3,883 L.
+  after = learned(there + [back(75, 5100)])
+  expect after.way_out == before.way_out
+  expect thirst(after, :firm, :return_trip) == "70.83"  // 64.79 × (8,099 + 5,000) / (8,099 + 3,883)
+  expect pace(after, :firm, :return_trip) == "100.0" and pace(after, :soft, :return_trip) == "60.0"
+}
+
+test "the return is every drive after the station is first reached, whichever way it heads" {
+  log = Logbook.of(small_plan(), [
+    out(100, 0), back(50, 0), out(250, 0), back(50, 0), out(20, 0), out(30, 0),
+  ])
+  expect hauls(log, 0.0).map(haul => haul.trip)
+    == [:way_out, :way_out, :way_out, :return_trip, :return_trip, :return_trip]
 }

@@ -57,6 +57,8 @@ pub type Logbook {
   // The ledger is what the entries make of the loaded convoy, one day after another.
   claim every i, day in @days { day.morning == convoy_after(@plan, @days, i) }
   claim @convoy == convoy_after(@plan, @days, @days.size)
+  // The return begins after the day that first reaches the station.
+  claim (@convoy.trip == :return_trip) == @days.any(day => day.evening.km == @convoy.station_km)
   // Whatever the plan and the other days say, a day that gives its position ends there.
   claim every day in @days {
     if day.entry.drive()?.camp_km is some(camp) { day.evening.km == camp }

@@ -35,8 +35,12 @@ fn kilograms(plan: Plan, liters: F64) -> F64 {
   F64(plan.dry_tonnes * 1000) + 0.8 * max(liters, 0.0)
 }
 
-// The kilometers that the day gained along the route times its weight, added up one at a time.
-fn kilogram_km(plan: Plan, day: Day) -> F64 {
+fn has_been_to_the_station(days: [Day]) -> Bool {
+  days.any(day => day.evening.km == day.evening.station_km)
+}
+
+// The plan's hauling on firm snow for the kilometers that the day gained, added up one at a time.
+fn planned_for(plan: Plan, day: Day) -> F64 {
   var total = 0.0, km: Int = day.morning.km
   while km != day.evening.km {
     var aboard: Int = day.morning.aboard
@@ -44,30 +48,43 @@ fn kilogram_km(plan: Plan, day: Day) -> F64 {
       if depot.km >= km { aboard += day.evening.depots[i].recovered - depot.recovered }
     }
 
-    total += kilograms(plan, F64(aboard))
+    total += planned_hauling(plan, kilograms(plan, F64(aboard)))
     km += if km < day.evening.km { 1 } else { -1 }
   }
 
   total
 }
 
-// What some drives took, in planned days: of fuel, of hauling, of distance and of time.
+// `thirst` is the burn as a multiple of what the plan says for firm snow.
+data Snow { thirst: F64, day_km: F64 }
+
+// What the plan says a kilometer of firm snow takes.
+fn planned_hauling(plan: Plan, weight: F64) -> F64 {
+  guesses = plan.guesses
+  full = F64(guesses.drive_liters - guesses.camp_liters) / F64(guesses.drive_km)
+  full * weight / kilograms(plan, F64(plan.loaded))
+}
+
+// What some drives took, in the full-load days of `start`: of fuel, of hauling, of distance and of
+// time.
 data Record { fuel: F64 = 0.0, hauling: F64 = 0.0, distance: F64 = 0.0, time: F64 = 0.0 }
 
-fn record(log: Logbook, includes: fn(Surface) -> Bool) -> Record {
-  (plan, guesses) = (log.plan, log.plan.guesses)
+fn record(log: Logbook, start: [Snow], is_return: Bool, includes: fn(Surface) -> Bool) -> Record {
+  plan = log.plan
   camp = daily_burn(log, :halt)
+  full_km = F64(plan.guesses.drive_liters - plan.guesses.camp_liters) / F64(plan.guesses.drive_km)
   var total = Record {}
-  for day in log.days {
+  for i, day in log.days {
     :drive(drive) = day.entry.activity else continue
-    if not includes(drive.surface) { continue }
-    day_km = F64(guesses.drive_km) * drive.surface.pace
-    day_liters =
-      F64(guesses.drive_liters - guesses.camp_liters) * drive.surface.pace * drive.surface.drag
-    total.fuel += max(F64(day.entry.burned) - camp, 0.0) / day_liters
-    total.hauling += kilogram_km(plan, day) / (day_km * kilograms(plan, F64(plan.loaded)))
+    if not includes(drive.surface) or has_been_to_the_station(log.days[..i]) != is_return {
+      continue
+    }
+
+    snow = start[Int(drive.surface)]
+    total.fuel += max(F64(day.entry.burned) - camp, 0.0) / (full_km * snow.day_km * snow.thirst)
+    total.hauling += planned_for(plan, day) / (full_km * snow.day_km)
     if 0 < day.evening.km < day.evening.station_km {
-      total.distance += F64((day.evening.km - day.morning.km).abs()) / day_km
+      total.distance += F64((day.evening.km - day.morning.km).abs()) / snow.day_km
       total.time += 1.0
     }
   }
@@ -75,20 +92,23 @@ fn record(log: Logbook, includes: fn(Surface) -> Bool) -> Record {
   total
 }
 
-data Snow { liters_per_kilogram_km: F64, day_km: F64 }
-
-fn snow(log: Logbook, surface: Surface) -> Snow {
-  (plan, guesses) = (log.plan, log.plan.guesses)
-  here = record(log, other => other == surface)
-  elsewhere = record(log, other => other != surface)
-  thirst = ((1.0 + elsewhere.fuel) / (1.0 + elsewhere.hauling) + here.fuel) / (1.0 + here.hauling)
-  pace = ((1.0 + elsewhere.distance) / (1.0 + elsewhere.time) + here.distance) / (1.0 + here.time)
-  on_firm = F64(guesses.drive_liters - guesses.camp_liters) / F64(guesses.drive_km)
-
-  Snow {
-    liters_per_kilogram_km: on_firm * surface.drag * thirst / kilograms(plan, F64(plan.loaded)),
-    day_km: F64(guesses.drive_km) * surface.pace * pace,
+fn snows_on(log: Logbook, is_return: Bool) -> List<Snow> {
+  start = if is_return {
+    snows_on(log, false)
+  } else {
+    Surface.all.map(it => Snow {
+      thirst: it.drag,
+      day_km: F64(log.plan.guesses.drive_km) * it.pace,
+    })
   }
+
+  Surface.all.map(surface => {
+    here = record(log, start, is_return, other => other == surface)
+    elsewhere = record(log, start, is_return, other => other != surface)
+    thirst = ((1.0 + elsewhere.fuel) / (1.0 + elsewhere.hauling) + here.fuel) / (1.0 + here.hauling)
+    pace = ((1.0 + elsewhere.distance) / (1.0 + elsewhere.time) + here.distance) / (1.0 + here.time)
+    Snow { thirst: start[Int(surface)].thirst * thirst, day_km: start[Int(surface)].day_km * pace }
+  })
 }
 
 fn surface_between(log: Logbook, a: Int, b: Int) -> Surface {
@@ -151,7 +171,8 @@ fn travel(log: Logbook, start: Stop, heading: Heading, margin: F64) -> List<Stop
   (step, end) = if heading == :outbound { (1, log.convoy.station_km) } else { (-1, 0) }
   (halts, storms) = (days_per_drive(log, :halt), days_per_drive(log, :storm))
   living = (1.0 + halts) * daily_burn(log, :halt) + storms * daily_burn(log, :storm)
-  snows = Surface.all.map(surface => snow(log, surface))
+  is_return = has_been_to_the_station(log.days) or start.km == log.convoy.station_km
+  snows = snows_on(log, is_return)
 
   var stops = List<Stop>(), at = start
   while at.km != end {
@@ -163,7 +184,8 @@ fn travel(log: Logbook, start: Stop, heading: Heading, margin: F64) -> List<Stop
     loop {
       at.km += step
       at.days += (1.0 + halts + storms) / rate.day_km
-      at.aboard -= (rate.liters_per_kilogram_km * weight + living / rate.day_km) * (1.0 + margin)
+      at.aboard -= (rate.thirst * planned_hauling(log.plan, weight) + living / rate.day_km)
+        * (1.0 + margin)
       driven += 1.0
       if at.km == end or driven >= rate.day_km.round() { break }
       if surface_between(log, at.km, at.km + step) != surface { break }
@@ -286,6 +308,15 @@ test "the made-up traverses get into every kind of state" {
   }
 
   for heading in Heading.all {
+    for has_been in [false, true] {
+      expect seen.any(it => {
+        convoy = it.log.convoy
+        convoy.heading == heading
+          and 0 < convoy.km < convoy.station_km
+          and has_been_to_the_station(it.log.days) == has_been
+      })
+    }
+
     outlooks = seen.filter(it => it.log.convoy.heading == heading).map(it => it.outlook())
     expect outlooks.has(:sound)
       and outlooks.has(:thin)
@@ -370,4 +401,14 @@ test "what the odometer reads changes no forecast, so long as the camps are the 
   other = Forecast.of(Logbook.of(ahead.log.plan, long_way))
   expect (other.way_out, other.handover) == (ahead.way_out, ahead.handover)
   expect other.trail.rates == ahead.trail.rates
+}
+
+test "no drive of the return changes what the way out has learned" (seed: u32) {
+  set_time_limit(120s)
+
+  evenings = made_up_traverse(seed)
+  for i, day in evenings[evenings.size - 1].log.days {
+    if day.entry.drive() is none or not has_been_to_the_station(evenings[i].log.days) { continue }
+    expect evenings[i + 1].trail.rates.way_out == evenings[i].trail.rates.way_out
+  }
 }

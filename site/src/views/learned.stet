@@ -27,7 +27,7 @@ data Row { surface: Surface, days: Int, liters_per_km: F64, percent_of_plan: Int
 Row is fields.Fields
 
 fn row_of(ahead: Forecast, surface: Surface) -> Row {
-  (plan, rate) = (ahead.log.plan, ahead.trail.rates.on(surface))
+  (plan, rate) = (ahead.log.plan, ahead.trail.rates.on(:way_out, surface))
   Row {
     surface,
     days: rate.days_logged,
@@ -87,7 +87,7 @@ view Lightening(ahead: Forecast) {
   (full, dry) = (full_weight(plan), dry_weight(plan))
   drives = hauls(ahead.log, rates.camp_liters)
   levels =
-    drives.map(haul => haul.liters / haul.km) + rates.surfaces.map(rate => rate.burn * F64(full))
+    drives.map(haul => haul.liters / haul.km) + rates.way_out.map(rate => rate.burn * F64(full))
   scale = Scale.around(plan.loaded, 0, rounded((levels.max() else 0.0).ceil()))
   readings = drives.map(haul => Reading {
     x: full - rounded(haul.weight),
@@ -106,7 +106,7 @@ view Lightening(ahead: Forecast) {
     >
       view lines() {
         for surface in Surface.all {
-          rate = rates.on(surface)
+          rate = rates.on(:way_out, surface)
           ends = "0,{(rate.burn * F64(full)).to_fixed(2)} {plan.loaded},{(rate.burn * F64(dry)).to_fixed(2)}"
           <polyline data-surface={surface} class.unseen={rate.days_logged == 0} points={ends}/>
         }

@@ -18,7 +18,7 @@ pub spec fn is_day_alike(a: Day, b: Day) -> Bool {
 }
 
 spec fn are_alike_but_for_handover(a: Convoy, b: Convoy) -> Bool {
-  (a.day, a.km, a.heading, a.station_km) == (b.day, b.km, b.heading, b.station_km)
+  (a.day, a.km, a.heading, a.trip, a.station_km) == (b.day, b.km, b.heading, b.trip, b.station_km)
     and a.depots == b.depots
     and a.aboard + a.delivered == b.aboard + b.delivered
 }
