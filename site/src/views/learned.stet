@@ -1,6 +1,7 @@
 // What the log has taught the page, and the drives that it learned from.
 import fields
 import extra/data_table
+import ../rules/convoy { Trip }
 import ../rules/course { rounded }
 import ../rules/entry { Surface }
 import ../rules/forecast { Forecast }
@@ -11,23 +12,36 @@ import ../words { liters }
 import ./plot { Plot, Reading, Scale }
 
 pub view Learned(ahead: Forecast) {
+  live trips = trips_to_show(ahead.trail.rates)
+
   <section class="panel" id="learned">
     <hgroup>
       <h2>"What the log has learned"</h2>
       <p>"Each figure starts from the plan, and moves toward what the convoy really does."</p>
     </hgroup>
     <div class="halves">
-      <div class="stack"><SurfaceTable ahead={ahead}/><Stops rates={ahead.trail.rates}/></div>
-      <Lightening ahead={ahead}/>
+      <div class="stack">
+        for trip in @trips {
+          if @trips.size > 1 { <h3>{trip.label}</h3> }
+          <SurfaceTable ahead={ahead} trip={trip}/>
+        }
+        <Stops rates={ahead.trail.rates}/>
+      </div>
+      <Lightening ahead={ahead} trips={@trips}/>
     </div>
   </section>
+}
+
+// Until the return has a drive, its rates are just the way out's.
+fn trips_to_show(rates: Rates) -> List<Trip> {
+  if rates.return_trip.any(rate => rate.days_logged > 0) { Trip.all } else { [:way_out] }
 }
 
 data Row { surface: Surface, days: Int, liters_per_km: F64, percent_of_plan: Int, km_per_day: F64 }
 Row is fields.Fields
 
-fn row_of(ahead: Forecast, surface: Surface) -> Row {
-  (plan, rate) = (ahead.log.plan, ahead.trail.rates.on(:way_out, surface))
+fn row_of(ahead: Forecast, trip: Trip, surface: Surface) -> Row {
+  (plan, rate) = (ahead.log.plan, ahead.trail.rates.on(trip, surface))
   Row {
     surface,
     days: rate.days_logged,
@@ -45,11 +59,15 @@ const columns: List<data_table.Column> = [
   data_table.column("km_per_day", "km a day", sortable: false),
 ]
 
-view SurfaceTable(ahead: Forecast) {
-  live rows = Surface.all.map(surface => row_of(ahead, surface))
+view SurfaceTable(ahead: Forecast, trip: Trip) {
+  live rows = Surface.all.map(surface => row_of(ahead, trip, surface))
   live table = data_table.table(@rows, row => row.surface.name, columns)
 
-  <data_table.Table table={@table} label="Consumption on each surface">
+  <data_table.Table
+    table={@table}
+    label="{trip.label}: consumption on each surface"
+    id="rates-{trip.name}"
+  >
     view cell(row, field) {
       match field {
         "surface" => <span>
@@ -82,12 +100,12 @@ view Stops(rates: Rates) {
 
 // The sleds are full on the left and empty on the right, so the days run roughly from left to
 // right.
-view Lightening(ahead: Forecast) {
+view Lightening(ahead: Forecast, trips: [Trip]) {
   (plan, rates) = (ahead.log.plan, ahead.trail.rates)
   (full, dry) = (full_weight(plan), dry_weight(plan))
   drives = hauls(ahead.log, rates.camp_liters)
-  levels =
-    drives.map(haul => haul.liters / haul.km) + rates.way_out.map(rate => rate.burn * F64(full))
+  levels = drives.map(haul => haul.liters / haul.km)
+    + (rates.way_out + rates.return_trip).map(rate => rate.burn * F64(full))
   scale = Scale.around(plan.loaded, 0, rounded((levels.max() else 0.0).ceil()))
   readings = drives.map(haul => Reading {
     x: full - rounded(haul.weight),
@@ -96,7 +114,10 @@ view Lightening(ahead: Forecast) {
   })
 
   <figure>
-    <figcaption>"Liters a kilometer as the sleds lighten. Each dot is a day's drive."</figcaption>
+    <figcaption>
+      "Liters a kilometer as the sleds lighten. Each dot is a day's drive."
+      if trips.has(:return_trip) { " The return's are rings, and its lines are dotted." }
+    </figcaption>
     <Plot
       scale={scale}
       label="Consumption against weight"
@@ -105,15 +126,23 @@ view Lightening(ahead: Forecast) {
       readings={readings}
     >
       view lines() {
-        for surface in Surface.all {
-          rate = rates.on(:way_out, surface)
-          ends = "0,{(rate.burn * F64(full)).to_fixed(2)} {plan.loaded},{(rate.burn * F64(dry)).to_fixed(2)}"
-          <polyline data-surface={surface} class.unseen={rate.days_logged == 0} points={ends}/>
+        for trip in trips {
+          for surface in Surface.all {
+            rate = rates.on(trip, surface)
+            ends = "0,{(rate.burn * F64(full)).to_fixed(2)} {plan.loaded},{(rate.burn * F64(dry)).to_fixed(2)}"
+            <polyline
+              data-trip={trip}
+              data-surface={surface}
+              class.unseen={rate.days_logged == 0}
+              points={ends}
+            />
+          }
         }
       }
       for i, haul in drives key haul.day {
         <span
           class="dot"
+          data-trip={haul.trip}
           data-surface={haul.surface}
           style.left="{scale.across(readings[i].x)}%"
           style.bottom="{scale.up(readings[i].y)}%"
@@ -124,5 +153,6 @@ view Lightening(ahead: Forecast) {
 }
 
 fn summary(haul: Haul) -> Text {
-  "Day {haul.day}, {haul.surface.label}: {(haul.liters / haul.km).to_fixed(1)} L/km"
+  trip = if haul.trip == :return_trip { ", on the return" } else { "" }
+  "Day {haul.day}, {haul.surface.label}{trip}: {(haul.liters / haul.km).to_fixed(1)} L/km"
 }
