@@ -1,7 +1,7 @@
 // A plan and entries for the tests to share.
 import time
 import ./entry { Drive, Entry, Surface }
-import ./plan { Guesses, Leg, Plan }
+import ./plan { CargoTonnes, Guesses, Leg, Plan }
 import ./units { DailyKm, Km, Liters }
 
 // The numbers are round so that answers can be worked out by hand. The loaded convoy weighs as much
@@ -23,6 +23,11 @@ pub fn small_plan() -> Plan {
     station_days: 2,
     guesses: Guesses { drive_km: 100, drive_liters: 5100, camp_liters: 100, storm_liters: 200 },
   }
+}
+
+// The same full load, of which 20 t stays at the station.
+pub fn cargo_plan(home_cargo_tonnes: CargoTonnes = 0) -> Plan {
+  Plan { ..small_plan(), dry_tonnes: 20, station_cargo_tonnes: 20, home_cargo_tonnes }
 }
 
 pub fn out(km: DailyKm, burned: Liters, surface: Surface = :firm, depot: Liters = 0) -> Entry {

@@ -21,7 +21,17 @@ pub type Forecast {
 
 // These say what the log calls for. Keep them apart from the code of `Forecast.of`, which they
 // check.
-spec fn empty_weight(log: Logbook) -> Amount { log.plan.dry_tonnes * 1000 * 10 / 8 }
+spec fn weight_hauled(log: Logbook, trip: Trip) -> Amount {
+  cargo = match trip {
+    :way_out => log.plan.station_cargo_tonnes
+    :return_trip => log.plan.home_cargo_tonnes
+  }
+
+  (log.plan.dry_tonnes + cargo) * 1000 * 10 / 8
+}
+
+spec fn weight_out(log: Logbook) -> Amount { weight_hauled(log, trip_now(log)) }
+spec fn weight_home(log: Logbook) -> Amount { weight_hauled(log, trip_home(log)) }
 
 spec fn trip_now(log: Logbook) -> Trip {
   if log.days.any(day => day.evening.km == log.convoy.station_km) { :return_trip } else { :way_out }
@@ -89,7 +99,7 @@ pub fn Forecast.of(log: Logbook) -> Forecast {
 
   // The way out starts with tonight's fuel, and the station's share comes from what it leaves.
   claim result.way_out.size == course_out(log).size
-  claim are_on_course(result.way_out, course_out(log), empty_weight(log), log.convoy.aboard)
+  claim are_on_course(result.way_out, course_out(log), weight_out(log), log.convoy.aboard)
   claim if log.convoy.heading == :outbound and log.convoy.km < log.convoy.station_km {
     result.way_out.last() is some(end)
       and end.km == log.convoy.station_km
@@ -99,10 +109,10 @@ pub fn Forecast.of(log: Logbook) -> Forecast {
   }
 
   // Whichever way the convoy is heading, the reserve is the least that covers the log's way home,
-  // with the plan's margin and storm days.
+  // with the plan's margin and storm days, and the cargo that will be hauled on it.
   claim result.handover.floor == rounded(learn(log).storm_liters * F64(log.plan.storm_days_in_hand))
   claim result.handover.reserve
-    == least_needed(course_home(log), empty_weight(log), result.handover.floor)
+    == least_needed(course_home(log), weight_home(log), result.handover.floor)
 
   // The offer is all that's above the reserve, and the way home starts from what it leaves.
   claim if log.convoy.heading == :outbound and result.handover.reserve is some(needed) {
@@ -112,7 +122,7 @@ pub fn Forecast.of(log: Logbook) -> Forecast {
   claim are_on_course(
     result.handover.way_home,
     course_home(log),
-    empty_weight(log),
+    weight_home(log),
     result.handover.available - result.handover.offer,
   )
 
@@ -132,7 +142,7 @@ pub fn Forecast.of(log: Logbook) -> Forecast {
     no_fuel_appears(
       result.handover.way_home,
       course_home(log),
-      empty_weight(log),
+      weight_home(log),
       result.handover.available - result.handover.offer,
       log.convoy.depots,
     )
@@ -147,16 +157,21 @@ pub fn Forecast.of(log: Logbook) -> Forecast {
   claim result.handover.offer == 0 or result.outlook() == :sound
 
   (plan, convoy) = (log.plan, log.convoy)
-  weight = dry_weight(plan)
   is_outbound = convoy.heading == :outbound
   trail = Trail { ground: ground(log), rates: learn(log), trip: convoy.trip }
 
-  way_out = if is_outbound { follow(trail.outward(convoy.km), weight, convoy.aboard) } else { [] }
+  way_out = if is_outbound {
+    follow(trail.outward(convoy.km), dry_weight(plan, convoy.trip), convoy.aboard)
+  } else {
+    []
+  }
+
   available = way_out.last()?.on_arrival else convoy.aboard
   prove every point in way_out { point.on_arrival >= available }
 
   (turn_km, stay) = if is_outbound { (convoy.station_km, stay_left(log)) } else { (convoy.km, 0) }
   trail_home = Trail { ..trail, trip: if is_outbound { :return_trip } else { convoy.trip } }
+  weight = dry_weight(plan, trail_home.trip)
   course = with_margin(trail_home, log).homeward(turn_km, stay, convoy.depots)
   floor = rounded(trail.rates.storm_liters * F64(plan.storm_days_in_hand))
   handover = Handover(course, weight, floor, available, is_outbound)
@@ -234,14 +249,19 @@ pub fn Forecast.gets_back_to(self, km: Km) -> Bool {
 
 fn Forecast.reserve_from(self, km: Km, trip: Trip) -> Amount? {
   course = with_margin(Trail { ..@trail, trip }, @log).homeward(km, 0, @log.convoy.depots)
-  least_needed(course, dry_weight(@log.plan), @handover.floor)
+  least_needed(course, dry_weight(@log.plan, trip), @handover.floor)
 }
 
-// The farthest camp from which an outbound convoy could still turn back with its reserve whole.
+// The farthest camp up to which an outbound convoy could still turn back with its reserve whole.
 pub fn Forecast.last_safe_km(self) -> Km? {
   if not @can_turn_back(@log.convoy.km, @log.convoy.aboard) { return none }
-  safe = @way_out.partition_point(point => @can_turn_back(point.km, point.on_arrival))
-  if safe == 0 { @log.convoy.km } else { @way_out[safe - 1].km }
+  station = @way_out.last() else return @log.convoy.km
+
+  // The station is asked last. Its cargo comes off there, so it may do when earlier camps don't.
+  camps = @way_out[..@way_out.size - 1]
+  safe = camps.partition_point(point => @can_turn_back(point.km, point.on_arrival))
+  if safe == camps.size and @can_turn_back(station.km, station.on_arrival) { return station.km }
+  if safe == 0 { @log.convoy.km } else { camps[safe - 1].km }
 }
 
 fn Forecast.can_turn_back(self, km: Km, aboard: Int) -> Bool {

@@ -1,5 +1,5 @@
 import ./entry { Entry }
-import ./fixtures { back, halt, out, small_plan, storm }
+import ./fixtures { back, cargo_plan, halt, out, small_plan, storm }
 import ./plan { Plan }
 
 fn forecast(entries: [Entry], plan: Plan = small_plan()) -> Forecast {
@@ -81,6 +81,27 @@ test "the margin and the storm days still apply once the convoy heads home" {
   expect levels(ahead.if_all_goes_well) == [35_452, 31_064]
   expect levels(ahead.handover.way_home) == [35_452, 30_625]
   expect ahead.handover.reserve == 3680  // (600 + 127 + 2,750) / 0.945
+}
+
+test "a convoy that has been to the station hauls the cargo for home, even back out to it" {
+  ahead = forecast(to_plan + [back(100, 3123), out(50, 1533)], cargo_plan())
+
+  // 50 km burns 2.5% of 25,000 + 30,796, and at the return's 83 km a day, 60% of a day's 113 L.
+  expect levels(ahead.way_out) == [29_333]
+}
+
+test "the station isn't the turning point if an earlier camp couldn't take its cargo home" {
+  plan = Plan {
+    ..small_plan(),
+    loaded: 20_000,
+    dry_tonnes: 1,
+    station_cargo_tonnes: 61,
+    station_days: 60,
+  }
+
+  ahead = forecast([out(100, 5100)], plan)
+  expect ahead.way_out.map(it => ahead.can_turn_back(it.km, it.on_arrival)) == [false, true]
+  expect ahead.outlook() != :sound and ahead.last_safe_km() == 100
 }
 
 test "too small a load runs out before the station" {

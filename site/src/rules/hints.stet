@@ -15,11 +15,11 @@ pub fn surface_ahead(before: Logbook, heading: Heading) -> Surface {
 
 pub fn expected_burn(before: Logbook, activity: Activity) -> Int {
   rates = learn(before)
-  weight = dry_weight(before.plan) + before.convoy.aboard
+  trip = before.convoy.trip
+  weight = dry_weight(before.plan, trip) + before.convoy.aboard
 
   rounded(match activity {
-    :drive(drive) =>
-      rates.camp_liters + rates.on(before.convoy.trip, drive.surface).burn * F64(drive.km * weight)
+    :drive(drive) => rates.camp_liters + rates.on(trip, drive.surface).burn * F64(drive.km * weight)
     :storm => rates.storm_liters
     :halt => rates.camp_liters
   })

@@ -51,8 +51,15 @@ pub data Haul {
   is_full_day: Bool,
 }
 
-pub fn dry_weight(plan: Plan) -> Int { plan.dry_tonnes * liters_per_tonne }
-pub fn full_weight(plan: Plan) -> Int { dry_weight(plan) + plan.loaded }
+pub fn empty_weight(plan: Plan) -> Int { plan.dry_tonnes * liters_per_tonne }
+
+// All that a trip hauls but its fuel.
+pub fn dry_weight(plan: Plan, trip: Trip) -> Int {
+  cargo = if trip == :way_out { plan.station_cargo_tonnes } else { plan.home_cargo_tonnes }
+  empty_weight(plan) + cargo * liters_per_tonne
+}
+
+pub fn full_weight(plan: Plan) -> Int { dry_weight(plan, :way_out) + plan.loaded }
 
 pub fn learn(log: Logbook) -> Rates {
   camp_liters = mean_burn(log, :halt, log.plan.guesses.camp_liters)
@@ -95,7 +102,7 @@ fn haul_on(plan: Plan, day: Day, camp_liters: F64) -> Haul? {
     trip: day.morning.trip,
     surface: drive.surface,
     km: F64(day.km_gained()),
-    weight: F64(dry_weight(plan) + day.morning.aboard) + weight_picked_up(day),
+    weight: F64(dry_weight(plan, day.morning.trip) + day.morning.aboard) + weight_picked_up(day),
     liters: max(F64(day.entry.burned) - camp_liters, 0.0),
     is_full_day: not day.evening.is_at_station() and not day.evening.is_home(),
   }

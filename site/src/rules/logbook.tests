@@ -38,9 +38,12 @@ test "a backup from the first release still opens, and is saved as it was" {
   log = json.decode<Logbook>(first_backup)
   expect log.days.map(day => day.evening.aboard) == [33_000, 32_800, 12_700, 11_200]
 
-  // Each entry has since gained a list of withdrawals.
+  // Each entry has since gained a list of withdrawals, and the plan its cargo.
   expect json.encode(log)
-    == first_backup.utf8_lossy().trim().replace(`"note"`, `"withdrawals":[],"note"`)
+    == first_backup.utf8_lossy()
+      .trim()
+      .replace(`"note"`, `"withdrawals":[],"note"`)
+      .replace(`"requested"`, `"station_cargo_tonnes":0,"home_cargo_tonnes":0,"requested"`)
 }
 
 test "the plan gives dates and places" {

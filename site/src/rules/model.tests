@@ -31,8 +31,9 @@ fn days_per_drive(log: Logbook, activity: Activity) -> F64 {
   F64(if activity == :storm { lost + 1 } else { lost }) / F64(drives + 10)
 }
 
-fn kilograms(plan: Plan, liters: F64) -> F64 {
-  F64(plan.dry_tonnes * 1000) + 0.8 * max(liters, 0.0)
+fn kilograms(plan: Plan, is_return: Bool, liters: F64) -> F64 {
+  cargo = if is_return { plan.home_cargo_tonnes } else { plan.station_cargo_tonnes }
+  F64((plan.dry_tonnes + cargo) * 1000) + 0.8 * max(liters, 0.0)
 }
 
 fn has_been_to_the_station(days: [Day]) -> Bool {
@@ -40,7 +41,7 @@ fn has_been_to_the_station(days: [Day]) -> Bool {
 }
 
 // The plan's hauling on firm snow for the kilometers that the day gained, added up one at a time.
-fn planned_for(plan: Plan, day: Day) -> F64 {
+fn planned_for(plan: Plan, is_return: Bool, day: Day) -> F64 {
   var total = 0.0, km: Int = day.morning.km
   while km != day.evening.km {
     var aboard: Int = day.morning.aboard
@@ -48,7 +49,7 @@ fn planned_for(plan: Plan, day: Day) -> F64 {
       if depot.km >= km { aboard += day.evening.depots[i].recovered - depot.recovered }
     }
 
-    total += planned_hauling(plan, kilograms(plan, F64(aboard)))
+    total += planned_hauling(plan, kilograms(plan, is_return, F64(aboard)))
     km += if km < day.evening.km { 1 } else { -1 }
   }
 
@@ -62,7 +63,7 @@ data Snow { thirst: F64, day_km: F64 }
 fn planned_hauling(plan: Plan, weight: F64) -> F64 {
   guesses = plan.guesses
   full = F64(guesses.drive_liters - guesses.camp_liters) / F64(guesses.drive_km)
-  full * weight / kilograms(plan, F64(plan.loaded))
+  full * weight / kilograms(plan, false, F64(plan.loaded))
 }
 
 // What some drives took, in the full-load days of `start`: of fuel, of hauling, of distance and of
@@ -82,7 +83,7 @@ fn record(log: Logbook, start: [Snow], is_return: Bool, includes: fn(Surface) ->
 
     snow = start[Int(drive.surface)]
     total.fuel += max(F64(day.entry.burned) - camp, 0.0) / (full_km * snow.day_km * snow.thirst)
-    total.hauling += planned_for(plan, day) / (full_km * snow.day_km)
+    total.hauling += planned_for(plan, is_return, day) / (full_km * snow.day_km)
     if 0 < day.evening.km < day.evening.station_km {
       total.distance += F64((day.evening.km - day.morning.km).abs()) / snow.day_km
       total.time += 1.0
@@ -177,7 +178,7 @@ fn travel(log: Logbook, start: Stop, heading: Heading, margin: F64) -> List<Stop
   var stops = List<Stop>(), at = start
   while at.km != end {
     if heading == :homeward { at.aboard += F64(waiting(log, at.km)) }
-    weight = kilograms(log.plan, at.aboard)
+    weight = kilograms(log.plan, is_return, at.aboard)
     surface = surface_between(log, at.km, at.km + step)
     rate = snows[Int(surface)]
     var driven = 0.0
@@ -228,6 +229,8 @@ fn made_up_plan(edit rng: random.Rng) -> Plan {
     ..small_plan(),
     loaded: 15_000 + rng.below(60_000),
     dry_tonnes: 20 + rng.below(60),
+    station_cargo_tonnes: rng.below(2) * rng.below(60),
+    home_cargo_tonnes: rng.below(2) * rng.below(60),
     route: List.filled_by(1 + rng.below(3), _ => Leg {
       to: "Camp",
       km: 40 + rng.below(100),
@@ -374,13 +377,18 @@ test "turning back where it's advised keeps the reserve, and no later camp does"
     advised = ahead.last_safe_km() else -1
     camps =
       [(log.convoy.km, Int(log.convoy.aboard))] + ahead.way_out.map(it => (it.km, it.on_arrival))
+
+    // Swapping cargo can make the station do when an earlier camp doesn't.
+    first_too_far = camps.first_where(((km, _)) => km > advised)?.0
+    has_cargo_to_swap = log.plan.station_cargo_tonnes > log.plan.home_cargo_tonnes
+      and not has_been_to_the_station(log.days)
     for (km, aboard) in camps {
       camp = Stop { km, days: 0.0, aboard: F64(aboard) }
       stops = [camp] + travel(log, camp, :homeward, F64(log.plan.margin_percent) / 100.0)
       (floor, rounding) = (F64(ahead.handover.floor), rounding_liters * F64(stops.size))
       if km <= advised {
         expect stops.all(stop => stop.aboard >= floor - rounding)
-      } else {
+      } else if km < log.convoy.station_km or km == first_too_far or not has_cargo_to_swap {
         expect stops.any(stop => stop.aboard < floor + rounding)
       }
     }
@@ -410,5 +418,23 @@ test "no drive of the return changes what the way out has learned" (seed: u32) {
   for i, day in evenings[evenings.size - 1].log.days {
     if day.entry.drive() is none or not has_been_to_the_station(evenings[i].log.days) { continue }
     expect evenings[i + 1].trail.rates.way_out == evenings[i].trail.rates.way_out
+  }
+}
+
+test "until the return has a drive, more cargo for home never raises the offer" (
+  seed: u32,
+  extra: u8,
+) {
+  set_time_limit(120s)
+
+  for ahead in made_up_traverse(seed) {
+    (plan, days) = (ahead.log.plan, ahead.log.days)
+    if days.last()?.entry.drive() is not none and has_been_to_the_station(days[..days.size - 1]) {
+      break
+    }
+
+    heavier = Plan { ..plan, home_cargo_tonnes: plan.home_cargo_tonnes + extra }
+    expect Forecast.of(Logbook.of(heavier, ahead.log.entries())).handover.offer
+      <= ahead.handover.offer
   }
 }

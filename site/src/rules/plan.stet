@@ -7,6 +7,7 @@ pub type Name = Text where not it.is_blank(), "Enter a name."
 pub type Departure = time.Date where 1950 <= it.year <= 2200, "Enter a year from 1950 to 2200."
 pub type Load = Int where 1 <= it <= max_liters, "Enter from 1 to 10,000,000 liters."
 pub type Tonnes = Int where 1 <= it <= 10_000, "Enter from 1 to 10,000 tonnes."
+pub type CargoTonnes = Int where 0 <= it <= 10_000, "Enter from 0 to 10,000 whole tonnes."
 pub type LegKm = Int where 1 <= it <= max_km, "Enter from 1 to 5,000 km."
 pub type Percent = Int where 0 <= it <= 100, "Enter from 0 to 100 percent."
 pub type Days = Int where 0 <= it <= 60, "Enter from 0 to 60 days."
@@ -26,12 +27,15 @@ pub data Guesses {
   storm_liters: Liters,
 } where camp_liters < drive_liters, "A day's drive has to burn more than a day in camp."
 
+// Each cargo is on top of `dry_tonnes`.
 pub data Plan {
   name: Name,
   base: Name,
   departure: Departure,
   loaded: Load,
   dry_tonnes: Tonnes,
+  station_cargo_tonnes: CargoTonnes = 0,
+  home_cargo_tonnes: CargoTonnes = 0,
   requested: Liters,
   route: Route,
   margin_percent: Percent,

@@ -6,7 +6,7 @@ import ../rules/course { rounded }
 import ../rules/entry { Surface }
 import ../rules/forecast { Forecast }
 import ../rules/learning {
-  Haul, Rates, dry_weight, full_weight, hauls, liters_per_tonne, planned_rate,
+  Haul, Rates, dry_weight, empty_weight, full_weight, hauls, liters_per_tonne, planned_rate,
 }
 import ../words { liters }
 import ./plot { Plot, Reading, Scale }
@@ -45,7 +45,8 @@ fn row_of(ahead: Forecast, trip: Trip, surface: Surface) -> Row {
   Row {
     surface,
     days: rate.days_logged,
-    liters_per_km: rate.burn * F64(dry_weight(plan) + ahead.log.convoy.aboard),
+    liters_per_km: rate.burn
+      * F64(dry_weight(plan, ahead.log.convoy.trip) + ahead.log.convoy.aboard),
     percent_of_plan: rounded(rate.burn / planned_rate(plan, surface).burn * 100.0),
     km_per_day: rate.km_per_day,
   }
@@ -102,13 +103,16 @@ view Stops(rates: Rates) {
 // right.
 view Lightening(ahead: Forecast, trips: [Trip]) {
   (plan, rates) = (ahead.log.plan, ahead.trail.rates)
-  (full, dry) = (full_weight(plan), dry_weight(plan))
   drives = hauls(ahead.log, rates.camp_liters)
+
+  // The cargo for home can make the return heavier than the full load.
+  (full, empty) = (full_weight(plan), empty_weight(plan))
+  heaviest = max(full, drives.map(haul => rounded(haul.weight)).max() else full)
   levels = drives.map(haul => haul.liters / haul.km)
-    + (rates.way_out + rates.return_trip).map(rate => rate.burn * F64(full))
-  scale = Scale.around(plan.loaded, 0, rounded((levels.max() else 0.0).ceil()))
+    + (rates.way_out + rates.return_trip).map(rate => rate.burn * F64(heaviest))
+  scale = Scale.around(heaviest - empty, 0, rounded((levels.max() else 0.0).ceil()))
   readings = drives.map(haul => Reading {
-    x: full - rounded(haul.weight),
+    x: heaviest - rounded(haul.weight),
     y: haul.liters / haul.km,
     label: summary(haul),
   })
@@ -121,7 +125,7 @@ view Lightening(ahead: Forecast, trips: [Trip]) {
     <Plot
       scale={scale}
       label="Consumption against weight"
-      from="Full, {full / liters_per_tonne} t"
+      from="{if heaviest > full { "Heaviest" } else { "Full" }}, {heaviest / liters_per_tonne} t"
       to="Empty, {plan.dry_tonnes} t"
       readings={readings}
     >
@@ -129,7 +133,7 @@ view Lightening(ahead: Forecast, trips: [Trip]) {
         for trip in trips {
           for surface in Surface.all {
             rate = rates.on(trip, surface)
-            ends = "0,{(rate.burn * F64(full)).to_fixed(2)} {plan.loaded},{(rate.burn * F64(dry)).to_fixed(2)}"
+            ends = "0,{(rate.burn * F64(heaviest)).to_fixed(2)} {scale.span},{(rate.burn * F64(empty)).to_fixed(2)}"
             <polyline
               data-trip={trip}
               data-surface={surface}

@@ -59,6 +59,21 @@ pub view PlanForm(purpose: Purpose, on.close) {
       </div>
 
       <hgroup>
+        <h3>"Cargo"</h3>
+        <p>"Both are on top of the weight without fuel. They're swapped at the station."</p>
+      </hgroup>
+      <div class="fields">
+        <label>
+          "Cargo for the station (t)"
+          <input inputmode="numeric" value={edit @draft.station_cargo_tonnes}/>
+        </label>
+        <label>
+          "Cargo to bring home (t)"
+          <input inputmode="numeric" value={edit @draft.home_cargo_tonnes}/>
+        </label>
+      </div>
+
+      <hgroup>
         <h3>"The route"</h3>
         <p>
           "The last leg ends at the station, {kilometers(@draft.route.sum(leg => leg.km.value() else 0))} from the base."

@@ -56,6 +56,12 @@ test "a plan that makes no sense is refused with a reason" {
     ("Margin on the burn (%)", "101", "Enter from 0 to 100 percent."),
     ("Length of leg 1", "4900", "The route has to be 1 to 5,000 km long."),
     ("A day in camp (L)", "5100", "A day's drive has to burn more than a day in camp."),
+    ("Cargo for the station (t)", "-1", "Enter from 0 to 10,000 whole tonnes."),
+    ("Cargo for the station (t)", "2.5", "Enter a whole number."),
+    ("Cargo for the station (t)", "10001", "Enter from 0 to 10,000 whole tonnes."),
+    ("Cargo to bring home (t)", "-1", "Enter from 0 to 10,000 whole tonnes."),
+    ("Cargo to bring home (t)", "2.5", "Enter a whole number."),
+    ("Cargo to bring home (t)", "10001", "Enter from 0 to 10,000 whole tonnes."),
     ("Fuel loaded (L)", "4000", "That would make day 1 impossible."),
   )
 
