@@ -1,8 +1,8 @@
 // The return, priced as a trip of its own, from the forms to the figures.
-import test_tabs { BrowserTab, css }
+import test_tabs { BrowserTab, css, open_tab }
 import ./rules/entry { Entry }
-import ./rules/fixtures { back, cargo_plan, halt, out }
-import ./testing { books, log_drive, open_log, words_in }
+import ./rules/fixtures { back, cargo_plan, halt, out, with_empty_figure }
+import ./testing { books, choose_backup, log_drive, open_log, words_in }
 
 with test_tabs
 
@@ -95,4 +95,52 @@ test "a return that's heavier than the full load is still on the chart" {
 
   // The dot is at 81.73 L/km, and soft snow's line takes the scale up to 150.
   expect tab.attribute(css(".dot[data-trip=return_trip]"), "style") == "left: 0%; bottom: 54.4867%;"
+}
+
+test "learning scales the whole line through the empty figure" {
+  tab = open_log([])
+  change_plan(tab, "With empty sleds (L)", "3600")
+  log_drive(tab, 1, "100", "5100")
+  expect expected_for_100_km(tab) == "4,947 L."
+  log_drive(tab, 2, "100", "5900")
+  expect expected_for_100_km(tab) == "5,070 L."
+
+  // Unrounded, the reserve is 14,509.7 L. The ticket gives 14,512 and 19,401, to within 5 L.
+  expect_split(tab, "14,509", "19,404")
+
+  // The plan's line runs from 50 to 35 L/km, and the log has raised it by 6.42%.
+  expect tab.texts(css("#learned tbody tr"))[1] == "Firm snow 2 49.7 6% more 100"
+  expect tab.attribute(css("polyline[data-surface=firm]"), "points") == "0,53.21 50000,37.25"
+  expect words_in(tab, "#learned .ends span") == "Full, 80 t | Empty, 40 t"
+}
+
+test "an empty figure as large as the full load's gives flat lines" {
+  tab = open_log([out(100, 6100)], with_empty_figure(5100))
+  expect tab.texts(css("#learned tbody tr"))[1] == "Firm snow 1 55.0 10% more 100"
+  expect tab.attribute(css("polyline[data-surface=firm]"), "points") == "0,55.00 50000,55.00"
+}
+
+test "the cargo and the empty figure are kept by a reload, a backup and a new traverse" {
+  typed = [
+    ("Weight without fuel (t)", "20"),
+    ("Cargo for the station (t)", "20"),
+    ("Cargo to bring home (t)", "10"),
+    ("With empty sleds (L)", "3600"),
+  ]
+
+  tab = open_log([out(100, 5100)])
+  for (field, text) in typed { change_plan(tab, field, text) }
+  expect_split(tab, "14,211", "20,757")
+
+  tab.click("Save a backup")
+  spare = open_tab("/", browser: "spare")
+  expect_split(spare, "81,021", "289,318")
+  choose_backup(spare, tab.downloads()[0].body)
+  tab.reload()
+
+  for it in [tab, spare] {
+    expect_split(it, "14,211", "20,757")
+    it.click("New traverse")
+    for (field, text) in typed { expect it.value(field) == text }
+  }
 }

@@ -30,6 +30,10 @@ pub fn cargo_plan(home_cargo_tonnes: CargoTonnes = 0) -> Plan {
   Plan { ..small_plan(), dry_tonnes: 20, station_cargo_tonnes: 20, home_cargo_tonnes }
 }
 
+pub fn with_empty_figure(empty_liters: Liters, plan: Plan = small_plan()) -> Plan {
+  Plan { ..plan, guesses: Guesses { ..plan.guesses, empty_liters } }
+}
+
 pub fn out(km: DailyKm, burned: Liters, surface: Surface = :firm, depot: Liters = 0) -> Entry {
   Entry {
     activity: :drive(Drive { km, surface, heading: :outbound }),

@@ -27,7 +27,9 @@ spec fn weight_hauled(log: Logbook, trip: Trip) -> Amount {
     :return_trip => log.plan.home_cargo_tonnes
   }
 
-  (log.plan.dry_tonnes + cargo) * 1000 * 10 / 8
+  // An empty figure has paid for the tractors and sleds, in each stretch's upkeep.
+  fleet = if log.plan.guesses.empty_liters is not none { 0 } else { log.plan.dry_tonnes }
+  (fleet + cargo) * 1000 * 10 / 8
 }
 
 spec fn weight_out(log: Logbook) -> Amount { weight_hauled(log, trip_now(log)) }

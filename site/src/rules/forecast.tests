@@ -1,5 +1,5 @@
 import ./entry { Entry }
-import ./fixtures { back, cargo_plan, halt, out, small_plan, storm }
+import ./fixtures { back, cargo_plan, halt, out, small_plan, storm, with_empty_figure }
 import ./plan { Plan }
 
 fn forecast(entries: [Entry], plan: Plan = small_plan()) -> Forecast {
@@ -19,6 +19,17 @@ test "before the first entry, the forecast is the plan's" {
   expect levels(ahead.handover.way_home) == [10_405, 6950, 3685, 600]
   expect (ahead.handover.reserve, ahead.handover.offer) == (10_625, 24_770)
   expect (ahead.arrival_day(), ahead.home_day(), ahead.outlook()) == (4, 10, :sound)
+}
+
+test "an empty figure prices the light sleds, and the margin is on all of it" {
+  (empty, arrival, reserve, offer) = each(
+    (2600, 35_395, 10_625, 24_770),
+    (3600, 35_095, 13_665, 21_430),
+    (5100, 34_640, 17_716, 16_924),
+  )
+
+  handover = forecast([], with_empty_figure(empty)).handover
+  expect (handover.available, handover.reserve, handover.offer) == (arrival, reserve, offer)
 }
 
 test "a storm delays the arrival and shrinks the offer" {
@@ -106,6 +117,10 @@ test "the station isn't the turning point if an earlier camp couldn't take its c
 
 test "too small a load runs out before the station" {
   expect forecast([], Plan { ..small_plan(), loaded: 6000 }).outlook() == :dry_outbound(200)
+
+  // Here the load costs more than itself to haul for a day.
+  plan = with_empty_figure(101, Plan { ..small_plan(), loaded: 4000 })
+  expect forecast([], plan).outlook() == :dry_outbound(100)
 }
 
 test "any log that's accepted can be projected, and its offer is safe" (

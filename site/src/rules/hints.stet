@@ -19,7 +19,10 @@ pub fn expected_burn(before: Logbook, activity: Activity) -> Int {
   weight = dry_weight(before.plan, trip) + before.convoy.aboard
 
   rounded(match activity {
-    :drive(drive) => rates.camp_liters + rates.on(trip, drive.surface).burn * F64(drive.km * weight)
+    :drive(drive) => {
+      rate = rates.on(trip, drive.surface)
+      rates.camp_liters + rate.fixed * F64(drive.km) + rate.burn * F64(drive.km * weight)
+    }
     :storm => rates.storm_liters
     :halt => rates.camp_liters
   })

@@ -1,9 +1,9 @@
 // Learns the convoy's consumption and pace from its log.
 //
-// A day's drive burns what a day in camp does, plus an amount in proportion to the distance and to
-// the weight that's hauled. That proportion is learned for each surface. Since it's per unit of
-// weight, what's learned from heavy sleds still holds for light ones. The distance is what was
-// gained along the route, so the forecast pays for detours like those so far.
+// A day's drive burns what a day in camp does, plus the hauling, which for each kilometer is a
+// straight line in the weight. The plan gives that line, and what's learned for each surface scales
+// all of it, so what's learned from heavy sleds still holds for light ones. The distance is what
+// was gained along the route, so the forecast pays for detours like those so far.
 //
 // The way out starts from the plan's rates, and the return from the way out's. Each then learns
 // from its own drives alone.
@@ -20,8 +20,10 @@ pub const liters_per_tonne = 1250
 // Until the log says otherwise, one storm day is expected for this many days of driving.
 const drives_per_storm = 10.0
 
-// `burn` is in liters for each kilometer and each liter's weight.
-pub data SurfaceRate { burn: F64, km_per_day: F64, days_logged: Int }
+// A kilometer's hauling takes `fixed` liters, and `burn` more for each liter's weight.
+pub data SurfaceRate { fixed: F64, burn: F64, km_per_day: F64, days_logged: Int }
+
+pub fn SurfaceRate.hauling(self, km: F64, weight: F64) -> F64 { @fixed * km + @burn * km * weight }
 
 pub data Rates {
   way_out: List<SurfaceRate>,
@@ -51,7 +53,11 @@ pub data Haul {
   is_full_day: Bool,
 }
 
-pub fn empty_weight(plan: Plan) -> Int { plan.dry_tonnes * liters_per_tonne }
+// Every weight here is what `burn` is charged on. If the plan has an empty figure, then `fixed`
+// pays for the tractors and sleds, and only the fuel and cargo are weighed.
+pub fn empty_weight(plan: Plan) -> Int {
+  if plan.guesses.empty_liters is none { plan.dry_tonnes * liters_per_tonne } else { 0 }
+}
 
 // All that a trip hauls but its fuel.
 pub fn dry_weight(plan: Plan, trip: Trip) -> Int {
@@ -116,10 +122,13 @@ fn weight_picked_up(day: Day) -> F64 {
 
 pub fn planned_rate(plan: Plan, surface: Surface) -> SurfaceRate {
   guesses = plan.guesses
-  liters_per_km = F64(guesses.drive_liters - guesses.camp_liters) / F64(guesses.drive_km)
+  weightless = guesses.empty_liters else guesses.camp_liters
+  fixed_per_km = F64(weightless - guesses.camp_liters) / F64(guesses.drive_km)
+  weight_per_km = F64(guesses.drive_liters - weightless) / F64(guesses.drive_km)
 
   SurfaceRate {
-    burn: liters_per_km * surface.drag / F64(full_weight(plan)),
+    fixed: fixed_per_km * surface.drag,
+    burn: weight_per_km * surface.drag / F64(full_weight(plan)),
     km_per_day: F64(guesses.drive_km) * surface.pace,
     days_logged: 0,
   }
@@ -130,8 +139,8 @@ pub fn planned_rate(plan: Plan, surface: Surface) -> SurfaceRate {
 data Sample { surface: Surface, actual: F64, planned: F64 }
 
 fn fuel_sample(rate: SurfaceRate, full: F64, haul: Haul) -> Sample {
-  one_day = rate.burn * rate.km_per_day * full
-  planned = rate.burn * haul.km * haul.weight
+  one_day = rate.hauling(rate.km_per_day, full)
+  planned = rate.hauling(haul.km, haul.weight)
   Sample { surface: haul.surface, actual: haul.liters / one_day, planned: planned / one_day }
 }
 
@@ -147,10 +156,14 @@ fn learn_trip(start: [SurfaceRate], full: F64, logged: [Haul]) -> List<SurfaceRa
   pace =
     logged.filter(haul => haul.is_full_day).map(haul => pace_sample(start[Int(haul.surface)], haul))
 
-  Surface.all.map(surface => SurfaceRate {
-    burn: start[Int(surface)].burn * correction(fuel, surface),
-    km_per_day: start[Int(surface)].km_per_day * correction(pace, surface),
-    days_logged: logged.count(haul => haul.surface == surface),
+  Surface.all.map(surface => {
+    (rate, thirst) = (start[Int(surface)], correction(fuel, surface))
+    SurfaceRate {
+      fixed: rate.fixed * thirst,
+      burn: rate.burn * thirst,
+      km_per_day: rate.km_per_day * correction(pace, surface),
+      days_logged: logged.count(haul => haul.surface == surface),
+    }
   })
 }
 

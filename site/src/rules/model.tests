@@ -9,7 +9,7 @@ import ./forecast { Forecast }
 import ./logbook { Day, Logbook }
 import ./plan { Guesses, Leg, Plan }
 import ./reserve { Point }
-import ./units { Km }
+import ./units { Km, Liters }
 
 fn daily_burn(log: Logbook, activity: Activity) -> F64 {
   guesses = log.plan.guesses
@@ -63,7 +63,11 @@ data Snow { thirst: F64, day_km: F64 }
 fn planned_hauling(plan: Plan, weight: F64) -> F64 {
   guesses = plan.guesses
   full = F64(guesses.drive_liters - guesses.camp_liters) / F64(guesses.drive_km)
-  full * weight / kilograms(plan, false, F64(plan.loaded))
+  full_weight = kilograms(plan, false, F64(plan.loaded))
+  empty_liters = guesses.empty_liters else return full * weight / full_weight
+  empty = F64(empty_liters - guesses.camp_liters) / F64(guesses.drive_km)
+  empty_weight = F64(plan.dry_tonnes * 1000)
+  empty + (full - empty) * (weight - empty_weight) / (full_weight - empty_weight)
 }
 
 // What some drives took, in the full-load days of `start`: of fuel, of hauling, of distance and of
@@ -225,6 +229,14 @@ fn expect_alike(points: [Point], stops: [Stop]) {
 }
 
 fn made_up_plan(edit rng: random.Rng) -> Plan {
+  (drive_liters, camp_liters) = (3000 + rng.below(2000), 50 + rng.below(200))
+  empty_liters: Liters? = match rng.below(8) {
+    0 => camp_liters + 1
+    1 => drive_liters
+    2..=4 => drive_liters - rng.below(drive_liters - camp_liters)
+    else => none
+  }
+
   Plan {
     ..small_plan(),
     loaded: 15_000 + rng.below(60_000),
@@ -241,8 +253,9 @@ fn made_up_plan(edit rng: random.Rng) -> Plan {
     station_days: rng.below(4),
     guesses: Guesses {
       drive_km: 60 + rng.below(60),
-      drive_liters: 3000 + rng.below(2000),
-      camp_liters: 50 + rng.below(200),
+      drive_liters,
+      empty_liters,
+      camp_liters,
       storm_liters: 100 + rng.below(500),
     },
   }

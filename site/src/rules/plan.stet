@@ -19,13 +19,19 @@ pub type Route = List<Leg>
   where it.size >= 1 and it.sum(leg => leg.km) <= max_km, "The route has to be 1 to 5,000 km long."
 
 // The planner's figures, which the log gradually replaces. The first two are for a day on firm
-// snow with the full load.
+// snow with the full load, and `empty_liters` is for that same drive with no fuel or cargo aboard.
 pub data Guesses {
   drive_km: DailyKm,
   drive_liters: Load,
+  empty_liters: Liters? = none,
   camp_liters: Liters,
   storm_liters: Liters,
-} where camp_liters < drive_liters, "A day's drive has to burn more than a day in camp."
+}
+  where camp_liters < drive_liters, "A day's drive has to burn more than a day in camp.",
+    camp_liters < (empty_liters else drive_liters),
+    "A drive with empty sleds has to burn more than a day in camp.",
+    (empty_liters else drive_liters) <= drive_liters,
+    "A drive with empty sleds can't burn more than one with the full load."
 
 // Each cargo is on top of `dry_tonnes`.
 pub data Plan {

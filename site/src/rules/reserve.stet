@@ -7,8 +7,8 @@ pub const million = 1_000_000
 pub type Millionths = Int where 0 <= it < million
 pub type Amount = Int where it >= 0
 
-// Up to a day of the trip that's still to come. Hauling burns `share` of the convoy's weight,
-// living burns `upkeep` liters, and at the end there's `pickup` waiting in depots.
+// Up to a day of the trip that's still to come. It burns `share` of the weight that's hauled,
+// and `upkeep` liters whatever that is. At the end there's `pickup` waiting in depots.
 pub data Stretch {
   to_km: Km,
   minutes: Amount,

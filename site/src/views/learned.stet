@@ -42,12 +42,16 @@ Row is fields.Fields
 
 fn row_of(ahead: Forecast, trip: Trip, surface: Surface) -> Row {
   (plan, rate) = (ahead.log.plan, ahead.trail.rates.on(trip, surface))
+  weight = dry_weight(plan, ahead.log.convoy.trip) + ahead.log.convoy.aboard
+
+  // Learning scales the whole line, so any drive gives the same ratio.
+  against = rate.hauling(1.0, 1.0) / planned_rate(plan, surface).hauling(1.0, 1.0)
+
   Row {
     surface,
     days: rate.days_logged,
-    liters_per_km: rate.burn
-      * F64(dry_weight(plan, ahead.log.convoy.trip) + ahead.log.convoy.aboard),
-    percent_of_plan: rounded(rate.burn / planned_rate(plan, surface).burn * 100.0),
+    liters_per_km: rate.hauling(1.0, F64(weight)),
+    percent_of_plan: rounded(against * 100.0),
     km_per_day: rate.km_per_day,
   }
 }
@@ -109,7 +113,7 @@ view Lightening(ahead: Forecast, trips: [Trip]) {
   (full, empty) = (full_weight(plan), empty_weight(plan))
   heaviest = max(full, drives.map(haul => rounded(haul.weight)).max() else full)
   levels = drives.map(haul => haul.liters / haul.km)
-    + (rates.way_out + rates.return_trip).map(rate => rate.burn * F64(heaviest))
+    + (rates.way_out + rates.return_trip).map(rate => rate.hauling(1.0, F64(heaviest)))
   scale = Scale.around(heaviest - empty, 0, rounded((levels.max() else 0.0).ceil()))
   readings = drives.map(haul => Reading {
     x: heaviest - rounded(haul.weight),
@@ -125,7 +129,7 @@ view Lightening(ahead: Forecast, trips: [Trip]) {
     <Plot
       scale={scale}
       label="Consumption against weight"
-      from="{if heaviest > full { "Heaviest" } else { "Full" }}, {heaviest / liters_per_tonne} t"
+      from="{if heaviest > full { "Heaviest" } else { "Full" }}, {plan.dry_tonnes + scale.span / liters_per_tonne} t"
       to="Empty, {plan.dry_tonnes} t"
       readings={readings}
     >
@@ -133,7 +137,8 @@ view Lightening(ahead: Forecast, trips: [Trip]) {
         for trip in trips {
           for surface in Surface.all {
             rate = rates.on(trip, surface)
-            ends = "0,{(rate.burn * F64(heaviest)).to_fixed(2)} {scale.span},{(rate.burn * F64(empty)).to_fixed(2)}"
+            (left, right) = (rate.hauling(1.0, F64(heaviest)), rate.hauling(1.0, F64(empty)))
+            ends = "0,{left.to_fixed(2)} {scale.span},{right.to_fixed(2)}"
             <polyline
               data-trip={trip}
               data-surface={surface}

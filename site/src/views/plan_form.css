@@ -8,7 +8,6 @@ footer { position: sticky; bottom: 0; background: var(--popover); box-shadow: 0 
 input, select { width: 100%; min-width: 0 }
 
 .fields { display: grid; grid-template-columns: repeat(3, minmax(0, 1fr)); align-items: end; gap: 0.7rem }
-.fields.four { grid-template-columns: repeat(4, minmax(0, 1fr)) }
 
 .legs { display: grid; gap: 0.35rem }
 .leg { display: grid; grid-template-columns: minmax(0, 3fr) minmax(3.4rem, 1fr) minmax(0, 2.4fr) 1.75rem 1.75rem; align-items: center; gap: 0.3rem }
@@ -18,5 +17,5 @@ input, select { width: 100%; min-width: 0 }
 form :global(.field-error) { grid-column: 1 / -1; order: 1 }
 
 @media (width < 40rem) {
-  .fields, .fields.four { grid-template-columns: repeat(2, minmax(0, 1fr)) }
+  .fields { grid-template-columns: repeat(2, minmax(0, 1fr)) }
 }

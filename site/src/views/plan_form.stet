@@ -155,12 +155,18 @@ view LegFields(number: Int, edit leg: Draft<Leg>, is_only: Bool, on.insert, on.r
 view GuessFields(edit guesses: Draft<Guesses>) {
   <hgroup>
     <h3>"First guesses"</h3>
-    <p>"The drive is on firm snow, with the full load. The log will soon correct these."</p>
+    <p>
+      "The drive is on firm snow, with the full load. Empty sleds are the same drive with no fuel or cargo aboard. The log will soon correct these."
+    </p>
   </hgroup>
-  <div class="fields four">
+  <div class="fields">
     <label>"A day's drive (km)" <input inputmode="numeric" value={edit @guesses.drive_km}/></label>
     <label>
       "A day's drive (L)" <input inputmode="numeric" value={edit @guesses.drive_liters}/>
+    </label>
+    <label>
+      "With empty sleds (L)"
+      <input inputmode="numeric" placeholder="Optional" value={edit @guesses.empty_liters}/>
     </label>
     <label>
       "A day in camp (L)" <input inputmode="numeric" value={edit @guesses.camp_liters}/>

@@ -62,6 +62,16 @@ test "a plan that makes no sense is refused with a reason" {
     ("Cargo to bring home (t)", "-1", "Enter from 0 to 10,000 whole tonnes."),
     ("Cargo to bring home (t)", "2.5", "Enter a whole number."),
     ("Cargo to bring home (t)", "10001", "Enter from 0 to 10,000 whole tonnes."),
+    (
+      "With empty sleds (L)",
+      "100",
+      "A drive with empty sleds has to burn more than a day in camp.",
+    ),
+    (
+      "With empty sleds (L)",
+      "5101",
+      "A drive with empty sleds can't burn more than one with the full load.",
+    ),
     ("Fuel loaded (L)", "4000", "That would make day 1 impossible."),
   )
 
@@ -70,6 +80,24 @@ test "a plan that makes no sense is refused with a reason" {
   tab.type(field, text)
   tab.click("Save the plan")
   expect words_in(tab, "dialog").contains(reason)
+}
+
+test "an empty figure holds the full-load drive above it, until it's cleared" {
+  tab = open_log([])
+  for accepted in ["101", "5100", "3600"] {
+    tab.click("Plan")
+    tab.type("With empty sleds (L)", accepted)
+    tab.click("Save the plan")
+    expect tab.count(css("dialog")) == 0
+  }
+
+  tab.click("Plan")
+  tab.type("A day's drive (L)", "3500")
+  tab.click("Save the plan")
+  expect words_in(tab, "dialog").contains("can't burn more than one with the full load.")
+  tab.type("With empty sleds (L)", "")
+  tab.click("Save the plan")
+  expect tab.count(css("dialog")) == 0
 }
 
 test "a plan that's open doesn't undo another tab's change" {
