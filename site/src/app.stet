@@ -30,7 +30,7 @@ view Page() {
   <main>
     <div class="answers">
       <Notices on.start={@planning = :new_traverse}/>
-      <Figures ahead={store.shown}/>
+      <Figures ahead={store.shown} on.plan={@planning = :revision}/>
     </div>
     <aside><Tonight/></aside>
     <div class="workings">

@@ -17,7 +17,7 @@ test "a depot that's laid while backtracking is waiting once the convoy drives o
   tab.click("Drove on")
   log_drive(tab, 4, "120", "5300")
   expect words_in(tab, "#offer .value") == "23,324 L"
-  expect words_in(tab, "#offer").ends_with("The return reserve is 7,431 L.")
+  expect words_in(tab, "#offer > :not(.note)").ends_with("The return reserve is 7,431 L.")
   expect words_in(tab, "#depots tbody tr").contains("Not counted yet. Due about")
   expect tab.count(css(".sights .depot:not(.abandoned)")) == 1
 

@@ -39,7 +39,7 @@ test "a convoy that's at the station can hand over, though its odometer is short
 
   for it in [tab, spare] {
     expect words_in(it, "#arrival dt, #offer .value") == "Arrived at Dome | 24,844 L"
-    expect words_in(it, "#offer").ends_with("The return reserve is 10,608 L.")
+    expect words_in(it, "#offer > :not(.note)").ends_with("The return reserve is 10,608 L.")
     expect words_in(it, "#logbook tbody").starts_with("3 Dec 3 Firm snow 97 4,603")
   }
 }

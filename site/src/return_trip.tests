@@ -144,3 +144,35 @@ test "the cargo and the empty figure are kept by a reload, a backup and a new tr
     for (field, text) in typed { expect it.value(field) == text }
   }
 }
+
+test "without an empty figure, the offer has a note that leads to the plan" {
+  tab = open_log([])
+  expect_split(tab, "10,625", "24,770")
+  expect words_in(tab, "#offer .note")
+    .starts_with("This takes hauling to be in proportion to weight")
+  tab.click("Give the plan a figure for empty sleds")
+  tab.type("With empty sleds (L)", "2600")
+  tab.click("Save the plan")
+  expect_split(tab, "10,625", "24,770")
+  expect tab.count(css("#offer .note")) == 0
+  tab.click("Undo")
+  expect tab.count(css("#offer .note")) == 1
+}
+
+test "there's no note while nothing is on offer" {
+  tab = open_log([out(100, 5100), each(out(100, 30_000), back(50, 2500))])
+  expect tab.count(css("#offer .note")) == 0
+  tab.type("Rewind", "1")
+  expect tab.count(css("#offer .note")) == 1
+}
+
+test "the new fields and both trips' rates fit a phone" {
+  plan = with_empty_figure(3600, cargo_plan(home_cargo_tonnes: 10_000))
+  tab = open_log(three_days_out + [back(100, 9000)], plan)
+  tab.resize(360, 740)
+  expect not tab.overflows_horizontally(css("html"))
+  tab.click("Plan")
+  tab.type("With empty sleds (L)", "5101")
+  tab.click("Save the plan")
+  expect not tab.overflows_horizontally(css("dialog"))
+}

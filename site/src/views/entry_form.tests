@@ -61,7 +61,7 @@ test "a distance past the station prices the way home as the route's own length 
   tab = open_log([])
   log_drive(tab, 1, each("300", "390"), "19600")
   expect words_in(tab, "#offer .value") == "17,351 L"
-  expect words_in(tab, "#offer").ends_with("The return reserve is 13,049 L.")
+  expect words_in(tab, "#offer > :not(.note)").ends_with("The return reserve is 13,049 L.")
 }
 
 test "the offer can be handed over, and more than that is questioned" {

@@ -8,6 +8,8 @@
 .figures .panel { gap: 0.15rem }
 dt { font-size: 0.9rem; font-weight: 600 }
 dd { margin: 0; font-size: 0.85rem; color: var(--muted-foreground) }
+.figures .note { margin-top: 0.35rem; font-size: 0.75rem }
+.note button { font-size: inherit; text-align: start; white-space: normal }
 
 .value {
   font-size: 2rem;

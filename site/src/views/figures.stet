@@ -4,19 +4,29 @@ import ../words { date, days, kilometers, liters, place }
 
 data Figure { label: Text, value: Text, detail: Text }
 
-pub view Figures(ahead: Forecast) {
+pub view Figures(ahead: Forecast, on.plan) {
   <dl class="figures">
     <Tile id="arrival" figure={arrival(ahead)}/>
-    <Tile id="offer" figure={offer(ahead)}/>
+    <Tile id="offer" figure={offer(ahead)}>
+      if ahead.handover.offer > 0 and ahead.log.plan.guesses.empty_liters is none {
+        <dd class="note">
+          "This takes hauling to be in proportion to weight, so it may be too high. "
+          <button class="link" on.click={on.plan()}>
+            "Give the plan a figure for empty sleds"
+          </button>
+        </dd>
+      }
+    </Tile>
     <Tile id="tightest" figure={tightest(ahead)} class.short={warning(ahead) is not none}/>
   </dl>
 }
 
-view Tile(figure: Figure, ...div) {
+view Tile(figure: Figure, children: view(), ...div) {
   <div class="panel" ...>
     <dt>{figure.label}</dt>
     <dd class="value">{figure.value}</dd>
     <dd>{figure.detail}</dd>
+    children()
   </div>
 }
 

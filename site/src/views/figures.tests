@@ -14,7 +14,7 @@ test "the three figures are the forecast's" {
     "Dec 4",
     "300 km and 4 days to go, allowing for storms. Home about Dec 10.",
   ]
-  expect tab.texts(css("#offer > *")) == [
+  expect tab.texts(css("#offer > :not(.note)")) == [
     "Can hand over",
     "24,770 L",
     "The total is 4,770 L above the request. The return reserve is 10,625 L.",
@@ -60,7 +60,7 @@ test "no arrival is promised if the fuel won't get there" {
 
 test "what's been delivered counts toward the request" {
   tab = open_log([out(300, 15_100), halt(100, 10_000)])
-  expect tab.texts(css("#offer > *")) == [
+  expect tab.texts(css("#offer > :not(.note)")) == [
     "Can still hand over",
     "14,293 L",
     "10,000 L delivered so far. The total is 4,293 L above the request. The return reserve is 10,507 L.",
