@@ -71,18 +71,19 @@ pub fn learn(log: Logbook) -> Rates {
   camp_liters = mean_burn(log, :halt, log.plan.guesses.camp_liters)
   logged = hauls(log, camp_liters)
   full = F64(full_weight(log.plan))
-  planned = Surface.all.map(surface => planned_rate(log.plan, surface))
-  way_out = learn_trip(planned, full, logged.filter(haul => haul.trip == :way_out))
+  way_out = learn_trip(planned_rates(log.plan), full, part_of(logged, :way_out))
 
   Rates {
     way_out,
-    return_trip: learn_trip(way_out, full, logged.filter(haul => haul.trip == :return_trip)),
+    return_trip: learn_trip(way_out, full, part_of(logged, :return_trip)),
     storm_liters: mean_burn(log, :storm, log.plan.guesses.storm_liters),
     camp_liters,
     storms_per_drive: (1.0 + days_lost(log, :storm)) / (drives_per_storm + F64(logged.size)),
     halts_per_drive: days_lost(log, :halt) / (drives_per_storm + F64(logged.size)),
   }
 }
+
+fn part_of(logged: [Haul], trip: Trip) -> List<Haul> { logged.filter(haul => haul.trip == trip) }
 
 // The plan's figure counts as one day, so that a single odd day doesn't take over.
 fn mean_burn(log: Logbook, activity: Activity, guess: Int) -> F64 {
@@ -118,6 +119,10 @@ fn haul_on(plan: Plan, day: Day, camp_liters: F64) -> Haul? {
 fn weight_picked_up(day: Day) -> F64 {
   F64(day.pickups().sum(pickup => pickup.liters * (pickup.km - day.evening.km)))
     / F64(day.km_gained())
+}
+
+fn planned_rates(plan: Plan) -> List<SurfaceRate> {
+  Surface.all.map(surface => planned_rate(plan, surface))
 }
 
 pub fn planned_rate(plan: Plan, surface: Surface) -> SurfaceRate {

@@ -14,6 +14,8 @@ pub proof fn handover_teaches_nothing(a: Logbook, b: Logbook) {
   camp = mean_burn(a, :halt, a.plan.guesses.camp_liters)
   prove identical(camp, mean_burn(b, :halt, b.plan.guesses.camp_liters))
   same_hauls(a, b, camp)
+  prove identical(learn(a).way_out, learn(b).way_out)
+  prove identical(learn(a).return_trip, learn(b).return_trip)
 }
 
 proof fn same_burns(a: [Entry], b: [Entry], activity: Activity) {
