@@ -9,7 +9,10 @@
 // from its own drives alone.
 import ./convoy { Trip }
 import ./entry { Activity, Entry, Surface }
-import ./logbook { Day, Logbook, are_days_alike, differ_only_in_handover, is_day_alike }
+import ./logbook {
+  Day, Logbook, are_days_alike, differ_only_in_handover, is_day_alike, same_start,
+  the_return_goes_on,
+}
 import ./plan { Plan }
 
 part proofs/learning

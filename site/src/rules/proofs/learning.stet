@@ -82,3 +82,57 @@ proof fn same_haul(plan: Plan, a: Day, b: Day, camp_liters: F64) {
 
   claim identical(haul_on(plan, a, camp_liters), haul_on(plan, b, camp_liters))
 }
+
+// No drive of the return changes the way out's burn or pace. The logs agree up to a day at the
+// station, and after that may have any drives at all. Halts teach the camp's burn, so they agree
+// too.
+pub proof fn the_return_teaches_the_way_out_nothing(a: Logbook, b: Logbook, arrival: Size) {
+  require a.plan == b.plan and arrival < a.days.size and arrival < b.days.size
+  require every i in 0..=arrival { a.days[i].entry == b.days[i].entry }
+  require a.days[arrival].evening.is_at_station()
+  require a.entries().filter(entry => entry.activity == :halt)
+    == b.entries().filter(entry => entry.activity == :halt)
+  require learn(a) returns _ and learn(b) returns _
+
+  claim identical(learn(a).way_out, learn(b).way_out)
+
+  camp = mean_burn(a, :halt, a.plan.guesses.camp_liters)
+  prove identical(camp, mean_burn(b, :halt, b.plan.guesses.camp_liters))
+  same_start(a, b, arrival + 1)
+  prove a.days[..arrival + 1] == b.days[..arrival + 1]
+  way_out_ends_on_arrival(a, arrival, camp)
+  way_out_ends_on_arrival(b, arrival, camp)
+  prove identical(part_of(hauls(a, camp), :way_out), part_of(hauls(b, camp), :way_out))
+}
+
+spec fn hauls_out(plan: Plan, days: [Day], camp_liters: F64) -> [Haul] {
+  days.filter_map(day => haul_on(plan, day, camp_liters)).filter(haul => haul.trip == :way_out)
+}
+
+proof fn way_out_ends_on_arrival(log: Logbook, arrival: Size, camp_liters: F64) {
+  require arrival < log.days.size and log.days[arrival].evening.is_at_station()
+  require hauls(log, camp_liters) returns _
+
+  claim if part_of(hauls(log, camp_liters), :way_out) returns found {
+    identical(found, hauls_out(log.plan, log.days[..arrival + 1], camp_liters))
+  }
+
+  prove are_hauls_of(hauls(log, camp_liters), log.plan, log.days, camp_liters)
+  prove every i in arrival + 1..log.days.size { log.days[i].morning.trip == :return_trip } by {
+    the_return_goes_on(log, arrival, i)
+  }
+
+  return_adds_no_haul_out(log.plan, log.days, arrival + 1, camp_liters)
+}
+
+proof fn return_adds_no_haul_out(plan: Plan, days: [Day], count: Size, camp_liters: F64) {
+  require count <= days.size
+  require every i in count..days.size { days[i].morning.trip == :return_trip }
+  require every day in days { haul_on(plan, day, camp_liters) returns _ }
+
+  claim identical(hauls_out(plan, days, camp_liters), hauls_out(plan, days[..count], camp_liters))
+
+  if days.size > count {
+    return_adds_no_haul_out(plan, days[..days.size - 1], count, camp_liters)
+  }
+}

@@ -50,11 +50,23 @@ proof fn same_day(a: Day, b: Day) {
 }
 
 // Replaying the same entries gives the same days.
-proof fn same_start(a: Logbook, b: Logbook, count: Size) {
-  require a.plan == b.plan and count <= a.days.size and count <= b.days.size
+pub proof fn same_start(a: Logbook, b: Logbook, count: Size) {
+  require a.plan.route == b.plan.route and a.plan.loaded == b.plan.loaded
+  require count <= a.days.size and count <= b.days.size
   require every i in 0..count { a.days[i].entry == b.days[i].entry }
 
   claim every i in 0..count { a.days[i] == b.days[i] }
 
   if count > 0 { same_start(a, b, count - 1) }
+}
+
+// Every day after one that ends at the station is on the return.
+pub proof fn the_return_goes_on(log: Logbook, arrival: Size, day: Size) {
+  require arrival < day < log.days.size and log.days[arrival].evening.is_at_station()
+
+  claim log.days[day].morning.trip == :return_trip
+
+  prove log.days[day].morning == log.days[day - 1].evening
+
+  if day > arrival + 1 { the_return_goes_on(log, arrival, day - 1) }
 }
