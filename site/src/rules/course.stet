@@ -2,7 +2,7 @@
 import ./convoy { Depot, Trip }
 import ./entry { Surface }
 import ./learning { Rates }
-import ./logbook { Day, Logbook, are_days_alike, differ_only_in_handover }
+import ./logbook { Day, Logbook, are_days_alike }
 import ./plan { Leg }
 import ./reserve { Amount, Stretch, million }
 import ./units { Km, max_liters }

@@ -1,10 +1,16 @@
 // Projects the rest of the traverse from the log so far.
 import ./convoy { Depot, Trip }
-import ./course { Trail, ground, handover_leaves_the_ground, minutes_per_day, rounded }
+import ./course { Trail, ground, minutes_per_day, rounded, same_ground }
 import ./handover { Handover }
-import ./learning { dry_weight, handover_teaches_nothing, learn }
-import ./logbook { Day, Logbook, are_days_alike, differ_only_in_handover }
-import ./reserve { Amount, Point, Stretch, are_on_course, follow, least_needed }
+import ./learning { cargo_to_come_teaches_nothing, dry_weight, handover_teaches_nothing, learn }
+import ./logbook {
+  Day, Logbook, are_days_alike, differ_only_in_cargo_to_come, differ_only_in_handover,
+  has_no_return_drive, same_start, still_at_the_station,
+}
+import ./plan { Plan }
+import ./reserve {
+  Amount, Point, Stretch, are_on_course, follow, least_needed, lighter_needs_no_more, same_fuel_at,
+}
 import ./units { Km }
 
 part proofs/forecast
@@ -115,6 +121,8 @@ pub fn Forecast.of(log: Logbook) -> Forecast {
   claim result.handover.floor == rounded(learn(log).storm_liters * F64(log.plan.storm_days_in_hand))
   claim result.handover.reserve
     == least_needed(course_home(log), weight_home(log), result.handover.floor)
+
+  claim has_been_priced(log, result.handover.floor)
 
   // The offer is all that's above the reserve, and the way home starts from what it leaves.
   claim if log.convoy.heading == :outbound and result.handover.reserve is some(needed) {

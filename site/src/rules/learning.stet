@@ -10,8 +10,8 @@
 import ./convoy { Trip }
 import ./entry { Activity, Entry, Surface }
 import ./logbook {
-  Day, Logbook, are_days_alike, differ_only_in_handover, is_day_alike, same_start,
-  the_return_goes_on,
+  Day, Logbook, are_days_alike, differ_only_in_cargo_to_come, differ_only_in_handover,
+  has_no_return_drive, is_day_alike, same_start, the_return_goes_on,
 }
 import ./plan { Plan }
 

@@ -2,6 +2,8 @@
 // Carrying fuel burns fuel, so that isn't just a sum.
 import ./units { Km, max_liters }
 
+part proofs/reserve
+
 pub const million = 1_000_000
 
 pub type Millionths = Int where 0 <= it < million
@@ -125,8 +127,16 @@ pub fn least_needed(course: [Stretch], dry_weight: Amount, floor: Amount) -> Amo
     }
   }
 
+  // It gives up just when some stretch would have to start with more than that.
+  claim (result is none)
+    == any i in 0..course.size { not is_enough(course, i, dry_weight, floor, max_liters) }
+
   var needed = floor
   for i, stretch in reverse course {
+    invariant every later in i..course.size {
+      is_enough(course, later, dry_weight, floor, max_liters)
+    }
+
     invariant every fuel: Fuel {
       is_enough(course, i, dry_weight, floor, fuel.liters) == (fuel.liters >= needed)
     }

@@ -1,7 +1,7 @@
 part of course
 
-pub proof fn handover_leaves_the_ground(a: Logbook, b: Logbook) {
-  require differ_only_in_handover(a, b)
+pub proof fn same_ground(a: Logbook, b: Logbook) {
+  require a.plan.route == b.plan.route and are_days_alike(a.days, b.days)
   require ground(a) returns _ and ground(b) returns _
 
   claim ground(a) == ground(b)

@@ -1,5 +1,12 @@
 part of forecast
 
+// Lets a proof speak of the reserve, which it can only do of a call that's known to return.
+spec fn has_been_priced(log: Logbook, floor: Amount) -> Bool {
+  opaque
+
+  least_needed(course_home(log), weight_home(log), floor) returns _
+}
+
 // Along the way home, only the depots that have been passed can add to the fuel.
 proof fn no_fuel_appears(
   points: [Point],
@@ -52,7 +59,7 @@ proof fn handover_leaves_the_reserve(a: Logbook, b: Logbook) {
   claim Forecast.of(a).handover.reserve == Forecast.of(b).handover.reserve
 
   handover_teaches_nothing(a, b)
-  handover_leaves_the_ground(a, b)
+  same_ground(a, b)
   same_stay(a.days, b.days)
   prove course_home(a) == course_home(b)
   prove Forecast.of(a).handover.floor == Forecast.of(b).handover.floor
@@ -64,4 +71,55 @@ proof fn same_stay(a: [Day], b: [Day]) {
   claim halts_at_station(a) == halts_at_station(b)
 
   if a.size > 0 { same_stay(a[..a.size - 1], b[..b.size - 1]) }
+}
+
+// Until the return has a drive, more cargo to bring home never raises the offer.
+pub proof fn more_cargo_for_home_never_raises_the_offer(light: Logbook, heavy: Logbook) {
+  require light.plan == Plan { ..heavy.plan, home_cargo_tonnes: light.plan.home_cargo_tonnes }
+  require light.plan.home_cargo_tonnes <= heavy.plan.home_cargo_tonnes
+  require light.entries() == heavy.entries() and has_no_return_drive(light.days)
+  require Forecast.of(light) returns _ and Forecast.of(heavy) returns _
+
+  claim Forecast.of(heavy).handover.offer <= Forecast.of(light).handover.offer
+
+  prove light.days.size == heavy.days.size
+  prove every i, day in light.days { day.entry == heavy.days[i].entry }
+
+  same_start(light, heavy, light.days.size)
+  prove light.days == heavy.days
+  prove differ_only_in_cargo_to_come(light, heavy)
+  if light.convoy.heading == :outbound {
+    cargo_to_come_leaves_the_courses(light, heavy)
+    cargo_to_come_leaves_the_way_out(light, heavy)
+    floor = Forecast.of(light).handover.floor
+    prove has_been_priced(light, floor) and has_been_priced(heavy, floor)
+    lighter_needs_no_more(course_home(light), weight_home(light), weight_home(heavy), floor)
+  }
+}
+
+proof fn cargo_to_come_leaves_the_courses(a: Logbook, b: Logbook) {
+  require differ_only_in_cargo_to_come(a, b)
+  require Forecast.of(a) returns _ and Forecast.of(b) returns _
+
+  claim course_out(a) == course_out(b) and course_home(a) == course_home(b)
+  claim Forecast.of(a).handover.floor == Forecast.of(b).handover.floor
+
+  cargo_to_come_teaches_nothing(a, b)
+  same_ground(a, b)
+}
+
+proof fn cargo_to_come_leaves_the_way_out(a: Logbook, b: Logbook) {
+  require differ_only_in_cargo_to_come(a, b)
+  require Forecast.of(a) returns _ and Forecast.of(b) returns _
+  require course_out(a) == course_out(b)
+
+  claim Forecast.of(a).handover.available == Forecast.of(b).handover.available
+
+  if a.convoy.heading == :outbound and a.convoy.km < a.convoy.station_km {
+    still_at_the_station(a, a.days.size)
+    prove a.convoy.trip == :way_out
+    prove weight_out(a) == weight_out(b)
+    (points, others) = (Forecast.of(a).way_out, Forecast.of(b).way_out)
+    same_fuel_at(points, others, course_out(a), weight_out(a), a.convoy.aboard, points.size - 1)
+  }
 }

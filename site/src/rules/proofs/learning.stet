@@ -136,3 +136,39 @@ proof fn return_adds_no_haul_out(plan: Plan, days: [Day], count: Size, camp_lite
     return_adds_no_haul_out(plan, days[..days.size - 1], count, camp_liters)
   }
 }
+
+// No drive has hauled the cargo for home yet, so nothing has been learned from it.
+pub proof fn cargo_to_come_teaches_nothing(a: Logbook, b: Logbook) {
+  require differ_only_in_cargo_to_come(a, b)
+  require learn(a) returns _ and learn(b) returns _
+
+  claim identical(learn(a), learn(b))
+
+  camp = mean_burn(a, :halt, a.plan.guesses.camp_liters)
+  prove identical(camp, mean_burn(b, :halt, b.plan.guesses.camp_liters))
+  prove are_hauls_of(hauls(a, camp), a.plan, a.days, camp)
+  prove are_hauls_of(hauls(b, camp), b.plan, b.days, camp)
+  same_hauls_out(a.plan, b.plan, a.days, camp)
+  prove identical(hauls(a, camp), hauls(b, camp))
+  prove full_weight(a.plan) == full_weight(b.plan)
+  prove identical(planned_rates(a.plan), planned_rates(b.plan))
+  prove identical(learn(a).way_out, learn(b).way_out)
+  prove identical(learn(a).return_trip, learn(b).return_trip)
+}
+
+proof fn same_hauls_out(a: Plan, b: Plan, days: [Day], camp_liters: F64) {
+  require dry_weight(a, :way_out) == dry_weight(b, :way_out) and has_no_return_drive(days)
+  require every day in days { haul_on(a, day, camp_liters) returns _ }
+  require every day in days { haul_on(b, day, camp_liters) returns _ }
+
+  claim identical(
+    days.filter_map(day => haul_on(a, day, camp_liters)),
+    days.filter_map(day => haul_on(b, day, camp_liters)),
+  )
+
+  if days.size > 0 {
+    last = days.size - 1
+    same_hauls_out(a, b, days[..last], camp_liters)
+    prove identical(haul_on(a, days[last], camp_liters), haul_on(b, days[last], camp_liters))
+  }
+}

@@ -70,3 +70,31 @@ pub proof fn the_return_goes_on(log: Logbook, arrival: Size, day: Size) {
 
   if day > arrival + 1 { the_return_goes_on(log, arrival, day - 1) }
 }
+
+// Whether the logs are the same but for the cargo for home, and the return has no drive yet.
+pub spec fn differ_only_in_cargo_to_come(a: Logbook, b: Logbook) -> Bool {
+  a.plan == Plan { ..b.plan, home_cargo_tonnes: a.plan.home_cargo_tonnes }
+    and a.days == b.days
+    and a.convoy == b.convoy
+    and has_no_return_drive(a.days)
+}
+
+pub spec fn has_no_return_drive(days: [Day]) -> Bool {
+  every day in days {
+    day.morning.trip == :way_out or day.entry.activity is :storm | :halt
+  }
+}
+
+// Until the return has a drive, a convoy that has reached the station is still there.
+pub proof fn still_at_the_station(log: Logbook, count: Size) {
+  require count <= log.days.size and has_no_return_drive(log.days)
+
+  claim if count > 0 and log.days[count - 1].evening.trip == :return_trip {
+    log.days[count - 1].evening.is_at_station()
+  }
+
+  if count > 0 {
+    prove log.days[count - 1].morning == convoy_after(log.plan, log.days, count - 1)
+    still_at_the_station(log, count - 1)
+  }
+}

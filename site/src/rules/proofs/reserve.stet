@@ -1,0 +1,89 @@
+part of reserve
+
+pub proof fn lighter_needs_no_more(course: [Stretch], light: Amount, heavy: Amount, floor: Amount) {
+  require light <= heavy
+  require least_needed(course, light, floor) returns _
+    and least_needed(course, heavy, floor) returns _
+
+  claim if least_needed(course, heavy, floor) is some(more) {
+    least_needed(course, light, floor) is some(less) and less <= more
+  }
+
+  if least_needed(course, heavy, floor) is some(more) {
+    prove every i in 0..course.size { is_enough(course, i, light, floor, max_liters) } by {
+      enough_if_lighter(
+        course,
+        i,
+        light,
+        heavy,
+        floor,
+        Fuel { liters: max_liters },
+        Fuel { liters: max_liters },
+      )
+    }
+
+    enough_if_lighter(course, 0, light, heavy, floor, Fuel { liters: more }, Fuel { liters: more })
+  }
+}
+
+// What's enough for a heavy convoy is enough for a lighter one that has at least as much.
+proof fn enough_if_lighter(
+  course: [Stretch],
+  from: Size,
+  light: Amount,
+  heavy: Amount,
+  floor: Amount,
+  more: Fuel,
+  less: Fuel,
+) {
+  require light <= heavy and less.liters <= more.liters
+  require is_enough(course, from, heavy, floor, less.liters)
+
+  claim is_enough(course, from, light, floor, more.liters)
+
+  if from < course.size {
+    stretch = course[from]
+    lighter_keeps_more(stretch, light, heavy, more, less)
+    enough_if_lighter(
+      course,
+      from + 1,
+      light,
+      heavy,
+      floor,
+      Fuel { liters: left_after(stretch, light, more.liters) + stretch.pickup },
+      Fuel { liters: left_after(stretch, heavy, less.liters) + stretch.pickup },
+    )
+  }
+}
+
+proof fn lighter_keeps_more(
+  stretch: Stretch,
+  light: Amount,
+  heavy: Amount,
+  more: Fuel,
+  less: Fuel,
+) {
+  require light <= heavy and less.liters <= more.liters
+
+  claim left_after(stretch, heavy, less.liters) <= left_after(stretch, light, more.liters)
+
+  prove left_after(stretch, heavy, less.liters) <= left_after(stretch, light, less.liters)
+  prove left_after(stretch, light, less.liters) <= left_after(stretch, light, more.liters)
+}
+
+// The course, the weight and the fuel at the start settle the fuel at every point.
+pub proof fn same_fuel_at(
+  a: [Point],
+  b: [Point],
+  course: [Stretch],
+  weight: Amount,
+  start: Int,
+  i: Size,
+) {
+  require are_on_course(a, course, weight, start) and are_on_course(b, course, weight, start)
+  require i < a.size and i < b.size
+
+  claim a[i].on_arrival == b[i].on_arrival
+
+  if i > 0 { same_fuel_at(a, b, course, weight, start, i - 1) }
+}
