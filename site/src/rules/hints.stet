@@ -75,7 +75,6 @@ pub proof fn the_days_offer_is_what_can_be_spared(before: Logbook, entry: Entry)
     last_handover_changes_nothing_else(with_it, without, before.entries(), entry)
     prove with_it.days[day - 1].entry == entry
     prove with_it.days[day - 1].evening.is_at_station()
-    prove with_it.convoy == with_it.days[day - 1].evening
     handover_against_offer(with_it, without, entry.delivered)
   }
 }

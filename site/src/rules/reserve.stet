@@ -133,10 +133,6 @@ pub fn least_needed(course: [Stretch], dry_weight: Amount, floor: Amount) -> Amo
 
   var needed = floor
   for i, stretch in reverse course {
-    invariant every later in i..course.size {
-      is_enough(course, later, dry_weight, floor, max_liters)
-    }
-
     invariant every fuel: Fuel {
       is_enough(course, i, dry_weight, floor, fuel.liters) == (fuel.liters >= needed)
     }

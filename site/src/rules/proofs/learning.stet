@@ -97,12 +97,9 @@ pub proof fn the_return_teaches_the_way_out_nothing(a: Logbook, b: Logbook, arri
   claim identical(learn(a).way_out, learn(b).way_out)
 
   camp = mean_burn(a, :halt, a.plan.guesses.camp_liters)
-  prove identical(camp, mean_burn(b, :halt, b.plan.guesses.camp_liters))
   same_start(a, b, arrival + 1)
-  prove a.days[..arrival + 1] == b.days[..arrival + 1]
   way_out_ends_on_arrival(a, arrival, camp)
   way_out_ends_on_arrival(b, arrival, camp)
-  prove identical(part_of(hauls(a, camp), :way_out), part_of(hauls(b, camp), :way_out))
 }
 
 spec fn hauls_out(plan: Plan, days: [Day], camp_liters: F64) -> [Haul] {
@@ -117,7 +114,6 @@ proof fn way_out_ends_on_arrival(log: Logbook, arrival: Size, camp_liters: F64) 
     identical(found, hauls_out(log.plan, log.days[..arrival + 1], camp_liters))
   }
 
-  prove are_hauls_of(hauls(log, camp_liters), log.plan, log.days, camp_liters)
   prove every i in arrival + 1..log.days.size { log.days[i].morning.trip == :return_trip } by {
     the_return_goes_on(log, arrival, i)
   }
@@ -169,6 +165,5 @@ proof fn same_hauls_out(a: Plan, b: Plan, days: [Day], camp_liters: F64) {
   if days.size > 0 {
     last = days.size - 1
     same_hauls_out(a, b, days[..last], camp_liters)
-    prove identical(haul_on(a, days[last], camp_liters), haul_on(b, days[last], camp_liters))
   }
 }

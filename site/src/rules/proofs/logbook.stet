@@ -66,8 +66,6 @@ pub proof fn the_return_goes_on(log: Logbook, arrival: Size, day: Size) {
 
   claim log.days[day].morning.trip == :return_trip
 
-  prove log.days[day].morning == log.days[day - 1].evening
-
   if day > arrival + 1 { the_return_goes_on(log, arrival, day - 1) }
 }
 
@@ -93,8 +91,5 @@ pub proof fn still_at_the_station(log: Logbook, count: Size) {
     log.days[count - 1].evening.is_at_station()
   }
 
-  if count > 0 {
-    prove log.days[count - 1].morning == convoy_after(log.plan, log.days, count - 1)
-    still_at_the_station(log, count - 1)
-  }
+  if count > 0 { still_at_the_station(log, count - 1) }
 }

@@ -43,7 +43,6 @@ proof fn enough_if_lighter(
 
   if from < course.size {
     stretch = course[from]
-    lighter_keeps_more(stretch, light, heavy, more, less)
     enough_if_lighter(
       course,
       from + 1,
@@ -54,21 +53,6 @@ proof fn enough_if_lighter(
       Fuel { liters: left_after(stretch, heavy, less.liters) + stretch.pickup },
     )
   }
-}
-
-proof fn lighter_keeps_more(
-  stretch: Stretch,
-  light: Amount,
-  heavy: Amount,
-  more: Fuel,
-  less: Fuel,
-) {
-  require light <= heavy and less.liters <= more.liters
-
-  claim left_after(stretch, heavy, less.liters) <= left_after(stretch, light, more.liters)
-
-  prove left_after(stretch, heavy, less.liters) <= left_after(stretch, light, less.liters)
-  prove left_after(stretch, light, less.liters) <= left_after(stretch, light, more.liters)
 }
 
 // The course, the weight and the fuel at the start settle the fuel at every point.
