@@ -157,3 +157,18 @@ test "figures at their limits can still be projected" {
   ahead = forecast([out(1, 0, depot: 9_000_000), out(1, 999_999, surface: :soft)], plan)
   expect ahead.handover.offer == 0 and ahead.outlook() is :dry_outbound(_)
 }
+
+test "cargo and an empty figure at their limits can still be projected" {
+  set_time_limit(120s)
+
+  var plan = small_plan()
+  plan.loaded = each(1, 10_000_000)
+  plan.margin_percent = 100
+  (plan.station_cargo_tonnes, plan.home_cargo_tonnes) = each((0, 10_000), (10_000, 0))
+  plan.guesses.drive_km = each(1, 500)
+  plan.guesses.drive_liters = 10_000_000
+  plan.guesses.empty_liters = each(101, 10_000_000)
+
+  ahead = forecast([out(300, plan.loaded / 2), back(1, plan.loaded / 2)], plan)
+  expect ahead.handover.offer == 0 and ahead.outlook() is :dry_homeward(_)
+}
