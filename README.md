@@ -16,6 +16,8 @@ opens without a network. Its model hasn't been compared with a real traverse.
 
 The first visit shows a made-up traverse to the South Pole. Try it, or press **Start your own**.
 
+- **The plan** takes the cargo each way. Give it a day's drive with empty sleds too, since tractors
+  burn plenty just moving themselves, and the offer may be too high without that.
 - **Each evening,** enter the distance, the snow, the fuel drawn and anything left in a depot. Give
   the camp's position too, if you know it. The form shows what the day does to the offer, points out
   likely slips, and suggests a depot.
@@ -94,6 +96,9 @@ reserve.stet, handover.stet, forecast.stet, hints.stet):
 - The reserve is the least that pays for the rest of the stay and every kilometer home, without going
   below the plan's storm days. It has the plan's margin on the hauling, the camp and the stay,
   whichever way the convoy is heading. It's missing only if no load within the limits would do.
+- It goes by the return's rates and the cargo for home, unless the convoy is heading home without
+  having reached the station. Then it goes by the way out's rates and the station's cargo.
+- Until the return has a drive, more cargo to bring home never raises the offer.
 - Nothing is offered while there's a warning. Until the convoy is home, and if there's a reserve,
   there's a warning just when the convoy is short of it.
 - The tightest point has the least fuel of the whole way home, even past a depot that's out of reach.
@@ -101,7 +106,7 @@ reserve.stet, handover.stet, forecast.stet, hints.stet):
   liter more doesn't. Leaving a suggested depot never brings a warning.
 
 These take the learned rates and the price of one stretch as given, and would hold if those were
-wrong. Both are only tested.
+wrong. Both are only tested, and that includes the line through the empty figure.
 
 It's also proved that the page calls `store.write_entry` only after checking the handover against
 the same log, and that if the last day's takes from the reserve, the check passes only on a yes
@@ -120,6 +125,11 @@ course.stet, handover.stet, forecast.stet):
   after the drive to it is paid for. It passes none by, and ends at one that's out of reach.
 - No point of the way home has more than tonight's fuel, less the offer, plus the depots that it has
   passed. The offer is never more than what's aboard.
+
+**No drive of the return changes the way out's learned burn or pace.** It's proved that two logs with
+the same plan, the same days up to one at the station and the same halts learn the same rates for the
+way out (proofs/learning.stet). It's also proved that the return begins after the day that first
+reaches the station (convoy.stet, logbook.stet).
 
 **Only tested:**
 
@@ -150,7 +160,9 @@ course.stet, handover.stet, forecast.stet):
   drives. The camp's burn comes off every drive, so a halt on the return can move the way out's rates.
 - The snow ahead is as it was last logged there, or else as planned.
 - A stretch is up to a day's drive on one surface, and is hauled at the weight that it starts with.
-  Its rate is rounded to a millionth of that weight, and its burn to whole liters.
+  Its rate is rounded to a millionth of that weight, and its burn to whole liters. With an empty
+  figure, only the fuel and cargo are weighed, and the empty sleds' burn is added. A stretch never
+  burns more by weight than all that's weighed, so a shortfall as large as that is understated.
 - Pace doesn't allow for weight, so the date home is likely to be late. The way out has no margin.
 
 ## Other rules that you may notice
@@ -158,6 +170,9 @@ course.stet, handover.stet, forecast.stet):
 - There's one entry for each day, in whole liters and kilometers. Any day can be corrected, but only
   the last can be removed. A change that makes another day impossible is refused, and names it.
 - Fuel is handed over only at the station, and nothing is offered while the convoy heads home.
+- A suggested depot is sized for the return, and not for turning back early.
+- "L/km at this load" is for tonight's fuel and the cargo that the next drive would haul, in the way
+  out's table and the return's alike.
 - Only halts use up the planned stay at the station, and storms don't.
 - If a depot is out of reach, the chart ends there. The tightest point is beyond it if the convoy
   would fall shorter still, even with that depot's fuel.
