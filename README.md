@@ -24,7 +24,9 @@ The first visit shows a made-up traverse to the South Pole. Try it, or press **S
 - **In a storm or a halt,** you can take fuel from a depot in the camp.
 - **At the station,** it says how much can be spared. **Going home,** it picks up each depot that the
   day reaches, and you can say if less was found.
-- **Rewind** shows the forecast of any earlier evening. The pencil in the logbook corrects a day.
+- **The evening report** is a message for the base and the station, with a button to copy it.
+- **Rewind** shows the forecast and the report of any earlier evening. The pencil in the logbook
+  corrects a day.
 - To read a chart, point at it, or tab to it and use the left and right arrow keys.
 - The log is kept in the browser. Backups and a CSV are at the foot of the page.
 
@@ -68,6 +70,21 @@ The first visit shows a made-up traverse to the South Pole. Try it, or press **S
 - **A depot that's laid while heading home** is left behind, until the convoy drives outbound to it or
   past it. From then on it waits like any other, and the forecast counts it.
 - **Reaching the base ends the traverse.**
+
+## The evening report
+
+There's one for each logged evening, and it goes by the log and the plan as they now stand. It gives
+the name, the day and place with the fuel aboard, the date due at the station, what's been handed
+over, what can be, and then the page's warning or else the date home. It leaves out the date due if
+the convoy isn't heading for the station or can't reach it, and the offer once it's heading home.
+
+- **The fuel aboard and the fuel handed over** are to the nearest 1,000 L, with 500 L going up.
+- **The offer is rounded down** to a whole 1,000 L, so 23,700 L is reported as 23,000 L. The ticket
+  asked for the nearest here too. But the offer is all that's above the return reserve, so a station
+  that planned by 24,000 L would be counting on 300 L of the reserve, which SPEC.md rules out.
+- An amount under 1,000 L is exact, and so is any in the warning.
+- It's one paragraph with single, ordinary spaces. A name that ends in a full stop doesn't get another.
+- What's copied is exactly the report on show. Showing or copying it never changes the log.
 
 ## The rules, and what's proved
 
