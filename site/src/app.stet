@@ -6,6 +6,7 @@ import widgets/tooltips
 import ./store
 import ./views/balance { Balance }
 import ./views/entry_form { confirm_handover }
+import ./views/evening_report { EveningReport }
 import ./views/figures { Figures }
 import ./views/fuel_charts { FuelCharts }
 import ./views/keeping { Keeping }
@@ -34,6 +35,7 @@ view Page() {
     </div>
     <aside><Tonight/></aside>
     <div class="workings">
+      <EveningReport ahead={store.shown}/>
       <FuelCharts ahead={store.shown}/>
       <Balance convoy={store.shown.log.convoy}/>
     </div>

@@ -48,7 +48,7 @@ fn arrival(ahead: Forecast) -> Figure {
   Figure { label, value: date(plan, day), detail }
 }
 
-fn homecoming(ahead: Forecast) -> Text {
+pub fn homecoming(ahead: Forecast) -> Text {
   day = ahead.home_day() else return "There isn't the fuel to get home."
   "Home {if ahead.log.convoy.is_home() { "on" } else { "about" }} {date(ahead.log.plan, day)}."
 }

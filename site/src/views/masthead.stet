@@ -23,7 +23,7 @@ pub view Masthead(children: view()) {
   </header>
 }
 
-fn position(log: Logbook) -> Text {
+pub fn position(log: Logbook) -> Text {
   (plan, convoy) = (log.plan, log.convoy)
   if convoy.day == 0 { return "Leaving {plan.base} on {date(plan, 1)}" }
   camp = "Day {convoy.day}, {date(plan, convoy.day)}: at {place(plan, convoy.km)}"

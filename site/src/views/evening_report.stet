@@ -1,0 +1,44 @@
+// The message that the leader sends to the base and the station each evening.
+import unicode
+import ../rules/forecast { Forecast }
+import ../rules/report { RoundFigures }
+import ../words { date, liters }
+import ./figures { homecoming, warning }
+import ./masthead { position }
+
+pub view EveningReport(ahead: Forecast) {
+  if ahead.log.days.is_empty() { return }
+
+  <section class="panel" id="report">
+    <h2>"Evening report"</h2>
+    <p>{report_text(ahead)}</p>
+  </section>
+}
+
+fn report_text(ahead: Forecast) -> Text {
+  (plan, round) = (ahead.log.plan, RoundFigures.of(ahead))
+  var sentences: List<Text> = [
+    plan.name,
+    "{position(ahead.log)}, with {liters(round.aboard)} aboard",
+  ]
+
+  is_due = not ahead.way_out.is_empty() and ahead.outlook() is not :dry_outbound(_)
+  if is_due and ahead.arrival_day() is some(day) {
+    sentences.push("Due at {plan.station()} about {date(plan, day)}")
+  }
+
+  if round.delivered > 0 { sentences.push("Handed over {liters(round.delivered)}") }
+  if round.offer is some(offer) {
+    still = if round.delivered > 0 { "still " } else { "" }
+    sentences.push("Can {still}hand over {liters(offer)}")
+  }
+
+  sentences.push(warning(ahead) else homecoming(ahead))
+  sentences.map(plain_sentence).join(" ")
+}
+
+// A browser hides extra spaces and line breaks, and a messenger may garble a no-break space.
+fn plain_sentence(text: Str) -> Text {
+  plain = unicode.words(text).join(" ")
+  if plain.ends_with(".") { plain } else { "{plain}." }
+}

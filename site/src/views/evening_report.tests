@@ -1,0 +1,108 @@
+import test_tabs { BrowserTab, open_tab }
+import ../rules/entry { Entry }
+import ../rules/fixtures { back, halt, out, small_plan, storm }
+import ../rules/plan { Plan }
+import ../testing { books, log_drive, open_log, words_in }
+
+with test_tabs
+
+const three_days_out: List<Entry> = [out(100, 5100), out(100, 4845), out(100, 4603)]
+
+const at_ridge = "Test run. Day 1, Dec 1: at Ridge, outbound, with 44,000 L aboard. Due at Dome about Dec 4. Can hand over 23,000 L. Home about Dec 10."
+const at_km_180 = "Test run. Day 2, Dec 2: at km 180, outbound, with 40,000 L aboard. Due at Dome about Dec 4. Can hand over 22,000 L. Home about Dec 10."
+const at_dome = "Test run. Day 4, Dec 4: at Dome, with 15,000 L aboard. Handed over 21,000 L. Can still hand over 4,000 L. Home about Dec 9."
+
+fn shown(tab: BrowserTab) -> Text { words_in(tab, "#report p") }
+
+test "the report comes with day 1, and the rest of the page keeps its exact figures" {
+  tab = open_log([])
+  expect not tab.is_visible("Evening report")
+  log_drive(tab, 1, "100", "5600")
+  expect tab.is_visible("Evening report") and shown(tab) == at_ridge
+  expect books(tab)[3] == "44,400 L" and words_in(tab, "#offer .value") == "23,371 L"
+}
+
+test "the report leaves out what's only typed, and follows Rewind" {
+  tab = open_log([out(100, 5600)])
+  tab.type("Distance (km)", "80")
+  tab.type("Fuel drawn (L)", "4600")
+  expect shown(tab) == at_ridge
+  tab.click("Log day 2")
+  expect shown(tab) == at_km_180
+  tab.type("Rewind", "1")
+  expect shown(tab) == at_ridge
+  tab.type("Rewind", "0")
+  expect not tab.is_visible("Evening report")
+}
+
+test "a correction and Undo rework the report of a handover" {
+  tab = open_log(three_days_out + [halt(100, 20_500)])
+  expect shown(tab) == at_dome
+  tab.click("Correct day 4")
+  tab.type("Handed over (L)", "24400")
+  tab.click("Save")
+  expect shown(tab)
+    == "Test run. Day 4, Dec 4: at Dome, with 11,000 L aboard. Handed over 24,000 L. Can still hand over 454 L. Home about Dec 9."
+  tab.click("Undo")
+  expect shown(tab) == at_dome
+}
+
+test "a change of plan reworks the report" {
+  tab = open_log([out(100, 5600)])
+  tab.click("Plan")
+  tab.type("Name", "Second run")
+  tab.type("End of leg 2", "Summit")
+  tab.click("Save the plan")
+  expect shown(tab) == at_ridge.replace("Test", "Second").replace("Dome", "Summit")
+}
+
+test "the reports of the way home have no offer" {
+  tab = open_log(
+    three_days_out + [halt(100, 20_500), back(120, 3900), back(100, 3100), back(80, 2300)]
+  )
+
+  expect shown(tab)
+    == "Test run. Day 7, Dec 7: at Coast, with 6,000 L aboard. Handed over 21,000 L. Home on Dec 7."
+  tab.type("Rewind", "5")
+  expect shown(tab)
+    == "Test run. Day 5, Dec 5: at km 180, homeward, with 11,000 L aboard. Handed over 21,000 L. Home about Dec 7."
+}
+
+test "a convoy that can't reach the station isn't due there" {
+  expect shown(open_log([out(100, 30_000)]))
+    == "Test run. Day 1, Dec 1: at Ridge, outbound, with 20,000 L aboard. Can hand over 0 L. The fuel runs out on the way out, by Dome. To keep the reserve, turn back from this camp."
+}
+
+test "a convoy that has turned back isn't due at the station" {
+  expect shown(open_log([out(100, 5100), back(40, 2000)]))
+    == "Test run. Day 2, Dec 2: at km 60, homeward, with 43,000 L aboard. Home about Dec 3."
+}
+
+test "a convoy that can reach the station but not get home is due there, with the warning" {
+  expect shown(open_log([out(100, 5100, depot: 36_000)]))
+    == "Test run. Day 1, Dec 1: at Ridge, outbound, with 9,000 L aboard. Due at Dome about Dec 4. Can hand over 0 L. The fuel runs out on the way home, by km 200. To keep the reserve, turn back by km 200."
+}
+
+test "the warning keeps its exact figure" {
+  tab = open_log(three_days_out + [halt(100, 25_352), back(100, 3100)])
+  expect shown(tab)
+    .ends_with("Handed over 25,000 L. The way home dips 33 L into the fuel that's kept for storms.")
+}
+
+test "the report never offers more than the page does" {
+  tab = open_log(three_days_out + [halt(100)])
+  expect words_in(tab, "#offer .value") == "24,854 L"
+  expect shown(tab)
+    == "Test run. Day 4, Dec 4: at Dome, with 35,000 L aboard. Can hand over 24,000 L. Home about Dec 9."
+}
+
+test "a name that ends in a full stop doesn't get another" {
+  tab = open_log([out(100, 5600)], Plan { ..small_plan(), name: each("Test run.", "Test run. ") })
+  expect shown(tab) == at_ridge
+}
+
+test "the sample has a report" {
+  report = shown(open_tab("/"))
+  expect report.contains("at km 856, outbound, with 465,000 L aboard.")
+  expect report.contains("Can hand over 289,000 L.")
+}
