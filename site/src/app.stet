@@ -3,6 +3,7 @@ import site
 import widgets/dialog
 import widgets/toasts
 import widgets/tooltips
+import ./copying { BrowserClipboard, Copying }
 import ./store
 import ./views/balance { Balance }
 import ./views/entry_form { confirm_handover }
@@ -20,6 +21,8 @@ import ./views/toolbar { Toolbar }
 
 // There's no network on the ice.
 const config = site.Config { offline: site.Offline { files: ["icon.svg"] } }
+
+with Copying = BrowserClipboard {}
 
 // No part of the page logs an entry without the check on its handover.
 claim before store.write_entry(log, day, entry) { confirm_handover(log, day, entry) returned true }

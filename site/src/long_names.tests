@@ -43,7 +43,7 @@ test "no stage of a traverse runs off the screen" {
   tab.click(kind)
   if kind == "Drove back" { tab.type("Distance (km)", "200") }
   tab.type("Fuel drawn (L)", "6000")
-  for panel in ["#arrival", "#tightest", "#warning", ".preview"] {
+  for panel in ["#arrival", "#tightest", "#warning", ".preview", "#report"] {
     expect not tab.overflows_horizontally(css(panel))
   }
 

@@ -1,5 +1,8 @@
 // The message that the leader sends to the base and the station each evening.
+import icons { Icon }
 import unicode
+import widgets/toasts
+import ../copying { Copying }
 import ../rules/forecast { Forecast }
 import ../rules/report { RoundFigures }
 import ../words { date, liters }
@@ -9,9 +12,33 @@ import ./masthead { position }
 pub view EveningReport(ahead: Forecast) {
   if ahead.log.days.is_empty() { return }
 
+  <Report text={report_text(ahead)}/>
+}
+
+view Report(text: Str) {
+  // The button copies the text that's drawn beside it, and saves nothing.
+  claim before Copying.write(copied) { copied == text }
+  claim never uses Storage
+
+  fn copy_text() {
+    if await Copying.write(text) is :copied {
+      toasts.show("Copied the report.", kind: :success)
+    } else {
+      toasts.show(
+        "The browser refused to copy the report. Select it and copy it by hand.",
+        kind: :error,
+      )
+    }
+  }
+
   <section class="panel" id="report">
-    <h2>"Evening report"</h2>
-    <p>{report_text(ahead)}</p>
+    <header>
+      <h2>"Evening report"</h2>
+      <button class="small" on.click={await copy_text()}>
+        <Icon name={icons.clipboard}/>"Copy the report"
+      </button>
+    </header>
+    <p>{text}</p>
   </section>
 }
 

@@ -1,4 +1,5 @@
-import test_tabs { BrowserTab, open_tab }
+import test_tabs { BrowserTab, css, open_tab }
+import ../copying { Copying }
 import ../rules/entry { Entry }
 import ../rules/fixtures { back, halt, out, small_plan, storm }
 import ../rules/plan { Plan }
@@ -14,9 +15,14 @@ const at_dome = "Test run. Day 4, Dec 4: at Dome, with 15,000 L aboard. Handed o
 
 fn shown(tab: BrowserTab) -> Text { words_in(tab, "#report p") }
 
+fn copied(tab: BrowserTab) -> Text? {
+  tab.click("Copy the report")
+  tab.copied()
+}
+
 test "the report comes with day 1, and the rest of the page keeps its exact figures" {
   tab = open_log([])
-  expect not tab.is_visible("Evening report")
+  expect not tab.is_visible("Evening report") and not tab.is_visible("Copy the report")
   log_drive(tab, 1, "100", "5600")
   expect tab.is_visible("Evening report") and shown(tab) == at_ridge
   expect books(tab)[3] == "44,400 L" and words_in(tab, "#offer .value") == "23,371 L"
@@ -32,7 +38,7 @@ test "the report leaves out what's only typed, and follows Rewind" {
   tab.type("Rewind", "1")
   expect shown(tab) == at_ridge
   tab.type("Rewind", "0")
-  expect not tab.is_visible("Evening report")
+  expect not tab.is_visible("Evening report") and not tab.is_visible("Copy the report")
 }
 
 test "a correction and Undo rework the report of a handover" {
@@ -105,4 +111,51 @@ test "the sample has a report" {
   report = shown(open_tab("/"))
   expect report.contains("at km 856, outbound, with 465,000 L aboard.")
   expect report.contains("Can hand over 289,000 L.")
+}
+
+test "what's copied is the report of the evening on show" {
+  tab = open_log([out(100, 5600)])
+  expect copied(tab) == at_ridge and tab.is_visible("Copied the report.")
+  tab.type("Distance (km)", "80")
+  tab.type("Fuel drawn (L)", "4600")
+  expect copied(tab) == at_ridge
+  tab.click("Log day 2")
+  expect copied(tab) == at_km_180
+
+  saved = tab.stored(:unsent, "traverse")
+  tab.type("Rewind", "1")
+  expect copied(tab) == at_ridge and shown(tab) == at_ridge
+  expect tab.stored(:unsent, "traverse") == saved
+}
+
+test "what's copied follows another tab's entry" {
+  first = open_log([out(100, 5600)])
+  log_drive(open_tab("/"), 2, "80", "4600")
+  expect shown(first) == at_km_180 and copied(first) == at_km_180
+}
+
+test "spaces that the page wouldn't show aren't copied" {
+  tab = open_log([out(100, 5600)], Plan { ..small_plan(), name: " Test \n\t run " })
+  expect shown(tab) == at_ridge and copied(tab) == at_ridge
+}
+
+test "copying leaves the sample untouched" {
+  tab = open_tab("/")
+  expect copied(tab) == shown(tab)
+  expect tab.is_disabled("Undo") and tab.stored(:unsent, "traverse") is none
+  tab.click("New traverse")
+  expect not words_in(tab, "dialog").contains("This replaces the current log.")
+}
+
+type RefusingBrowser {}
+
+RefusingBrowser is Copying {
+  fn write(self, _text: Str) -> Copying.write { :refused }
+}
+
+test "a browser's refusal to copy is reported" with Copying = RefusingBrowser {} {
+  tab = open_log([out(100, 5600)])
+  tab.click("Copy the report")
+  expect words_in(tab, ".toasts").starts_with("The browser refused to copy the report.")
+  expect not tab.is_visible("Copied the report.") and shown(tab) == at_ridge
 }
