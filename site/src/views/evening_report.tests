@@ -2,7 +2,7 @@ import test_tabs { BrowserTab, css, open_tab }
 import ../copying { Copying }
 import ../rules/entry { Entry }
 import ../rules/fixtures { back, halt, out, small_plan, storm }
-import ../rules/plan { Plan }
+import ../rules/plan { Leg, Plan }
 import ../testing { books, log_drive, open_log, words_in }
 
 with test_tabs
@@ -158,4 +158,28 @@ test "a browser's refusal to copy is reported" with Copying = RefusingBrowser {}
   tab.click("Copy the report")
   expect words_in(tab, ".toasts").starts_with("The browser refused to copy the report.")
   expect not tab.is_visible("Copied the report.") and shown(tab) == at_ridge
+}
+
+test "handovers are added up before they're rounded" {
+  tab = open_log(three_days_out + [halt(100, 1400), halt(100, 1400)])
+  expect shown(tab).contains("Handed over 3,000 L. Can still hand over")
+}
+
+test "a convoy that heads out again is due at the station again" {
+  tab = open_log(three_days_out + [halt(100, 10_000), back(50, 1600)])
+  expect not shown(tab).contains("Due at") and not shown(tab).contains("Can still")
+  tab.click("Drove on")
+  log_drive(tab, 6, "10", "400")
+  expect shown(tab).contains("Due at Dome about Dec 7. Handed over 10,000 L. Can still hand over")
+}
+
+test "the largest load on the longest route has a report that fits a phone" {
+  set_time_limit(120s)
+
+  route: List<Leg> = [Leg { to: "Dome", km: 5000, surface: :firm }]
+  tab = open_log(List.filled(500, out(10, 1)), Plan { ..small_plan(), loaded: 10_000_000, route })
+  tab.resize(360, 740)
+  expect shown(tab)
+    .starts_with("Test run. Day 500, Apr 13: at Dome, with 10,000,000 L aboard. Can hand over 9,")
+  expect copied(tab) == shown(tab) and not tab.overflows_horizontally(css("#report"))
 }
