@@ -88,9 +88,9 @@ the convoy isn't heading for the station or can't reach it, and the offer once i
 
 ## The rules, and what's proved
 
-The claims are in site/src/rules, apart from two about the page's question. The longer proofs are in
-site/src/rules/proofs. A claim says nothing about a call that panics, and that none does is only
-tested.
+The claims are in site/src/rules, apart from two about the page's question and two about the report's
+button. The longer proofs are in site/src/rules/proofs. A claim says nothing about a call that
+panics, and that none does is only tested.
 
 **Fuel loaded always equals fuel burned, delivered, left in depots and still aboard.** These are
 proved of every ledger, including one that's read from a backup (convoy.stet, logbook.stet):
@@ -147,6 +147,14 @@ course.stet, handover.stet, forecast.stet):
 the same plan, the same days up to one at the station and the same halts learn the same rates for the
 way out (proofs/learning.stet). It's also proved that the return begins after the day that first
 reaches the station (convoy.stet, logbook.stet).
+
+**The report's round figures never offer any of the reserve.** It's proved that the fuel aboard and
+handed over are rounded to the nearest 1,000 L and the offer down, that each is exact under 1,000 L,
+and that taking the whole rounded offer leaves the reserve (report.stet). It's also proved that the
+button asks to copy only the text that its panel was given, and never touches the saved log
+(evening_report.stet), which rests on Stet's model of a page. The report's wording, that it shows
+those figures for the evening on show, and that the clipboard gets that text, are only tested. The
+browser's refusal is tested with a stand-in for the clipboard.
 
 **Only tested:**
 
