@@ -89,8 +89,11 @@ the convoy isn't heading for the station or can't reach it, and the offer once i
 ## The rules, and what's proved
 
 The claims are in site/src/rules, apart from two about the page's question and two about the report's
-button. The longer proofs are in site/src/rules/proofs. A claim says nothing about a call that
-panics, and that none does is only tested.
+button. Those four rest on Stet's experimental model of a page. The longer proofs are in
+site/src/rules/proofs.
+
+The proofs are about the sums. That the forms pass on what was typed, that the page shows the right
+figures and words, and that no sum panics, are only tested.
 
 **Fuel loaded always equals fuel burned, delivered, left in depots and still aboard.** These are
 proved of every ledger, including one that's read from a backup (convoy.stet, logbook.stet):
@@ -100,60 +103,65 @@ proved of every ledger, including one that's read from a backup (convoy.stet, lo
 - The ledger is the plan's load with each entry applied in turn. A day moves the convoy, lays a depot,
   takes from one and digs one up just as its entry says. A correction changes no other entry.
 - A day that gives its position ends there, whatever the plan and the other days say.
-- The ledger refuses a day just when the convoy is home, drives on from an end of the route, gives a
-  position that's off the route or not ahead, hands over away from the station, names a depot that it
-  can't dig up or take from, asks more of one than it holds, or spends more than it has aboard and
-  picks up.
+- A day is refused if the convoy is already home, or if the day drives on from an end of the route,
+  gives a position that's off the route or not ahead, hands over away from the station, names a depot
+  that it can't dig up or take from, asks more of one than it holds, or spends more than is aboard or
+  picked up. The ledger accepts any other day.
 
 **The offer never eats into the projected return reserve.** These are proved (course.stet,
 reserve.stet, handover.stet, forecast.stet, hints.stet):
 
-- The way out starts with tonight's fuel, and pays for every kilometer to the station. The offer is
-  all that's then left above the reserve, and is nothing while the convoy heads home.
-- The reserve is the least that pays for the rest of the stay and every kilometer home, without going
-  below the plan's storm days. It has the plan's margin on the hauling, the camp and the stay,
-  whichever way the convoy is heading. It's missing only if no load within the limits would do.
-- It goes by the return's rates and the cargo for home, unless the convoy is heading home without
-  having reached the station. Then it goes by the way out's rates and the station's cargo.
+- The way out starts with tonight's fuel, and pays for every kilometer to the station, with no margin.
+  The offer is all that's then left above the reserve, and is nothing while the convoy heads home.
+- The reserve is the least fuel that pays for the rest of the stay and every kilometer home, with the
+  plan's margin on each burn and its storm days' fuel always aboard. It counts on finding all that's in
+  each waiting depot. There's always a reserve, unless no load within the limits would get home.
+- The reserve goes by the return's rates and the cargo for home. If the convoy has turned back before
+  reaching the station, it goes by the way out's rates and the station's cargo.
 - Until the return has a drive, more cargo to bring home never raises the offer.
 - Nothing is offered while there's a warning. Until the convoy is home, and if there's a reserve,
   there's a warning just when the convoy is short of it.
 - The tightest point has the least fuel of the whole way home, even past a depot that's out of reach.
 - Handing over up to "You can spare" leaves the reserve whole, whatever else the entry says, and one
-  liter more doesn't. Leaving a suggested depot never brings a warning.
+  liter more doesn't.
+- Leaving a suggested depot brings no warning that evening. That's checked before each suggestion.
 
-These take the learned rates and the price of one stretch as given, and would hold if those were
-wrong. Both are only tested, and that includes the line through the empty figure.
+All of that is about the forecast on one evening, and a later day can raise the reserve. The learned
+rates and what each stretch burns, with or without an empty figure, are only tested. If those were
+too low, the proofs would still hold and the offer would be too high.
 
-It's also proved that the page calls `store.write_entry` only after checking the handover against
-the same log, and that if the last day's takes from the reserve, the check passes only on a yes
-(app.stet, entry_form.stet). That rests on Stet's experimental model of a page. That the check starts
-from the right evening of that log, and lets a sound entry through, is only tested. A change of plan,
-a backup, Undo and Redo aren't checked against the reserve, and get only the warning.
+It's also proved that the page checks the handover before it saves an entry. If a new day, or a
+correction to the last, is found to take from the reserve, it's saved only after a yes (app.stet,
+entry_form.stet). That the check looks at the right evening, and lets a sound entry through, is only
+tested. A correction to an earlier day, a change of plan, a backup, Undo and Redo can all eat into the
+reserve without that question, and get only the warning.
 
 **A depot's fuel counts only once the convoy has reached it.** These are proved (convoy.stet,
 course.stet, handover.stet, forecast.stet):
 
-- A depot gives fuel only on a day that drives over it homeward or is spent in its camp, by the
-  position where one is given, and never once it's been dug up. An entry doesn't say when in its day
-  the fuel was burned, so that holds to the day. The caution within a day is only tested.
+- A depot's fuel comes aboard only on a day that drives over it homeward or is spent in its camp, and
+  never once it's been dug up. That goes by the logged position, or else the distance. It doesn't stop
+  a day from burning the fuel before it gets there, and the caution for that is only tested.
 - A depot that was laid heading home waits just when the convoy has driven back out to it.
 - The projection adds what remains in each waiting depot once, at its own kilometer on the way home,
-  after the drive to it is paid for. It passes none by, and ends at one that's out of reach.
+  after the drive to it is paid for. It passes none by, and ends at one that's out of reach. So a depot
+  can raise the offer before the convoy is back at it.
 - No point of the way home has more than tonight's fuel, less the offer, plus the depots that it has
   passed. The offer is never more than what's aboard.
 
-**No drive of the return changes the way out's learned burn or pace.** It's proved that two logs with
-the same plan, the same days up to one at the station and the same halts learn the same rates for the
-way out (proofs/learning.stet). It's also proved that the return begins after the day that first
-reaches the station (convoy.stet, logbook.stet).
+**No drive of the return changes the way out's learned burn or pace.** That's proved, and so is that
+the return begins after the day that first reaches the station (proofs/learning.stet, convoy.stet,
+logbook.stet). A halt on the return can change that burn.
 
-**The report's round figures never offer any of the reserve.** It's proved that the fuel aboard and
-handed over are rounded to the nearest 1,000 L and the offer down, that each is exact under 1,000 L,
-and that taking the whole rounded offer leaves the reserve (report.stet). It's also proved that the
-button asks to copy only the text that its panel was given, and never touches the saved log
-(evening_report.stet), which rests on Stet's model of a page. The report's wording, that it shows
-those figures for the evening on show, and that the clipboard gets that text, are only tested. The
+**The report's offer never includes any of the reserve.** These are proved (report.stet,
+evening_report.stet):
+
+- The offer is rounded down to a whole 1,000 L, and taking all of it leaves the reserve.
+- The fuel aboard and the fuel handed over are to the nearest 1,000 L, so each may be up to 500 L too
+  high. Any of the three is exact if it's under 1,000 L.
+- The button asks to copy only the report's text, and never touches the saved log.
+
+That the report is of the evening on show, and that the clipboard gets it, are only tested. The
 browser's refusal is tested with a stand-in for the clipboard.
 
 **Only tested:**
@@ -163,7 +171,7 @@ browser's refusal is tested with a stand-in for the clipboard.
   within 2 L and half a minute a stretch. That follows this file, so it can't tell whether the
   model suits real snow.
 - The dates, the size of a suggested depot, and that "You can spare" can always be logged.
-- Saving, two tabs on one log, and all that the page shows.
+- Saving, and two tabs on one log.
 - Opening without a network. That test's browser is simulated, and goes by the page's settings, so
   the service worker itself was only tried by hand, in Chromium.
 
