@@ -10,9 +10,11 @@ import ./figures { warning }
 type Tone = plain | caution | refusal
 data Remark { text: Text, tone: Tone = :plain }
 
-pub view Preview(log: Logbook, day: Int, entry: Entry?) {
+pub view Preview(log: Logbook, day: Int, entry: Entry?, mistake: Text?) {
   <div class="preview" id="preview-{day}" tabindex="-1" role="status">
-    if entry is some(filled) {
+    if mistake is some(why) {
+      <p data-tone={Tone.refusal}>{why}</p>
+    } else if entry is some(filled) {
       for i, remark in remarks(log, day, filled) key i {
         <p data-tone={remark.tone}>{remark.text}</p>
       }
