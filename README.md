@@ -216,7 +216,10 @@ browser's refusal is tested with a stand-in for the clipboard.
 - If the stored log can't be read, the page shows the sample, and a notice that offers the log's text
   as a download, unchanged. The notice goes with the next change that's saved.
 - Typing isn't stored until it's saved, so Escape and a reload ask first, though a phone may not.
-  Tonight's stays in its form when the log changes. A correction closes if another tab removes its day.
+  Tonight's stays in its form when the log changes, and is kept while a change has the convoy home.
+  A correction closes, and says so, if another tab removes its day.
+- An amount that's typed stays in sight, and one that doesn't read stops the save until it's mended or
+  cleared. A storm day or a halt hides the distance and the position, and says that it won't log them.
 - Undo goes back 100 changes, until the page is reloaded or another tab changes the log.
 - The limits are 10,000,000 L, 10,000 t without fuel, 10,000 t of each cargo, 5,000 km each way and
   500 km a day.

@@ -169,3 +169,10 @@ test "a correction says why it has closed, if another tab removes its day" {
   expect words_in(tab, ".toast")
     .contains("Day 2 was removed in another tab, so its correction wasn't saved.")
 }
+
+test "the day that gets home leaves no typing behind" {
+  tab = open_log([out(100, 5100), back(60, 2500)])
+  log_drive(tab, 3, "40", "1700")
+  tab.click("Undo")
+  expect tab.value("Distance (km)") == "" and tab.value("Fuel drawn (L)") == ""
+}

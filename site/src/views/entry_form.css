@@ -5,4 +5,5 @@ footer { margin: 0; padding: 0; border: 0 }
 .amounts label { flex: 1 1 6rem; min-width: 0 }
 .amounts input { width: 100% }
 .amounts small { flex-basis: 100%; color: var(--muted-foreground) }
+.unused { color: var(--warning) }
 .link { font-size: inherit }

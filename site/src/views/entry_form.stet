@@ -13,12 +13,18 @@ import ./preview { Preview }
 import ./typing { Typing, is_mistyped, is_typed }
 
 // `children` are the form's buttons.
-pub view EntryForm(log: Logbook, day: Int, children: view(), on.saved, ...form) {
+pub view EntryForm(
+  log: Logbook,
+  day: Int,
+  edit typing: Typing,
+  children: view(),
+  on.saved,
+  ...form,
+) {
   live before = log.through(day - 1)
   live written = log.days.get(day - 1)?.entry
 
   var opened_with = copy @written
-  var typing = Typing.of(@written)
 
   live kind = @typing.kind(@before)
   live activity = @typing.activity(@before)
@@ -100,6 +106,10 @@ pub view EntryForm(log: Logbook, day: Int, children: view(), on.saved, ...form) 
           value={edit @typing.camp_km}
         />
       </label>
+    } else if @typing.has_distance_or_camp() {
+      <small class="unused">
+        "A day in camp has no distance or position, so what's typed for those won't be logged."
+      </small>
     }
     for laid_on in @reached {
       <DepotField

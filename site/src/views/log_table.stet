@@ -8,6 +8,7 @@ import ../rules/logbook { Day, Logbook }
 import ../store
 import ../words { date, describe }
 import ./entry_form { EntryForm }
+import ./typing { Typing }
 import ./unsaved { FormDialog }
 
 // `depot` is what was left, less what was picked up, and is for sorting.
@@ -66,6 +67,11 @@ pub view LogTable(log: Logbook) {
   task close_if_gone {
     run while @is_gone
 
+    day = @correcting else return
+    toasts.show(
+      "Day {day} was removed in another tab, so its correction wasn't saved.",
+      kind: :error,
+    )
     @correcting = none
   }
 
@@ -121,6 +127,8 @@ fn depot_change(row: Row) -> Text {
 }
 
 view Correction(day: Int, on.close) {
+  var typing = Typing.of(store.log.days[day - 1].entry)
+
   fn finish(news: Str) {
     toasts.show(news, kind: :success)
     on.close()
@@ -128,7 +136,13 @@ view Correction(day: Int, on.close) {
 
   <FormDialog form="correction" aria-label="Correction" on.close={on.close()}>
     <h2>"Day {day}, {date(store.log.plan, day)}"</h2>
-    <EntryForm id="correction" log={store.log} day={day} on.saved={finish("Corrected day {day}.")}>
+    <EntryForm
+      id="correction"
+      log={store.log}
+      day={day}
+      typing={edit @typing}
+      on.saved={finish("Corrected day {day}.")}
+    >
       if day == store.log.days.size {
         <button
           type="button"

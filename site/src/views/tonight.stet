@@ -3,16 +3,20 @@ import widgets/toasts
 import ../store
 import ../words { date }
 import ./entry_form { EntryForm }
+import ./typing { Typing }
 import ./unsaved { AskBeforeLeaving }
 
 pub view Tonight() {
-  // The form starts afresh only once it's saved, so typing outlasts a change to the days before it.
+  // The form starts afresh only once it's saved, so typing outlasts a change to the days before it,
+  // even one that brings the convoy home and takes the form away.
+  var typing = Typing.of(none)
   var times_saved = 0
 
   live day = store.log.days.size + 1
 
   fn finish() {
     toasts.show("Logged day {store.log.days.size}.", kind: :success)
+    @typing = Typing.of(none)
     @times_saved += 1
   }
 
@@ -26,7 +30,7 @@ pub view Tonight() {
         <p>"Day {@day}, {date(store.log.plan, @day)}"</p>
       </hgroup>
       <AskBeforeLeaving form="entry"/>
-      <EntryForm id="entry" key={@times_saved} log={store.log} day={@day} on.saved={finish()}>
+      <EntryForm id="entry" key={@times_saved} log={store.log} day={@day} typing={edit @typing} on.saved={finish()}>
         <button class="primary" style.width="100%">"Log day {@day}"</button>
       </EntryForm>
     }

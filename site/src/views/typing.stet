@@ -55,6 +55,10 @@ pub fn Typing.is_camp_mistyped(self) -> Bool {
   not @camp_km.text().is_blank() and @camp_km.value() is none
 }
 
+pub fn Typing.has_distance_or_camp(self) -> Bool {
+  not @km.text().is_blank() or not @camp_km.text().is_blank()
+}
+
 // In each of these, `before` is the log up to the previous evening.
 pub fn Typing.kind(self, before: Logbook) -> Kind { @chosen_kind else likely_kind(before.convoy) }
 
