@@ -172,3 +172,26 @@ test "cargo and an empty figure at their limits can still be projected" {
   ahead = forecast([out(300, plan.loaded / 2), back(1, plan.loaded / 2)], plan)
   expect ahead.handover.offer == 0 and ahead.outlook() is :dry_homeward(_)
 }
+
+fn reserve_offer_and_tightest(entries: [Entry]) -> (Amount?, Amount, Int) {
+  handover = forecast(entries).handover
+  (handover.reserve, handover.offer, handover.tightest.on_arrival)
+}
+
+test "days at the station cost their fuel, and a halt uses up the stay, but neither teaches" {
+  (day, count, reserve, offer) = each(
+    (storm(0), 0, 10_608, 24_844),
+    (storm(0), 3, 10_608, 24_844),
+    (storm(500), 3, 10_608, 23_344),
+    (halt(0), 2, 10_388, 25_064),
+    (halt(1000), 2, 10_388, 23_064),
+  )
+
+  expect reserve_offer_and_tightest(to_plan + List.filled(count, day)) == (reserve, offer, 600)
+}
+
+test "what a storm taught on the trail outlasts storms at the station" {
+  arrival = to_plan[..2] + [storm(400), out(100, 4603)]
+  expect reserve_offer_and_tightest(arrival + List.filled(each(0, 3), storm(0)))
+    == (11_089, 23_963, 900)
+}
