@@ -1,8 +1,12 @@
 // Projects the rest of the traverse from the log so far.
 import ./convoy { Depot, Trip }
 import ./course { Trail, ground, minutes_per_day, rounded, same_ground }
+import ./entry { Entry }
 import ./handover { Handover }
-import ./learning { cargo_to_come_teaches_nothing, dry_weight, handover_teaches_nothing, learn }
+import ./learning {
+  a_day_at_the_station_teaches_nothing, cargo_to_come_teaches_nothing, dry_weight,
+  handover_teaches_nothing, learn,
+}
 import ./logbook {
   Day, Logbook, are_days_alike, differ_only_in_cargo_to_come, differ_only_in_handover,
   has_no_return_drive, same_start, still_at_the_station,

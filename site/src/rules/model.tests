@@ -16,7 +16,7 @@ fn daily_burn(log: Logbook, activity: Activity) -> F64 {
   var liters: Int = if activity == :storm { guesses.storm_liters } else { guesses.camp_liters }
   var days = 1
   for day in log.days {
-    if day.entry.activity != activity { continue }
+    if day.entry.activity != activity or day.evening.km == log.convoy.station_km { continue }
     liters += day.entry.burned
     days += 1
   }

@@ -30,7 +30,14 @@ pub view Tonight() {
         <p>"Day {@day}, {date(store.log.plan, @day)}"</p>
       </hgroup>
       <AskBeforeLeaving form="entry"/>
-      <EntryForm id="entry" key={@times_saved} log={store.log} day={@day} typing={edit @typing} on.saved={finish()}>
+      <EntryForm
+        id="entry"
+        key={@times_saved}
+        log={store.log}
+        day={@day}
+        typing={edit @typing}
+        on.saved={finish()}
+      >
         <button class="primary" style.width="100%">"Log day {@day}"</button>
       </EntryForm>
     }

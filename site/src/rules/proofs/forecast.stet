@@ -123,3 +123,18 @@ proof fn cargo_to_come_leaves_the_way_out(a: Logbook, b: Logbook) {
     same_fuel_at(points, others, course_out(a), weight_out(a), a.convoy.aboard, points.size - 1)
   }
 }
+
+// However little is burned in the station's shelter, as much is kept for storms on the trail.
+pub proof fn a_day_at_the_station_leaves_the_storm_fuel(
+  before: Logbook,
+  after: Logbook,
+  entry: Entry,
+) {
+  require before.convoy.km == before.convoy.station_km and entry.activity is :storm | :halt
+  require after.plan == before.plan and after.entries() == before.entries() + [entry]
+  require Forecast.of(before) returns _ and Forecast.of(after) returns _
+
+  claim Forecast.of(after).handover.floor == Forecast.of(before).handover.floor
+
+  a_day_at_the_station_teaches_nothing(before, after, entry)
+}

@@ -167,3 +167,27 @@ proof fn same_hauls_out(a: Plan, b: Plan, days: [Day], camp_liters: F64) {
     same_hauls_out(a, b, days[..last], camp_liters)
   }
 }
+
+// Logging a storm day or a halt at the station leaves all that's been learned as it was.
+pub proof fn a_day_at_the_station_teaches_nothing(before: Logbook, after: Logbook, entry: Entry) {
+  require before.convoy.km == before.convoy.station_km and entry.activity is :storm | :halt
+  require after.plan == before.plan and after.entries() == before.entries() + [entry]
+  require learn(before) returns _ and learn(after) returns _
+
+  claim identical(learn(after), learn(before))
+
+  last = before.days.size
+  prove after.days.size == last + 1 and after.days[last].entry == entry
+  prove every i, day in before.days { day.entry == after.days[i].entry }
+  same_start(before, after, last)
+  prove after.days == before.days + [after.days[last]]
+  prove after.days[last].evening.is_at_station()
+
+  camp = mean_burn(before, :halt, before.plan.guesses.camp_liters)
+  prove identical(camp, mean_burn(after, :halt, after.plan.guesses.camp_liters))
+  prove are_hauls_of(hauls(before, camp), before.plan, before.days, camp)
+  prove are_hauls_of(hauls(after, camp), after.plan, after.days, camp)
+  prove identical(hauls(after, camp), hauls(before, camp))
+  prove identical(learn(after).way_out, learn(before).way_out)
+  prove identical(learn(after).return_trip, learn(before).return_trip)
+}
