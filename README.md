@@ -151,7 +151,10 @@ course.stet, handover.stet, forecast.stet):
 
 **No drive of the return changes the way out's learned burn or pace.** That's proved, and so is that
 the return begins after the day that first reaches the station (proofs/learning.stet, convoy.stet,
-logbook.stet). A halt on the return can change that burn.
+logbook.stet). A halt on the return can change that burn, unless it's at the station.
+
+**Logging a storm day or a halt at the station leaves the learned burns and the storm fuel as they
+were.** That's proved, of every learned rate (proofs/learning.stet, proofs/forecast.stet).
 
 **The report's offer never includes any of the reserve.** These are proved (report.stet,
 evening_report.stet):
@@ -188,9 +191,11 @@ browser's refusal is tested with a stand-in for the clipboard.
 - The way out learns only from drives before the return, and its rates also price turning back early.
   The return learns from its own drives in the same way, with the way out's rates in place of the
   plan's, counting as one full-load day.
-- Storm days and halts each have their own mean burn over the whole log, and a halt's is the camp's.
-  They're expected as often as they've happened away from the station, starting from one storm in ten
-  drives. The camp's burn comes off every drive, so a halt on the return can move the way out's rates.
+- Storm days and halts away from the station each have their own mean burn, and a halt's is the camp's.
+  They're expected as often as they've happened there, starting from one storm in ten drives. The
+  camp's burn comes off every drive, so such a halt on the return can move the way out's rates.
+- A storm day or a halt at the station teaches nothing, whether it burns little or much. Its fuel still
+  comes off the books, and the rest of the stay is priced at the camp's burn, as learned elsewhere.
 - The snow ahead is as it was last logged there, or else as planned.
 - A stretch is up to a day's drive on one surface, and is hauled at the weight that it starts with.
   Its rate is rounded to a millionth of that weight, and its burn to whole liters. With an empty

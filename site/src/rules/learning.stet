@@ -14,6 +14,7 @@ import ./logbook {
   has_no_return_drive, is_day_alike, same_start, the_return_goes_on,
 }
 import ./plan { Plan }
+import ./units { Liters }
 
 part proofs/learning
 
@@ -88,16 +89,27 @@ pub fn learn(log: Logbook) -> Rates {
 
 fn part_of(logged: [Haul], trip: Trip) -> List<Haul> { logged.filter(haul => haul.trip == trip) }
 
-// The plan's figure counts as one day, so that a single odd day doesn't take over.
-fn mean_burn(log: Logbook, activity: Activity, guess: Int) -> F64 {
-  entries = log.entries().filter(entry => entry.activity == activity)
-  F64(guess + entries.sum(entry => entry.burned)) / F64(1 + entries.size)
+// What a storm day or a halt on the trail burned. Days at the station are planned for and spent in
+// its shelter, so they say nothing about the trail's delays or what those burn.
+fn stop_on_trail(day: Day, activity: Activity) -> Liters? {
+  if day.entry.activity == activity and not day.evening.is_at_station() {
+    day.entry.burned
+  } else {
+    none
+  }
 }
 
-// Days at the station are planned for, so they say nothing about delays on the trail.
-fn days_lost(log: Logbook, activity: Activity) -> F64 {
-  F64(log.days.count(day => day.entry.activity == activity and not day.evening.is_at_station()))
+fn stops(days: [Day], activity: Activity) -> List<Liters> {
+  days.filter_map(day => stop_on_trail(day, activity))
 }
+
+// The plan's figure counts as one day, so that a single odd day doesn't take over.
+fn mean_burn(log: Logbook, activity: Activity, guess: Int) -> F64 {
+  burns = stops(log.days, activity)
+  F64(guess + burns.sum()) / F64(1 + burns.size)
+}
+
+fn days_lost(log: Logbook, activity: Activity) -> F64 { F64(stops(log.days, activity).size) }
 
 pub fn hauls(log: Logbook, camp_liters: F64) -> List<Haul> {
   claim are_hauls_of(result, log.plan, log.days, camp_liters)

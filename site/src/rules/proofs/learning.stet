@@ -7,10 +7,8 @@ pub proof fn handover_teaches_nothing(a: Logbook, b: Logbook) {
 
   claim identical(learn(a), learn(b))
 
-  same_burns(a.entries(), b.entries(), :halt)
-  same_burns(a.entries(), b.entries(), :storm)
-  same_delays(a.days, b.days, :halt)
-  same_delays(a.days, b.days, :storm)
+  same_stops(a.days, b.days, :halt)
+  same_stops(a.days, b.days, :storm)
   camp = mean_burn(a, :halt, a.plan.guesses.camp_liters)
   prove identical(camp, mean_burn(b, :halt, b.plan.guesses.camp_liters))
   same_hauls(a, b, camp)
@@ -18,27 +16,12 @@ pub proof fn handover_teaches_nothing(a: Logbook, b: Logbook) {
   prove identical(learn(a).return_trip, learn(b).return_trip)
 }
 
-proof fn same_burns(a: [Entry], b: [Entry], activity: Activity) {
-  require a.size == b.size
-  require every i, entry in a {
-    entry.activity == b[i].activity and entry.burned == b[i].burned
-  }
-
-  claim a.filter(entry => entry.activity == activity).size
-    == b.filter(entry => entry.activity == activity).size
-  claim a.filter(entry => entry.activity == activity).sum(entry => entry.burned)
-    == b.filter(entry => entry.activity == activity).sum(entry => entry.burned)
-
-  if a.size > 0 { same_burns(a[..a.size - 1], b[..b.size - 1], activity) }
-}
-
-proof fn same_delays(a: [Day], b: [Day], activity: Activity) {
+proof fn same_stops(a: [Day], b: [Day], activity: Activity) {
   require are_days_alike(a, b)
 
-  claim a.count(day => day.entry.activity == activity and not day.evening.is_at_station())
-    == b.count(day => day.entry.activity == activity and not day.evening.is_at_station())
+  claim stops(a, activity) == stops(b, activity)
 
-  if a.size > 0 { same_delays(a[..a.size - 1], b[..b.size - 1], activity) }
+  if a.size > 0 { same_stops(a[..a.size - 1], b[..b.size - 1], activity) }
 }
 
 spec fn are_hauls_of(found: [Haul], plan: Plan, days: [Day], camp_liters: F64) -> Bool {
@@ -84,22 +67,35 @@ proof fn same_haul(plan: Plan, a: Day, b: Day, camp_liters: F64) {
 }
 
 // No drive of the return changes the way out's burn or pace. The logs agree up to a day at the
-// station, and after that may have any drives at all. Halts teach the camp's burn, so they agree
-// too.
+// station, and after that may have any drives at all. Halts on the trail teach the camp's burn, so
+// they agree too.
 pub proof fn the_return_teaches_the_way_out_nothing(a: Logbook, b: Logbook, arrival: Size) {
   require a.plan == b.plan and arrival < a.days.size and arrival < b.days.size
   require every i in 0..=arrival { a.days[i].entry == b.days[i].entry }
   require a.days[arrival].evening.is_at_station()
-  require a.entries().filter(entry => entry.activity == :halt)
-    == b.entries().filter(entry => entry.activity == :halt)
+  require halts_on_trail(a.days) == halts_on_trail(b.days)
   require learn(a) returns _ and learn(b) returns _
 
   claim identical(learn(a).way_out, learn(b).way_out)
 
+  only_halts_teach_the_camp(a.days)
+  only_halts_teach_the_camp(b.days)
   camp = mean_burn(a, :halt, a.plan.guesses.camp_liters)
   same_start(a, b, arrival + 1)
   way_out_ends_on_arrival(a, arrival, camp)
   way_out_ends_on_arrival(b, arrival, camp)
+}
+
+spec fn halts_on_trail(days: [Day]) -> [Entry] {
+  days
+    .filter(day => day.entry.activity == :halt and day.evening.km != day.evening.station_km)
+    .map(day => day.entry)
+}
+
+proof fn only_halts_teach_the_camp(days: [Day]) {
+  claim stops(days, :halt) == halts_on_trail(days).map(entry => entry.burned)
+
+  if days.size > 0 { only_halts_teach_the_camp(days[..days.size - 1]) }
 }
 
 spec fn hauls_out(plan: Plan, days: [Day], camp_liters: F64) -> [Haul] {
