@@ -1,5 +1,5 @@
 import test_tabs { BrowserTab, css, open_tab }
-import ../rules/fixtures { out }
+import ../rules/fixtures { halt, out }
 import ../testing { log_drive, open_log }
 
 with test_tabs
@@ -91,4 +91,35 @@ test "a long note is kept whole" {
   tab.paste("Note", note)
   log_drive(tab, 1, "100", "5000")
   expect tab.has_text(css("#logbook"), note)
+}
+
+fn after_a_handover() -> BrowserTab {
+  open_log([out(100, 5100), out(100, 4845), out(100, 4603), halt(100, 20_000)])
+}
+
+test "Escape asks about a corrected handover or note, and keeps it on request" {
+  (label, text) = each(("Handed over (L)", "21000"), ("Note", "Two bladders"))
+  tab = after_a_handover()
+  tab.click("Correct day 4")
+  tab.type(label, text)
+  tab.press("escape")
+  tab.click("Keep editing")
+  expect tab.value(label) == text
+}
+
+test "Escape and a reload ask about an amount that a suggestion filled in" {
+  tab = after_a_handover()
+  tab.click("Correct day 4")
+  tab.click("Hand that over")
+  tab.press("escape")
+  tab.click("Keep editing")
+  tab.reload()
+  expect tab.browser_messages() == ["Leave site?"]
+}
+
+test "the browser asks before it leaves a note that's all that's been typed tonight" {
+  tab = after_a_handover()
+  tab.type("Note", "Two bladders")
+  tab.reload()
+  expect tab.browser_messages() == ["Leave site?"]
 }
