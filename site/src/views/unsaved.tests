@@ -1,6 +1,7 @@
 import test_tabs { BrowserTab, css, open_tab }
-import ../rules/fixtures { halt, out }
-import ../testing { log_drive, open_log }
+import ../rules/entry { Entry }
+import ../rules/fixtures { back, halt, out }
+import ../testing { log_drive, open_log, words_in }
 
 with test_tabs
 
@@ -122,4 +123,93 @@ test "the browser asks before it leaves a note that's all that's been typed toni
   tab.type("Note", "Two bladders")
   tab.reload()
   expect tab.browser_messages() == ["Leave site?"]
+}
+
+// Between them, the forms for these logs' last days and next days have every field and suggestion.
+const varied_logs: List<List<Entry>> = [
+  [out(100, 5100)],
+  [out(300, 15_100, depot: 2000), halt(100)],
+  [out(100, 5100, depot: 3000), out(100, 4800), back(100, 4000)],
+]
+
+// These are read from the form, so a control that's added later is tried too.
+fn controls_in(tab: BrowserTab, form: Str) -> List<Text> {
+  ["{form} label:not(:has(:checked))", "{form} .suggestion button"].flat_map(selector => {
+    tab.texts(css(selector)).map(text => css(selector, text: text))
+  })
+}
+
+// A click makes a choice or takes a suggestion, and the key changes a field.
+fn change(tab: BrowserTab, control: Str) {
+  tab.click(control)
+  tab.press("7")
+}
+
+test "Escape asks after a change to any one control of a correction, and not before" {
+  set_time_limit(120s)
+
+  entries = each(varied_logs)
+  tab = open_log(entries)
+  tab.click("Correct day {entries.size}")
+  controls = controls_in(tab, "dialog")
+  expect controls.size >= 9
+  for control in controls {
+    tab.press("escape")
+    expect tab.count(css("dialog")) == 0
+    tab.click("Correct day {entries.size}")
+    change(tab, control)
+    tab.press("escape")
+    tab.click("Discard")
+    tab.click("Correct day {entries.size}")
+  }
+}
+
+test "a reload asks after a change to any one control of tonight's entry" {
+  set_time_limit(120s)
+
+  tab = open_log(each(varied_logs[..2]))
+  controls = controls_in(tab, "#tonight")
+  expect controls.size >= 8
+  for i, control in controls {
+    change(tab, control)
+    tab.reload()
+    expect tab.browser_messages() == List.filled(i + 1, "Leave site?")
+  }
+}
+
+test "nothing is asked once each change has been taken back, or saved" {
+  tab = after_a_handover()
+  tab.click("Correct day 4")
+  for text in ["21000", "20000"] { tab.type("Handed over (L)", text) }
+  for text in ["5", ""] { tab.type("Left in a depot (L)", text) }
+  tab.press("escape")
+  expect tab.count(css("dialog")) == 0
+
+  tab.type("Fuel drawn (L)", "100")
+  tab.click("Log day 5")
+  tab.click("Drove back")
+  tab.click("Halt")
+  tab.reload()
+  expect tab.browser_messages().is_empty()
+}
+
+test "an untouched form asks nothing when the days before it change" {
+  tab = open_log([out(200, 10_000), out(100, 5000, surface: :soft)])
+  tab.click("Correct day 2")
+  tab.click("Remove this day")
+  expect words_in(tab, ".toast") == "Removed day 2. ×"
+  tab.reload()
+  expect tab.browser_messages().is_empty()
+}
+
+test "typing that's kept while the convoy is home is mentioned, and asked about" {
+  tab = open_log([out(100, 5100), back(60, 2500)])
+  tab.type("Note", "Nearly there")
+  tab.click("Correct day 2")
+  tab.type("Distance (km)", "100")
+  tab.click("Save")
+  expect words_in(tab, "#tonight").contains("What you'd typed for the next day isn't logged.")
+  tab.reload()
+  expect tab.browser_messages() == ["Leave site?"]
+  expect not words_in(tab, "#tonight").contains("What you'd typed")
 }
