@@ -220,7 +220,8 @@ browser's refusal is tested with a stand-in for the clipboard.
   keeps its banner.
 - If the stored log can't be read, the page shows the sample, and a notice that offers the log's text
   as a download, unchanged. The notice goes with the next change that's saved.
-- Typing isn't stored until it's saved, so Escape and a reload ask first, though a phone may not.
+- Typing isn't stored until it's saved, so Escape and a reload ask first, though a phone may not. In an
+  entry, that includes a choice and an amount that a suggestion filled in. Cancel doesn't ask.
   Tonight's stays in its form when the log changes, and is kept while a change has the convoy home.
   A correction closes, and says so, if another tab removes its day.
 - An amount that's typed stays in sight, and one that doesn't read stops the save until it's mended or

@@ -127,14 +127,21 @@ fn depot_change(row: Row) -> Text {
 }
 
 view Correction(day: Int, on.close) {
-  var typing = Typing.of(store.log.days[day - 1].entry)
+  var start = Typing.of(store.log.days[day - 1].entry)
+  var typing = copy @start
+
+  live before = store.log.through(day - 1)
 
   fn finish(news: Str) {
     toasts.show(news, kind: :success)
     on.close()
   }
 
-  <FormDialog form="correction" aria-label="Correction" on.close={on.close()}>
+  <FormDialog
+    is_unsaved={@typing.differs_from(@start, @before)}
+    aria-label="Correction"
+    on.close={on.close()}
+  >
     <h2>"Day {day}, {date(store.log.plan, day)}"</h2>
     <EntryForm
       id="correction"

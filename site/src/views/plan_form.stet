@@ -33,7 +33,12 @@ pub view PlanForm(purpose: Purpose, on.close) {
     if is_saved { on.close() }
   }
 
-  <FormDialog form="plan" class="plan" aria-label="Plan" on.close={on.close()}>
+  <FormDialog
+    is_unsaved={form_state.is_dirty("plan")}
+    class="plan"
+    aria-label="Plan"
+    on.close={on.close()}
+  >
     <h2>
       if purpose == :revision { "The plan" } else { "A new traverse" }
     </h2>

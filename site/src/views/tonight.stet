@@ -13,6 +13,7 @@ pub view Tonight() {
   var times_saved = 0
 
   live day = store.log.days.size + 1
+  live is_unsaved = @typing.differs_from(Typing.of(none), store.log)
 
   fn finish() {
     toasts.show("Logged day {store.log.days.size}.", kind: :success)
@@ -21,15 +22,18 @@ pub view Tonight() {
   }
 
   <section class="panel" id="tonight" tabindex="-1">
+    <AskBeforeLeaving is_unsaved={@is_unsaved}/>
     if store.log.convoy.is_home() {
       <h2>"Home again"</h2>
       <p>"The traverse is over. You can still correct any day in the logbook."</p>
+      if @is_unsaved {
+        <p>"What you'd typed for the next day isn't logged. It's kept in case the convoy isn't home after all."</p>
+      }
     } else {
       <hgroup>
         <h2>"This evening's entry"</h2>
         <p>"Day {@day}, {date(store.log.plan, @day)}"</p>
       </hgroup>
-      <AskBeforeLeaving form="entry"/>
       <EntryForm
         id="entry"
         key={@times_saved}

@@ -66,6 +66,15 @@ pub fn Typing.surface(self, before: Logbook) -> Surface {
   @chosen_surface else hints.surface_ahead(before, @kind(before).heading else :outbound)
 }
 
+// Choosing what the form would have shown anyway is no change.
+pub fn Typing.differs_from(self, start: Typing, before: Logbook) -> Bool {
+  @as_shown(before) != start.as_shown(before)
+}
+
+fn Typing.as_shown(self, before: Logbook) -> Typing {
+  Typing { ..self, chosen_kind: @kind(before), chosen_surface: @surface(before) }
+}
+
 pub fn Typing.activity(self, before: Logbook) -> Activity? {
   kind = @kind(before)
   heading = kind.heading else return if kind == :storm { Activity.storm } else { Activity.halt }

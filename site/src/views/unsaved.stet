@@ -1,26 +1,25 @@
-// Asks before a form's unsaved typing is thrown away. In both views, `form` is that form's id.
-import form_state
+// Asks before a form's unsaved typing is thrown away.
 import router
 import widgets/dialog
 
-pub view AskBeforeLeaving(form: Str) {
+pub view AskBeforeLeaving(is_unsaved: Bool) {
   task ask {
-    run while form_state.is_dirty(form)
+    run while is_unsaved
 
     await router.ask_before_leaving("Leave without saving?")
   }
 }
 
 // Escape is easy to press once too often, as when closing a date picker.
-pub view FormDialog(form: Str, children: view(), on.close, ...dialog) {
+pub view FormDialog(is_unsaved: Bool, children: view(), on.close, ...dialog) {
   action close() {
     skip if running
 
-    if not form_state.is_dirty(form) or await confirm_discarding() { await on.close() }
+    if not is_unsaved or await confirm_discarding() { await on.close() }
   }
 
   <dialog.AlertDialog on.close={close()} ...>
-    <AskBeforeLeaving form={form}/>
+    <AskBeforeLeaving is_unsaved={is_unsaved}/>
     children()
   </dialog.AlertDialog>
 }
