@@ -136,3 +136,35 @@ test "a halt can take from each depot in its camp, even on the way home, until i
   expect tab.texts(css("#depots tbody tr"))[1..]
     == ["km 180 Day 3 500 L Picked up.", "km 180 Day 4 300 L 200 L left behind."]
 }
+
+fn at_dome_with_a_depot(liters: Int) -> BrowserTab {
+  open_log([out(100, 5100), out(100, 4845), out(100, 4603, depot: liters)])
+}
+
+test "a convoy that's camped on a full depot at the station has the fuel to get home" {
+  tab = at_dome_with_a_depot(35_400)
+  expect tab.count(css("#warning")) == 0
+  expect words_in(tab, "#offer > :not(.note)").ends_with("The return reserve is 0 L.")
+  expect words_in(tab, "#tightest dd").starts_with("21,522 L | On reaching Coast")
+  expect words_in(tab, "#report p")
+    == "Test run. Day 3, Dec 3: at Dome, with 52 L aboard. Can hand over 52 L. Home about Dec 9."
+  expect books(tab) == ["14,548 L", "0 L", "35,400 L", "52 L"]
+
+  // The stay takes 220 L of the depot's fuel.
+  line = tab.attribute(css("#way-home polyline.projected"), "points") else ""
+  expect line.starts_with("0,35180 100,") and line.ends_with(" 300,21522")
+  tab.click("Depots")
+  expect words_in(tab, "#depots tbody tr")
+    == "Dome Day 3 35,400 L In tonight's camp, and counted for the way home."
+}
+
+test "a small depot at the station is just part of the reserve" {
+  tab = at_dome_with_a_depot(5000)
+  expect words_in(tab, "#offer .value") == "24,844 L"
+  expect words_in(tab, "#offer > :not(.note)").ends_with("The return reserve is 5,608 L.")
+}
+
+test "a depot in tonight's camp pays for turning back, but not for driving on" {
+  expect words_in(open_log([out(100, 5100, depot: 44_500)]), "#warning")
+    == "The fuel runs out on the way out, by km 200. To keep the reserve, turn back from this camp."
+}
