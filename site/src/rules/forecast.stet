@@ -87,6 +87,14 @@ spec fn waiting_at(depots: [Depot], km: Km) -> Int {
   })
 }
 
+// The depots' fuel that's within reach from the start, which is none unless the way home begins in
+// tonight's camp.
+spec fn in_first_camp(log: Logbook) -> Int {
+  convoy = log.convoy
+  starts_here = convoy.heading == :homeward or convoy.km == convoy.station_km
+  if starts_here { waiting_at(convoy.depots, convoy.km) } else { 0 }
+}
+
 spec fn waiting_beyond(depots: [Depot], km: Km) -> Int {
   depots.sum(depot => if depot.is_waiting() and depot.km > km {
     depot.left - depot.recovered
@@ -121,14 +129,18 @@ pub fn Forecast.of(log: Logbook) -> Forecast {
   }
 
   // Whichever way the convoy is heading, the reserve is the least that covers the log's way home,
-  // with the plan's margin and storm days, and the cargo that will be hauled on it.
+  // with the plan's margin and storm days, and the cargo that will be hauled on it. What's in the
+  // first camp's depots doesn't have to be aboard.
   claim result.handover.floor == rounded(learn(log).storm_liters * F64(log.plan.storm_days_in_hand))
-  claim result.handover.reserve
-    == least_needed(course_home(log), weight_home(log), result.handover.floor)
+  claim match least_needed(course_home(log), weight_home(log), result.handover.floor) {
+    some(needed) => result.handover.reserve == max(needed - in_first_camp(log), 0)
+    none => result.handover.reserve is none
+  }
 
   claim has_been_priced(log, result.handover.floor)
 
-  // The offer is all that's above the reserve, and the way home starts from what it leaves.
+  // The offer is all that's above the reserve, and the way home starts from what it leaves and
+  // what's in the first camp's depots.
   claim if log.convoy.heading == :outbound and result.handover.reserve is some(needed) {
     result.handover.offer == max(result.handover.available - needed, 0)
   }
@@ -137,21 +149,21 @@ pub fn Forecast.of(log: Logbook) -> Forecast {
     result.handover.way_home,
     course_home(log),
     weight_home(log),
-    result.handover.available - result.handover.offer,
+    result.handover.available - result.handover.offer + in_first_camp(log),
   )
 
   // No depot is counted twice, or anywhere but where the log has it.
   claim every point in result.way_out { point.pickup == 0 }
   claim every i, point in result.handover.way_home {
     (i == 0 or point.km < result.handover.way_home[i - 1].km)
-      and point.pickup == waiting_at(log.convoy.depots, point.km)
+      and point.pickup == if i == 0 { 0 } else { waiting_at(log.convoy.depots, point.km) }
   }
 
   // The convoy is never shown with fuel that it couldn't have. At best it has tonight's, less the
-  // offer, and that of the depots that it has passed.
+  // offer, and that of the depots that it has passed or is camped on.
   claim every point in result.handover.way_home {
     point.on_arrival
-      <= log.convoy.aboard - result.handover.offer + waiting_beyond(log.convoy.depots, point.km)
+      <= log.convoy.aboard - result.handover.offer + max(waiting_beyond(log.convoy.depots, point.km), in_first_camp(log))
   } by {
     no_fuel_appears(
       result.handover.way_home,

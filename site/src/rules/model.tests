@@ -181,7 +181,7 @@ fn travel(log: Logbook, start: Stop, heading: Heading, margin: F64) -> List<Stop
 
   var stops = List<Stop>(), at = start
   while at.km != end {
-    if heading == :homeward { at.aboard += F64(waiting(log, at.km)) }
+    if heading == :homeward and at.km != start.km { at.aboard += F64(waiting(log, at.km)) }
     weight = kilograms(log.plan, is_return, at.aboard)
     surface = surface_between(log, at.km, at.km + step)
     rate = snows[Int(surface)]
@@ -203,13 +203,19 @@ fn travel(log: Logbook, start: Stop, heading: Heading, margin: F64) -> List<Stop
   stops
 }
 
+// A way home that begins in tonight's camp has that camp's depots from the start.
+fn turning_at(log: Logbook, km: Int, aboard: Int) -> Stop {
+  at_hand = if km == log.convoy.km { waiting(log, km) } else { 0 }
+  Stop { km, days: 0.0, aboard: F64(aboard + at_hand) }
+}
+
 fn way_home(log: Logbook, kept: Int, margin: F64) -> List<Stop> {
   convoy = log.convoy
-  var start = Stop { km: convoy.km, days: 0.0, aboard: F64(kept) }
+  var start =
+    turning_at(log, if convoy.heading == :outbound { convoy.station_km } else { convoy.km }, kept)
   if convoy.heading == :outbound {
     halts =
       log.days.count(day => day.entry.activity == :halt and day.evening.km == convoy.station_km)
-    start.km = convoy.station_km
     start.days = F64(max(log.plan.station_days - halts, 0))
     start.aboard -= start.days * daily_burn(log, :halt) * (1.0 + margin)
   }
@@ -317,6 +323,8 @@ pub fn made_up_traverse(seed: u32) -> List<Forecast> {
 test "the made-up traverses get into every kind of state" {
   seen = List.filled_by(100, seed => u32(seed)).flat_map(made_up_traverse)
   expect seen.count(it => it.handover.offer > 0 and it.log.convoy.in_depots() > 0) >= 50
+  expect seen.count(it => it.log.convoy.is_at_station() and waiting(it.log, it.log.convoy.km) > 0)
+    >= 20
   for state in [DepotState.waiting, :dropped] {
     expect seen.any(
       it => it.log.convoy.depots.any(depot => depot.state == state and depot.recovered > 0)
@@ -363,7 +371,7 @@ test "each evening's forecast agrees with the plain one" (seed: u32) {
     )
     expect_alike(ahead.if_all_goes_well, way_home(log, kept, 0.0)[..shown])
     last = handover.way_home[shown - 1]
-    expect last.km == 0 or (last.on_arrival < 0 and waiting(log, last.km) > 0)
+    expect last.km == 0 or (shown > 1 and last.on_arrival < 0 and waiting(log, last.km) > 0)
   }
 }
 
@@ -396,13 +404,35 @@ test "turning back where it's advised keeps the reserve, and no later camp does"
     has_cargo_to_swap = log.plan.station_cargo_tonnes > log.plan.home_cargo_tonnes
       and not has_been_to_the_station(log.days)
     for (km, aboard) in camps {
-      camp = Stop { km, days: 0.0, aboard: F64(aboard) }
+      camp = turning_at(log, km, aboard)
       stops = [camp] + travel(log, camp, :homeward, F64(log.plan.margin_percent) / 100.0)
       (floor, rounding) = (F64(ahead.handover.floor), rounding_liters * F64(stops.size))
       if km <= advised {
         expect stops.all(stop => stop.aboard >= floor - rounding)
       } else if km < log.convoy.station_km or km == first_too_far or not has_cargo_to_swap {
         expect stops.any(stop => stop.aboard < floor + rounding)
+      }
+    }
+  }
+}
+
+test "fuel that's moved into a depot in camp gets the convoy home from there just as well" (
+  seed: u32,
+) {
+  set_time_limit(120s)
+
+  for ahead in made_up_traverse(seed) {
+    (log, convoy) = (ahead.log, ahead.log.convoy)
+    entry = log.days.last()?.entry else continue
+    if convoy.heading == :homeward { continue }
+
+    for moved in [convoy.aboard / 2, convoy.aboard] {
+      left_in_depot = entry.left_in_depot + moved
+      other = Forecast.of(log.with_entry(convoy.day, Entry { ..entry, left_in_depot }))
+      expect (other.last_safe_km() is none) == (ahead.last_safe_km() is none)
+      if convoy.is_at_station() {
+        expect other.outlook() == ahead.outlook()
+        expect other.handover.offer == min(ahead.handover.offer, convoy.aboard - moved)
       }
     }
   }
