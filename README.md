@@ -35,7 +35,13 @@ The first visit shows a made-up traverse to the South Pole. Try it, or press **S
 - **The return reserve** is the least fuel that covers the rest of the stay and the way home, burning
   a margin more than expected, with some storm days' fuel aboard at every point. The plan sets both,
   and the sample has 10% and five days. So while anything is on offer, the tightest point is at about
-  that floor, and what changes is its place.
+  that floor, and what changes is its place, unless a depot at the station holds more than is needed.
+- **When the way home begins in tonight's camp, a waiting depot there is within reach from the start.**
+  What remains in it pays for the rest of the stay and counts toward the storm fuel, so the reserve is
+  that much less, down to 0 L. That holds at the station, and for the advice on turning back from
+  tonight's camp. The books have that fuel under "In depots" until it's taken, and the offer is never
+  more than what's aboard. The way out draws on no depot, and any other depot counts only once the
+  drive to it is paid for.
 - **The return is every drive after the day that first reaches the station,** whichever way it heads.
   It hauls the cargo for home. Every other drive is part of the way out and hauls the station's cargo,
   so a convoy that turns back early takes that home.
@@ -113,9 +119,10 @@ reserve.stet, handover.stet, forecast.stet, hints.stet):
 
 - The way out starts with tonight's fuel, and pays for every kilometer to the station, with no margin.
   The offer is all that's then left above the reserve, and is nothing while the convoy heads home.
-- The reserve is the least fuel that pays for the rest of the stay and every kilometer home, with the
-  plan's margin on each burn and its storm days' fuel always aboard. It counts on finding all that's in
-  each waiting depot. There's always a reserve, unless no load within the limits would get home.
+- The reserve is the least fuel aboard that pays for the rest of the stay and every kilometer home, with
+  the plan's margin on each burn and its storm days' fuel always in hand. It counts on finding all that's
+  in each waiting depot, and has one at the station from the start once the convoy is there. There's
+  always a reserve, unless no load within the limits would get home.
 - The reserve goes by the return's rates and the cargo for home. If the convoy has turned back before
   reaching the station, it goes by the way out's rates and the station's cargo.
 - Until the return has a drive, more cargo to bring home never raises the offer.
@@ -123,7 +130,7 @@ reserve.stet, handover.stet, forecast.stet, hints.stet):
   there's a warning just when the convoy is short of it.
 - The tightest point has the least fuel of the whole way home, even past a depot that's out of reach.
 - Handing over up to "You can spare" leaves the reserve whole, whatever else the entry says, and one
-  liter more doesn't.
+  liter more doesn't, or isn't aboard.
 - Leaving a suggested depot brings no warning that evening. That's checked before each suggestion.
 
 All of that is about the forecast on one evening, and a later day can raise the reserve. The learned
@@ -143,11 +150,12 @@ course.stet, handover.stet, forecast.stet):
   never once it's been dug up. That goes by the logged position, or else the distance. It doesn't stop
   a day from burning the fuel before it gets there, and the caution for that is only tested.
 - A depot that was laid heading home waits just when the convoy has driven back out to it.
-- The projection adds what remains in each waiting depot once, at its own kilometer on the way home,
-  after the drive to it is paid for. It passes none by, and ends at one that's out of reach. So a depot
-  can raise the offer before the convoy is back at it.
+- The projection adds what remains in each waiting depot once. That's at the start if the way home
+  begins in tonight's camp and the depot is there. Otherwise it's at the depot's own kilometer on the way
+  home, after the drive to it is paid for. It passes none by, and ends at one that's out of reach. So a
+  depot can raise the offer before the convoy is back at it.
 - No point of the way home has more than tonight's fuel, less the offer, plus the depots that it has
-  passed. The offer is never more than what's aboard.
+  passed or starts beside. The offer is never more than what's aboard.
 
 **No drive of the return changes the way out's learned burn or pace.** That's proved, and so is that
 the return begins after the day that first reaches the station (proofs/learning.stet, convoy.stet,
@@ -172,9 +180,10 @@ browser's refusal is tested with a stand-in for the clipboard.
 - The learning, each stretch's fuel and time, the "If all goes well" line and the advised turning
   point. model.tests compares them with a plain forecast on every evening of made-up traverses, to
   within 2 L and half a minute a stretch. That follows this file, so it can't tell whether the
-  model suits real snow.
+  model suits real snow. That includes counting a depot in tonight's camp toward turning back.
 - The dates, the size of a suggested depot, and that "You can spare" can always be logged.
 - Saving, and two tabs on one log.
+- That nothing that's typed in an entry is dropped without a word.
 - Opening without a network. That test's browser is simulated, and goes by the page's settings, so
   the service worker itself was only tried by hand, in Chromium.
 

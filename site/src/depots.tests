@@ -66,13 +66,13 @@ test "what's taken shows as picked up, and only the rest is counted on" {
     "300,110 300,1110 300,910"
   )
 
-  // The stay's last day takes 110 L, and then the depot is dug up.
+  // The way home starts with 910 L and the depot's 9,200, and the stay's last day takes 110.
   expect (tab.attribute(css("#way-home polyline.projected"), "points") else "").starts_with(
-    "0,800 0,10000 "
+    "0,10000 100,"
   )
   tab.click("Depots")
   expect words_in(tab, "#depots tbody tr")
-    == "Dome Day 2 10,200 L 9,200 L remains. Not counted yet. Due about Dec 7, with 800 L still aboard."
+    == "Dome Day 2 10,200 L 9,200 L remains. In tonight's camp, and counted for the way home."
 }
 
 test "a later pickup gives only the rest" {

@@ -84,7 +84,8 @@ pub fn Trail.outward(self, from: Km) -> List<Stretch> {
   course
 }
 
-// The first stretch is the stay in camp before leaving, which may take no time.
+// The first stretch is the stay in camp before leaving, which may take no time. That camp's depots
+// are within reach from the start, so they're no part of the course.
 pub fn Trail.homeward(self, from: Km, stay_days: Amount, depots: [Depot]) -> List<Stretch> {
   require every depot in depots { depot.recovered <= depot.left }
 
@@ -93,8 +94,8 @@ pub fn Trail.homeward(self, from: Km, stay_days: Amount, depots: [Depot]) -> Lis
   claim every i in 1..result.size { result[i].to_km < result[i - 1].to_km }
 
   // Fuel is picked up only at the very kilometer where it's waiting, and only what's still there.
-  claim every stretch in result {
-    stretch.pickup == depots.sum(depot => if depot.is_waiting() and depot.km == stretch.to_km {
+  claim every i in 1..result.size {
+    result[i].pickup == depots.sum(depot => if depot.is_waiting() and depot.km == result[i].to_km {
       depot.left - depot.recovered
     } else {
       0
@@ -109,19 +110,21 @@ pub fn Trail.homeward(self, from: Km, stay_days: Amount, depots: [Depot]) -> Lis
   }
 
   // The stay and every kilometer are paid for.
-  claim result[0] == Stretch { ..@stay(from, stay_days), pickup: result[0].pickup }
+  claim result[0] == @stay(from, stay_days) and result[0].pickup == 0
   claim every i in 1..result.size { @is_fully_priced(result[i - 1].to_km, result[i]) }
 
-  var course: List<Stretch> = [
-    Stretch { ..@stay(from, stay_days), pickup: waiting_at(depots, from) },
-  ]
+  var course: List<Stretch> = [@stay(from, stay_days)]
   var km = from
   while km > 0 {
     invariant course.size >= 1 and course[course.size - 1].to_km == km
     invariant every i in 1..course.size { @is_fully_priced(course[i - 1].to_km, course[i]) }
 
     end = @next_stop_homeward(km, depots)
-    course.push(Stretch { ..@drive(@ground[end], km - end, end), pickup: waiting_at(depots, end) })
+    course.push(Stretch {
+      ..@drive(@ground[end], km - end, end),
+      pickup: fuel_waiting(depots, end),
+    })
+
     km = end
   }
 
@@ -133,11 +136,11 @@ fn Trail.next_stop_homeward(self, from: Km, depots: [Depot]) -> Km {
   surface = @ground[from - 1]
   limit = max(from - @day_km(surface), 0)
   var end = from - 1
-  while end > limit and @ground[end - 1] == surface and waiting_at(depots, end) == 0 { end -= 1 }
+  while end > limit and @ground[end - 1] == surface and fuel_waiting(depots, end) == 0 { end -= 1 }
   end
 }
 
-fn waiting_at(depots: [Depot], km: Km) -> Amount {
+pub fn fuel_waiting(depots: [Depot], km: Km) -> Amount {
   depots.sum(depot => if depot.is_waiting() and depot.km == km { depot.remaining() } else { 0 })
 }
 

@@ -37,7 +37,9 @@ test "the way home begins with the stay, has the margin in it, and stops at each
 
 test "the way home misses no depot" (places: List<u8>) {
   depots = places.map(km => Depot { laid_on: 1, km, left: 7, state: :waiting })
-  expect planned_trail().homeward(255, 0, depots).sum(it => it.pickup) == 7 * places.size
+  on_the_way = planned_trail().homeward(255, 0, depots).sum(it => it.pickup)
+  expect on_the_way == 7 * places.count(km => km < 255)
+  expect fuel_waiting(depots, 255) + on_the_way == 7 * places.size
 }
 
 test "the latest word on the snow replaces the plan's" {

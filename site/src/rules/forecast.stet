@@ -1,6 +1,6 @@
 // Projects the rest of the traverse from the log so far.
 import ./convoy { Depot, Trip }
-import ./course { Trail, ground, minutes_per_day, rounded, same_ground }
+import ./course { Trail, fuel_waiting, ground, minutes_per_day, rounded, same_ground }
 import ./entry { Entry }
 import ./handover { Handover }
 import ./learning {
@@ -13,7 +13,8 @@ import ./logbook {
 }
 import ./plan { Plan }
 import ./reserve {
-  Amount, Point, Stretch, are_on_course, follow, least_needed, lighter_needs_no_more, same_fuel_at,
+  Amount, Point, Stretch, are_on_course, follow, least_aboard, least_needed, lighter_needs_no_more,
+  same_fuel_at,
 }
 import ./units { Km }
 
@@ -163,13 +164,16 @@ pub fn Forecast.of(log: Logbook) -> Forecast {
   // offer, and that of the depots that it has passed or is camped on.
   claim every point in result.handover.way_home {
     point.on_arrival
-      <= log.convoy.aboard - result.handover.offer + max(waiting_beyond(log.convoy.depots, point.km), in_first_camp(log))
+      <= log.convoy.aboard
+        - result.handover.offer
+        + max(waiting_beyond(log.convoy.depots, point.km), in_first_camp(log))
   } by {
     no_fuel_appears(
       result.handover.way_home,
       course_home(log),
       weight_home(log),
       result.handover.available - result.handover.offer,
+      in_first_camp(log),
       log.convoy.depots,
     )
   }
@@ -200,9 +204,12 @@ pub fn Forecast.of(log: Logbook) -> Forecast {
   weight = dry_weight(plan, trail_home.trip)
   course = with_margin(trail_home, log).homeward(turn_km, stay, convoy.depots)
   floor = rounded(trail.rates.storm_liters * F64(plan.storm_days_in_hand))
-  handover = Handover(course, weight, floor, available, is_outbound)
 
-  kept = available - handover.offer
+  // No depot waits beyond the convoy, so this is none unless the way home begins in tonight's camp.
+  in_camp = fuel_waiting(convoy.depots, turn_km)
+  handover = Handover(course, weight, floor, available, in_camp, is_outbound)
+
+  kept = available + in_camp - handover.offer
   var if_all_goes_well = follow(trail_home.homeward(turn_km, stay, convoy.depots), weight, kept)
   if_all_goes_well.truncate(handover.way_home.size)
   Forecast { log, trail, way_out, handover, if_all_goes_well }
@@ -275,7 +282,12 @@ pub fn Forecast.gets_back_to(self, km: Km) -> Bool {
 
 fn Forecast.reserve_from(self, km: Km, trip: Trip) -> Amount? {
   course = with_margin(Trail { ..@trail, trip }, @log).homeward(km, 0, @log.convoy.depots)
-  least_needed(course, dry_weight(@log.plan, trip), @handover.floor)
+  least_aboard(
+    course,
+    dry_weight(@log.plan, trip),
+    @handover.floor,
+    fuel_waiting(@log.convoy.depots, km),
+  )
 }
 
 // The farthest camp up to which an outbound convoy could still turn back with its reserve whole.
@@ -300,5 +312,7 @@ pub fn Forecast.worth_leaving(self) -> Amount {
   convoy = @log.convoy
   if convoy.heading == :homeward or convoy.is_at_station() or @outlook() != :sound { return 0 }
   needed = @reserve_from(convoy.km, :return_trip) else return 0
-  needed - @handover.floor
+
+  // The storm fuel comes back aboard, even if this camp's depots already cover the rest and more.
+  max(needed - @handover.floor, 0)
 }

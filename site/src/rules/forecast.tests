@@ -52,6 +52,19 @@ test "the suggested depot raises the offer, and a larger one lowers it again" {
   expect large.handover.tightest.km == 100
 }
 
+test "no more is suggested in a camp whose depot already covers the way home from it" {
+  ahead = forecast([out(100, 5100, depot: 5000), halt(100)])
+  expect ahead.outlook() == :sound and ahead.worth_leaving() == 0
+}
+
+test "a depot at the station counts toward the storm fuel there, and can still be too little" {
+  (depot, outlook) =
+    each((10_608, Outlook.sound), (10_607, Outlook.thin), (219, Outlook.dry_homeward(300)))
+  ahead =
+    forecast(to_plan[..2] + [Entry { ..out(100, 4603, depot: depot), delivered: 35_452 - depot }])
+  expect ahead.log.convoy.aboard == 0 and ahead.handover.offer == 0 and ahead.outlook() == outlook
+}
+
 test "a depot that's out of reach doesn't save the convoy" {
   ahead = forecast([out(100, 5100, depot: 36_000)])
   expect ahead.handover.offer == 0 and ahead.outlook() == :dry_homeward(200)

@@ -34,9 +34,9 @@ test "the day's offer leaves out what the same entry puts in a depot" {
     offer_on_the_day(before, Entry { ..halt(100), left_in_depot })
   })
 
-  // A depot at the station is dug up on leaving, so a small one is just part of the reserve. But
-  // 710 L of the 34,800 has to stay aboard, for the stay's last day and for storms.
-  expect offers == [24_293, 23_890, 0]
+  // A depot at the station is within reach, so a small one is just part of the reserve of 10,507 L.
+  // But only what's aboard can be offered.
+  expect offers == [24_293, 24_293, 300]
 }
 
 test "the day's offer can always be logged, and one liter more can't without a warning" (

@@ -84,17 +84,22 @@ test "what can be spared allows for a depot that's laid on the same day" {
   tab = open_log([out(300, 15_100)])
   tab.type("Fuel drawn (L)", "100")
   tab.click("Hand that over")
-  tab.type("Left in a depot (L)", "10200")
-  expect words_in(tab, ".suggestion") == "You can spare 23,890 L. Hand that over"
+  tab.type("Left in a depot (L)", "12000")
+  expect words_in(tab, ".suggestion") == "You can spare 22,800 L. Hand that over"
+  expect words_in(tab, ".preview") == "The convoy has only 34,900 L within reach."
 
-  // The 24,293 L that was accepted before the depot was typed is now too much.
+  // A smaller depot is part of the reserve. But after a larger burn, the 24,293 L that was accepted
+  // is too much.
+  tab.type("Left in a depot (L)", "10000")
+  expect words_in(tab, ".suggestion") == "You can spare 24,293 L. Hand that over"
+  tab.type("Fuel drawn (L)", "503")
   tab.click("Log day 2")
   expect words_in(tab, "dialog").contains("This takes 403 L out of the return reserve.")
   tab.click("Cancel")
 
   tab.click("Hand that over")
   tab.click("Log day 2")
-  expect books(tab) == ["15,200 L", "23,890 L", "10,200 L", "710 L"]
+  expect books(tab) == ["15,603 L", "23,890 L", "10,000 L", "507 L"]
   expect tab.count(css("#warning")) == 0
 }
 

@@ -21,7 +21,14 @@ pub view FuelCharts(ahead: Forecast) {
     </section>
     <section class="panel" id="way-home">
       <hgroup>
-        <h2>"The way home"</h2><p>"Liters aboard after the handover. Each step up is a depot."</p>
+        <h2>"The way home"</h2>
+        <p>
+          if ahead.handover.in_camp > 0 {
+            "Liters aboard after the handover, with the depot in camp. Each step up is another depot."
+          } else {
+            "Liters aboard after the handover. Each step up is a depot."
+          }
+        </p>
       </hgroup>
       <FuelChart
         plan={ahead.log.plan}

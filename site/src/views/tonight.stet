@@ -27,7 +27,9 @@ pub view Tonight() {
       <h2>"Home again"</h2>
       <p>"The traverse is over. You can still correct any day in the logbook."</p>
       if @is_unsaved {
-        <p>"What you'd typed for the next day isn't logged. It's kept in case the convoy isn't home after all."</p>
+        <p>
+          "What you'd typed for the next day isn't logged. It's kept in case the convoy isn't home after all."
+        </p>
       }
     } else {
       <hgroup>

@@ -12,19 +12,26 @@ proof fn no_fuel_appears(
   points: [Point],
   course: [Stretch],
   weight: Amount,
-  start: Int,
+  aboard: Int,
+  in_camp: Int,
   depots: [Depot],
 ) {
   require every depot in depots { depot.recovered <= depot.left }
-  require are_on_course(points, course, weight, start)
+  require are_on_course(points, course, weight, aboard + in_camp)
   require every i in 1..points.size { points[i].km < points[i - 1].km }
-  require every point in points { point.pickup == waiting_at(depots, point.km) }
+  require every i, point in points {
+    point.pickup == if i == 0 { 0 } else { waiting_at(depots, point.km) }
+  }
 
-  claim every point in points { point.on_arrival <= start + waiting_beyond(depots, point.km) }
+  require points.is_empty() or 0 <= in_camp <= waiting_at(depots, points[0].km)
+
+  claim every i, point in points {
+    point.on_arrival <= aboard + if i == 0 { in_camp } else { waiting_beyond(depots, point.km) }
+  }
 
   if points.size > 1 {
     last = points.size - 1
-    no_fuel_appears(points[..last], course, weight, start, depots)
+    no_fuel_appears(points[..last], course, weight, aboard, in_camp, depots)
     passing_adds(depots, points[last - 1].km, points[last].km)
   }
 }
