@@ -1,4 +1,4 @@
-import test_tabs { css, open_tab }
+import test_tabs { BrowserTab, css, open_tab }
 import ../rules/fixtures { out }
 import ../testing { books, log_drive, open_log, words_in }
 
@@ -122,4 +122,31 @@ test "Escape doesn't throw away a plan that's being typed" {
   tab.type("Name", "Dome C resupply")
   tab.press("escape")
   expect tab.is_visible("Save the plan")
+}
+
+// Whether all of it is in the window, and not under the dialog's buttons or beyond its edge.
+fn is_in_sight(tab: BrowserTab, target: Str) -> Bool {
+  (box, frame) = (tab.bounding_box(target), tab.bounding_box(css("dialog")))
+  buttons = tab.bounding_box("Save the plan")
+  frame.y <= box.y and box.y + box.height <= min(buttons.y, frame.y + frame.height)
+}
+
+fn sample_plan_in_a_small_window() -> BrowserTab {
+  (width, height) = each((1366, 768), (390, 800))
+  tab = open_tab("/")
+  tab.resize(width, height)
+  tab.click("Plan")
+  expect tab.bounding_box(css("dialog")).y >= 0.0
+  tab
+}
+
+test "when the log rules out a change, the reason is in sight each time, and the typing stays" {
+  tab = sample_plan_in_a_small_window()
+  tab.type("Fuel loaded (L)", "64000")
+  for _ in 0..2 {
+    tab.scroll_by(css("dialog"), 0.0, -5000.0)
+    tab.click("Save the plan")
+    expect is_in_sight(tab, css("dialog [role=alert]", showing: "That would make day 6 impossible"))
+    expect tab.value("Fuel loaded (L)") == "64000"
+  }
 }
