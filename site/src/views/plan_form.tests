@@ -127,8 +127,9 @@ test "Escape doesn't throw away a plan that's being typed" {
 // Whether all of it is in the window, and not under the dialog's buttons or beyond its edge.
 fn is_in_sight(tab: BrowserTab, target: Str) -> Bool {
   (box, frame) = (tab.bounding_box(target), tab.bounding_box(css("dialog")))
-  buttons = tab.bounding_box("Save the plan")
-  frame.y <= box.y and box.y + box.height <= min(buttons.y, frame.y + frame.height)
+  (footer, button) = (tab.bounding_box(css("dialog footer")), tab.bounding_box("Save the plan"))
+  limit = if box.y >= footer.y { button.y } else { footer.y }
+  frame.y <= box.y and box.y + box.height <= min(limit, frame.y + frame.height)
 }
 
 fn sample_plan_in_a_small_window() -> BrowserTab {
@@ -148,5 +149,44 @@ test "when the log rules out a change, the reason is in sight each time, and the
     tab.click("Save the plan")
     expect is_in_sight(tab, css("dialog [role=alert]", showing: "That would make day 6 impossible"))
     expect tab.value("Fuel loaded (L)") == "64000"
+  }
+}
+
+test "whatever is wrong with a plan, and wherever the dialog is scrolled, the reason is in sight" {
+  set_time_limit(120s)
+
+  tab = sample_plan_in_a_small_window()
+  for (field, text, reason) in [
+    ("Fuel loaded (L)", "64000", "That would make day 6 impossible."),
+    ("A storm day (L)", "lots", "Enter a whole number."),
+    ("Name", " ", "Enter a name."),
+    ("Days at the station", "61", "Enter from 0 to 60 days."),
+    ("Length of leg 1", "4900", "The route has to be 1 to 5,000 km long."),
+    ("A day in camp (L)", "9000", "A day's drive has to burn more than a day in camp."),
+  ] {
+    sound = tab.value(field)
+    tab.type(field, text)
+    for scrolled in [-5000.0, 5000.0, -5000.0] {
+      tab.scroll_by(css("dialog"), 0.0, scrolled)
+      tab.click("Save the plan")
+      shown = css("dialog :is(.alert.danger, .field-error, .form-error)")
+      expect tab.count(shown) == 1 and tab.has_text(shown, reason) and is_in_sight(tab, shown)
+      expect tab.value(field) == text
+    }
+
+    tab.type(field, sound)
+  }
+}
+
+test "the reason that a correction is refused is in sight too" {
+  tab = open_tab("/")
+  tab.resize(390, 500)
+  tab.click("Correct day 6")
+  for text in ["640000", "9320 L"] {
+    tab.type("Fuel drawn (L)", text)
+    tab.press("enter")
+    (reason, frame) =
+      (tab.bounding_box(css("dialog [data-tone=refusal]")), tab.bounding_box(css("dialog")))
+    expect frame.y <= reason.y and reason.y + reason.height <= frame.y + frame.height
   }
 }
