@@ -216,6 +216,7 @@ browser's refusal is tested with a stand-in for the clipboard.
 
 - There's one entry for each day, in whole liters and kilometers. Any day can be corrected, but only
   the last can be removed. A change that makes another day impossible is refused, and names it.
+  The reason for refusing a plan is in sight wherever its dialog is scrolled.
 - Fuel is handed over only at the station, and nothing is offered while the convoy heads home.
 - A suggested depot is sized for the return, and not for turning back early.
 - "L/km at this load" is for tonight's fuel and the cargo that the next drive would haul, in the way

@@ -4,8 +4,14 @@ form { display: grid; grid-template-columns: minmax(0, 1fr); gap: 0.7rem; max-wi
 hgroup { margin-top: 0.6rem }
 h3 { margin: 0; font-size: 1rem }
 hgroup p { margin: 0; font-size: 0.85rem }
-footer { position: sticky; bottom: 0; background: var(--popover); box-shadow: 0 2rem var(--popover) }
 input, select { width: 100%; min-width: 0 }
+
+/* The footer covers what's behind it. So it comes after any message at the form's end. A field is
+   scrolled to before its message is drawn, so there has to be room for that below its group. */
+footer { order: 2; flex-wrap: wrap; position: sticky; bottom: 0; background: var(--popover); box-shadow: 0 2rem var(--popover) }
+footer .alert { flex-basis: 100%; margin: 0 }
+input, select, form :global(.form-error) { scroll-margin-bottom: 16rem }
+.fields:last-of-type { padding-bottom: 3.5rem }
 
 .fields { display: grid; grid-template-columns: repeat(3, minmax(0, 1fr)); align-items: end; gap: 0.7rem }
 

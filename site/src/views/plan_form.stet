@@ -42,7 +42,16 @@ pub view PlanForm(purpose: Purpose, on.close) {
     <h2>
       if purpose == :revision { "The plan" } else { "A new traverse" }
     </h2>
-    <form id="plan" edits={edit @draft} key={purpose} autocomplete="off" on.submit={save(form)}>
+    <form
+      id="plan"
+      edits={edit @draft}
+      key={purpose}
+      autocomplete="off"
+      on.submit={
+        @problem = none
+        save(form)
+      }
+    >
       if purpose == :new_traverse and store.has_own_work {
         <p class="alert warning">
           "This replaces the current log. To keep that, save a backup first."
@@ -115,8 +124,10 @@ pub view PlanForm(purpose: Purpose, on.close) {
       </div>
 
       <GuessFields guesses={edit @draft.guesses}/>
-      if @problem is some(message) { <p class="alert danger" role="alert">{message}</p> }
+
+      // The footer stays in sight however the dialog is scrolled.
       <footer>
+        if @problem is some(message) { <p class="alert danger" role="alert">{message}</p> }
         <button type="button" on.click={on.close()}>"Cancel"</button>
         <button class="primary">
           if purpose == :revision { "Save the plan" } else { "Start the traverse" }

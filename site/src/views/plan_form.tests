@@ -163,6 +163,7 @@ test "whatever is wrong with a plan, and wherever the dialog is scrolled, the re
     ("Days at the station", "61", "Enter from 0 to 60 days."),
     ("Length of leg 1", "4900", "The route has to be 1 to 5,000 km long."),
     ("A day in camp (L)", "9000", "A day's drive has to burn more than a day in camp."),
+    ("With empty sleds (L)", "9900", "can't burn more than one with the full load."),
   ] {
     sound = tab.value(field)
     tab.type(field, text)
