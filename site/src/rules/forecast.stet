@@ -172,7 +172,7 @@ pub fn Forecast.of(log: Logbook) -> Forecast {
       result.handover.way_home,
       course_home(log),
       weight_home(log),
-      result.handover.available - result.handover.offer,
+      result.handover.available - result.handover.offer + in_first_camp(log),
       in_first_camp(log),
       log.convoy.depots,
     )

@@ -7,17 +7,18 @@ spec fn has_been_priced(log: Logbook, floor: Amount) -> Bool {
   least_needed(course_home(log), weight_home(log), floor) returns _
 }
 
-// Along the way home, only the depots that have been passed can add to the fuel.
+// Along the way home, only the depots that have been passed can add to the fuel. `in_camp` is
+// the part of `start` that's in the first camp's depots.
 proof fn no_fuel_appears(
   points: [Point],
   course: [Stretch],
   weight: Amount,
-  aboard: Int,
+  start: Int,
   in_camp: Int,
   depots: [Depot],
 ) {
   require every depot in depots { depot.recovered <= depot.left }
-  require are_on_course(points, course, weight, aboard + in_camp)
+  require are_on_course(points, course, weight, start)
   require every i in 1..points.size { points[i].km < points[i - 1].km }
   require every i, point in points {
     point.pickup == if i == 0 { 0 } else { waiting_at(depots, point.km) }
@@ -26,12 +27,13 @@ proof fn no_fuel_appears(
   require points.is_empty() or 0 <= in_camp <= waiting_at(depots, points[0].km)
 
   claim every i, point in points {
-    point.on_arrival <= aboard + if i == 0 { in_camp } else { waiting_beyond(depots, point.km) }
+    point.on_arrival
+      <= if i == 0 { start } else { start - in_camp + waiting_beyond(depots, point.km) }
   }
 
   if points.size > 1 {
     last = points.size - 1
-    no_fuel_appears(points[..last], course, weight, aboard, in_camp, depots)
+    no_fuel_appears(points[..last], course, weight, start, in_camp, depots)
     passing_adds(depots, points[last - 1].km, points[last].km)
   }
 }

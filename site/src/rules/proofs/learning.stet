@@ -7,13 +7,11 @@ pub proof fn handover_teaches_nothing(a: Logbook, b: Logbook) {
 
   claim identical(learn(a), learn(b))
 
+  // Halts and storms are all that teach, besides the drives.
   same_stops(a.days, b.days, :halt)
   same_stops(a.days, b.days, :storm)
   camp = mean_burn(a, :halt, a.plan.guesses.camp_liters)
-  prove identical(camp, mean_burn(b, :halt, b.plan.guesses.camp_liters))
   same_hauls(a, b, camp)
-  prove identical(learn(a).way_out, learn(b).way_out)
-  prove identical(learn(a).return_trip, learn(b).return_trip)
 }
 
 proof fn same_stops(a: [Day], b: [Day], activity: Activity) {
@@ -78,6 +76,7 @@ pub proof fn the_return_teaches_the_way_out_nothing(a: Logbook, b: Logbook, arri
 
   claim identical(learn(a).way_out, learn(b).way_out)
 
+  // So both logs take the same camp's burn off each drive.
   only_halts_teach_the_camp(a.days)
   only_halts_teach_the_camp(b.days)
   camp = mean_burn(a, :halt, a.plan.guesses.camp_liters)
@@ -177,13 +176,7 @@ pub proof fn a_day_at_the_station_teaches_nothing(before: Logbook, after: Logboo
   prove every i, day in before.days { day.entry == after.days[i].entry }
   same_start(before, after, last)
   prove after.days == before.days + [after.days[last]]
-  prove after.days[last].evening.is_at_station()
 
   camp = mean_burn(before, :halt, before.plan.guesses.camp_liters)
-  prove identical(camp, mean_burn(after, :halt, after.plan.guesses.camp_liters))
-  prove are_hauls_of(hauls(before, camp), before.plan, before.days, camp)
-  prove are_hauls_of(hauls(after, camp), after.plan, after.days, camp)
   prove identical(hauls(after, camp), hauls(before, camp))
-  prove identical(learn(after).way_out, learn(before).way_out)
-  prove identical(learn(after).return_trip, learn(before).return_trip)
 }
