@@ -201,7 +201,7 @@ browser's refusal is tested with a stand-in for the clipboard.
   The return learns from its own drives in the same way, with the way out's rates in place of the
   plan's, counting as one full-load day.
 - Storm days and halts away from the station each have their own mean burn, and a halt's is the camp's.
-  They're expected as often as they've happened there, starting from one storm in ten drives. The
+  They're expected as often as such days have happened, starting from one storm in ten drives. The
   camp's burn comes off every drive, so such a halt on the return can move the way out's rates.
 - A storm day or a halt at the station teaches nothing, whether it burns little or much. Its fuel still
   comes off the books, and the rest of the stay is priced at the camp's burn, as learned elsewhere.
