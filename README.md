@@ -89,7 +89,8 @@ the convoy isn't heading for the station or can't reach it, and the offer once i
   asked for the nearest here too. But the offer is all that's above the return reserve, so a station
   that planned by 24,000 L would be counting on 300 L of the reserve, which SPEC.md rules out.
 - An amount under 1,000 L is exact, and so is any in the warning.
-- It's one paragraph with single, ordinary spaces. A name that ends in a full stop doesn't get another.
+- It's one paragraph with single, ordinary spaces. A traverse's name that ends in a full stop doesn't
+  get another.
 - What's copied is exactly the report on show. Showing or copying it never changes the log.
 
 ## The rules, and what's proved
@@ -239,6 +240,20 @@ browser's refusal is tested with a stand-in for the clipboard.
 - Undo goes back 100 changes, until the page is reloaded or another tab changes the log.
 - The limits are 10,000,000 L, 10,000 t without fuel, 10,000 t of each cargo, 5,000 km each way and
   500 km a day.
+
+## Known shortcomings
+
+These stay as they are.
+
+- Cancel discards typing without asking.
+- A storm day or a halt at the station can still get the caution about its burn.
+- While the convoy is outbound, the chart and the Depots tab go by way of the station, even for a
+  depot in tonight's camp. "Not counted yet" there means that the fuel isn't aboard, and the reserve
+  does count on that depot.
+- Advice to turn back by the station means leaving without the stay.
+- A place whose name ends in a full stop can get a second one inside the warning.
+- A sample with only its departure changed counts as untouched.
+- Days that a full device couldn't store are lost on a reload, with no question.
 
 ## The code
 
