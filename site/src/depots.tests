@@ -1,13 +1,12 @@
 // What the convoy can get from its depots, from the form to the files.
 import test_tabs { BrowserTab, css }
-import ./rules/entry { Entry }
-import ./rules/fixtures { back, halt, out, storm }
-import ./testing { books, log_drive, open_log, words_in }
+import ./rules/fixtures { back, halt, out, storm, three_days_out_leaving, two_days_out }
+import ./testing { books, correct, in_dialog, log_drive, open_log, words_in }
 
 with test_tabs
 
 test "a depot that's laid while backtracking is waiting once the convoy drives on" {
-  tab = open_log([out(100, 5100), out(100, 4845)])
+  tab = open_log(two_days_out)
   tab.click("Drove back")
   tab.type("Left in a depot (L)", "3000")
   log_drive(tab, 3, "20", "1000")
@@ -30,7 +29,7 @@ const taken = "Taken from day 2's depot (L)"
 
 // The convoy has 110 L aboard, and is camped on 10,200 L.
 fn stormbound() -> BrowserTab {
-  unloading = Entry { ..halt(100, 23_890), left_in_depot: 10_200 }
+  unloading = halt(100, 23_890, depot: 10_200)
   tab = open_log([out(300, 15_100), unloading, storm(200), storm(200), storm(200)])
   tab.click("Storm")
   tab.type("Fuel drawn (L)", "200")
@@ -92,13 +91,11 @@ test "a later pickup gives only the rest" {
 
 test "a correction keeps what was taken, and can't leave a later day too little to take" {
   tab = after_taking_1000_liters()
-  tab.click("Correct day 6")
-  tab.type(css("dialog [name=burned]"), "300")
-  tab.click("Save")
+  correct(tab, 6, "burned", "300")
   expect books(tab) == ["16,100 L", "23,890 L", "9,200 L", "810 L"]
 
   tab.click("Correct day 5")
-  tab.type(css("dialog [name=taken]"), "9201")
+  tab.type(in_dialog("taken"), "9201")
   expect words_in(tab, "dialog .preview")
     == "That would make day 6 impossible. The depot from day 2 holds only 999 L."
 }
@@ -119,8 +116,8 @@ test "a halt can take from each depot in its camp, even on the way home, until i
   tab = open_log([
     out(100, 5000, depot: 900),
     out(100, 5000),
-    Entry { ..back(20, 1000), left_in_depot: 500 },
-    Entry { ..halt(100), left_in_depot: 300 },
+    back(20, 1000, depot: 500),
+    halt(100, depot: 300),
   ])
 
   tab.click("Halt")
@@ -137,12 +134,8 @@ test "a halt can take from each depot in its camp, even on the way home, until i
     == ["km 180 Day 3 500 L Picked up.", "km 180 Day 4 300 L 200 L left behind."]
 }
 
-fn at_dome_with_a_depot(liters: Int) -> BrowserTab {
-  open_log([out(100, 5100), out(100, 4845), out(100, 4603, depot: liters)])
-}
-
 test "a convoy that's camped on a full depot at the station has the fuel to get home" {
-  tab = at_dome_with_a_depot(35_400)
+  tab = open_log(three_days_out_leaving(35_400))
   expect tab.count(css("#warning")) == 0
   expect words_in(tab, "#offer > :not(.note)").ends_with("The return reserve is 0 L.")
   expect words_in(tab, "#tightest dd").starts_with("21,522 L | On reaching Coast")
@@ -159,7 +152,7 @@ test "a convoy that's camped on a full depot at the station has the fuel to get 
 }
 
 test "a small depot at the station is just part of the reserve" {
-  tab = at_dome_with_a_depot(5000)
+  tab = open_log(three_days_out_leaving(5000))
   expect words_in(tab, "#offer .value") == "24,844 L"
   expect words_in(tab, "#offer > :not(.note)").ends_with("The return reserve is 5,608 L.")
 }

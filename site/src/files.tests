@@ -1,7 +1,7 @@
-import test_tabs { BrowserTab, css, open_tab }
-import ./rules/entry { Entry, ShortPickup }
-import ./rules/fixtures { back, halt, out }
-import ./testing { books, choose_backup, open_log, saved_text, words_in }
+import test_tabs { css, open_tab }
+import ./rules/entry { Entry }
+import ./rules/fixtures { back, halt, out, recovering }
+import ./testing { books, choose_backup, open_log, open_stored, saved_text, words_in }
 
 with test_tabs
 
@@ -44,7 +44,7 @@ test "the spreadsheet has a row for each day" {
 }
 
 test "each row of the spreadsheet accounts for the change in what's aboard" {
-  short = Entry { ..back(100, 3000), short_pickups: [ShortPickup { laid_on: 1, recovered: 700 }] }
+  short = recovering(back(100, 3000), 1, 700)
   tab = open_log([out(300, 15_000, depot: 1000), halt(100, 20_000), short])
   tab.click("Save as CSV")
   expect tab.downloads()[0].body.utf8_lossy().lines()[1..] == [
@@ -55,24 +55,15 @@ test "each row of the spreadsheet accounts for the change in what's aboard" {
 }
 
 test "a damaged log isn't passed off as a first visit, or erased" {
-  tab = open_tab("/")
-  tab.store(:unsent, "traverse", "damaged")
-  tab.reload()
+  tab = open_stored("damaged")
   expect words_in(tab, ".alert").starts_with("The log in this browser couldn't be read")
   tab.click("Start your own")
   tab.click("Start the traverse")
   expect tab.stored(:unsent, "traverse.unread") == "damaged"
 }
 
-fn open_damaged(text: Str) -> BrowserTab {
-  tab = open_tab("/")
-  tab.store(:unsent, "traverse", text)
-  tab.reload()
-  tab
-}
-
 test "a damaged log can be downloaded from the notice" {
-  tab = open_damaged("damaged")
+  tab = open_stored("damaged")
   tab.click("Download its text")
   expect tab.downloads().map(file => file.text()) == ["damaged"]
 }
@@ -87,13 +78,13 @@ test "whatever the damage, the download is the stored text, which stays as it is
     good.repeat(100),
   )
 
-  tab = open_damaged(text)
+  tab = open_stored(text)
   tab.click("Download its text")
   expect tab.downloads()[0].body == text.bytes and tab.stored(:unsent, "traverse") == text
 }
 
 test "a tab that slept through another's fresh start still downloads the damaged text" {
-  tab = open_damaged("damaged")
+  tab = open_stored("damaged")
   tab.store(:unsent, "traverse.unread", "damaged", is_heard: false)
   tab.store(:unsent, "traverse", saved_text([]), is_heard: false)
   tab.click("Download its text")
@@ -101,7 +92,7 @@ test "a tab that slept through another's fresh start still downloads the damaged
 }
 
 test "a damaged log can be downloaded after a full device has failed to replace it" {
-  tab = open_damaged("damaged")
+  tab = open_stored("damaged")
   tab.set_storage_full(true)
   tab.click("Start your own")
   tab.click("Start the traverse")

@@ -1,15 +1,15 @@
 // Nothing that's typed in an entry is dropped without a word.
 import json
-import test_tabs { BrowserTab, css, open_tab }
-import ./rules/entry { Entry, ShortPickup, Withdrawal }
-import ./rules/fixtures { back, halt, out, small_plan }
+import test_tabs { BrowserTab, css }
+import ./rules/entry { Entry }
+import ./rules/fixtures { back, halt, out, recovering, small_plan, taking, two_days_out }
 import ./rules/logbook { Logbook }
-import ./testing { books, log_drive, open_log, saved_text, words_in }
+import ./testing { books, correct, in_dialog, log_drive, open_log, saved_text, words_in }
 
 with test_tabs
 
 test "a mistyped handover stays through a new distance, and stops the save until it's mended" {
-  tab = open_log([out(100, 5100), out(100, 4845)])
+  tab = open_log(two_days_out)
   tab.type("Distance (km)", "100")
   tab.type("Fuel drawn (L)", "4603")
   tab.type("Handed over (L)", "20000 L")
@@ -66,12 +66,9 @@ fn entry_with(amount: Amount, liters: Int) -> Entry {
   match amount {
     :burned => halt(liters)
     :delivered => halt(100, liters)
-    :left => Entry { ..halt(100), left_in_depot: liters }
-    :taken => Entry { ..halt(100), withdrawals: [Withdrawal { laid_on: 2, liters }] }
-    :recovered => Entry {
-      ..back(200, 100),
-      short_pickups: [ShortPickup { laid_on: 1, recovered: liters }],
-    }
+    :left => halt(100, depot: liters)
+    :taken => taking(halt(100), 2, liters)
+    :recovered => recovering(back(200, 100), 1, liters)
   }
 }
 
@@ -80,7 +77,7 @@ type Upset = kind(Text) | snow | distance(Text) | camp(Text) | log(List<Entry>)
 const upsets: List<Upset> = [
   :kind("Storm"), :kind("Drove on"), :kind("Drove back"), :snow,
   :distance(""), :distance("ten"), :distance("5"), :camp("290"), :camp(""),
-  :log([out(100, 5100), out(100, 4845)]), :log([]), :log(at_station),
+  :log(two_days_out), :log([]), :log(at_station),
 ]
 
 fn apply(tab: BrowserTab, upset: Upset) {
@@ -153,9 +150,7 @@ test "tonight's typing is kept while a correction has the convoy home" {
   tab = open_log([out(100, 5100), back(60, 2500)])
   typed = [("Distance (km)", "40"), ("Fuel drawn (L)", "1700 L"), ("Note", "Nearly there")]
   for (label, text) in typed { tab.type(label, text) }
-  tab.click("Correct day 2")
-  tab.type(css("dialog [name=km]"), "100")
-  tab.click("Save")
+  correct(tab, 2, "km", "100")
   expect tab.is_visible("Home again")
   tab.click("Undo")
   for (label, text) in typed { expect tab.value(label) == text }
@@ -164,7 +159,7 @@ test "tonight's typing is kept while a correction has the convoy home" {
 test "a correction says why it has closed, if another tab removes its day" {
   tab = open_log(at_station)
   tab.click("Correct day 2")
-  tab.type(css("dialog [name=burned]"), "9100")
+  tab.type(in_dialog("burned"), "9100")
   change_in_another_tab(tab, at_station[..1])
   expect words_in(tab, ".toast")
     .contains("Day 2 was removed in another tab, so its correction wasn't saved.")

@@ -1,17 +1,11 @@
 // A drive that gives its camp's position, from the form to the files.
 import test_tabs { BrowserTab, css, open_tab }
-import ./rules/fixtures { out }
-import ./testing { books, choose_backup, log_drive, open_log, words_in }
+import ./rules/fixtures { out, two_days_out }
+import ./testing { books, choose_backup, correct, log_drive, open_log, words_in }
 
 with test_tabs
 
 const camp = "Camp (km from the base)"
-
-fn correct(tab: BrowserTab, day: Int, field: Str, text: Str) {
-  tab.click("Correct day {day}")
-  tab.type(css("dialog [name={field}]"), text)
-  tab.click("Save")
-}
 
 fn with_day_2_at_km_145() -> BrowserTab {
   tab = open_log([out(100, 5100)])
@@ -21,7 +15,7 @@ fn with_day_2_at_km_145() -> BrowserTab {
 }
 
 test "a convoy that's at the station can hand over, though its odometer is short" {
-  tab = open_log([out(100, 5100), out(100, 4845)])
+  tab = open_log(two_days_out)
   tab.type("Distance (km)", "97")
   tab.type(camp, "300")
   tab.type("Fuel drawn (L)", "4603")

@@ -1,7 +1,6 @@
 // The return, priced as a trip of its own, from the forms to the figures.
 import test_tabs { BrowserTab, css, open_tab }
-import ./rules/entry { Entry }
-import ./rules/fixtures { back, cargo_plan, halt, out, with_empty_figure }
+import ./rules/fixtures { back, cargo_plan, halt, out, three_days_out, with_empty_figure }
 import ./testing { books, choose_backup, log_drive, open_log, words_in }
 
 with test_tabs
@@ -21,8 +20,6 @@ fn expect_split(tab: BrowserTab, reserve: Str, offer: Str) {
   expect words_in(tab, "#offer").contains("The return reserve is {reserve} L.")
   expect words_in(tab, "#offer .value") == "{offer} L"
 }
-
-const three_days_out: List<Entry> = [out(100, 5100), out(100, 4845), out(100, 4603)]
 
 test "the return learns from its own drives, and leaves the way out's rates alone" {
   tab = open_log([out(100, 6100), out(100, 5800), out(100, 5500), halt(100, 19_000)])

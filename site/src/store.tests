@@ -1,6 +1,8 @@
 import test_tabs { BrowserTab, css, open_tab }
 import ./rules/fixtures { out, small_plan, storm }
-import ./testing { books, choose_backup, log_drive, open_log, saved_text, words_in }
+import ./testing {
+  books, choose_backup, correct, in_dialog, log_drive, open_log, saved_text, words_in,
+}
 
 with test_tabs
 
@@ -17,11 +19,9 @@ test "a correction that's open doesn't undo another tab's" {
   first = open_log([out(100, 5000)])
   first.click("Correct day 1")
   second = open_tab("/")
-  second.click("Correct day 1")
-  second.type(css("dialog [name=burned]"), "9000")
-  second.click("Save")
+  correct(second, 1, "burned", "9000")
 
-  first.type(css("dialog [name=km]"), "90")
+  first.type(in_dialog("km"), "90")
   first.click("Save")
   expect books(second)[0] == "9,000 L"
   first.click("Replace it")
@@ -41,7 +41,7 @@ fn prepare(tab: BrowserTab, command: Command, last_day: Int) -> Text {
     }
     :correct => {
       tab.click("Correct day 2")
-      tab.type(css("dialog [name=burned]"), "600")
+      tab.type(in_dialog("burned"), "600")
       "Save"
     }
     :remove => {

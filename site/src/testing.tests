@@ -10,11 +10,15 @@ pub fn saved_text(entries: [Entry], plan: Plan = small_plan()) -> Text {
   "\{\"log\":{json.encode(Logbook.of(plan, entries))}}"
 }
 
-pub fn open_log(entries: [Entry], plan: Plan = small_plan()) -> BrowserTab {
+pub fn open_stored(text: Str) -> BrowserTab {
   tab = open_tab("/")
-  tab.store(:unsent, "traverse", saved_text(entries, plan))
+  tab.store(:unsent, "traverse", text)
   tab.reload()
   tab
+}
+
+pub fn open_log(entries: [Entry], plan: Plan = small_plan()) -> BrowserTab {
+  open_stored(saved_text(entries, plan))
 }
 
 // Burned, delivered, in depots and still aboard.
@@ -27,6 +31,15 @@ pub fn log_drive(tab: BrowserTab, day: Int, km: Str, burned: Str) {
   tab.type("Distance (km)", km)
   tab.type("Fuel drawn (L)", burned)
   tab.click("Log day {day}")
+}
+
+// The form behind a correction's dialog has the same labels.
+pub fn in_dialog(field: Str) -> Text { css("dialog [name={field}]") }
+
+pub fn correct(tab: BrowserTab, day: Int, field: Str, text: Str) {
+  tab.click("Correct day {day}")
+  tab.type(in_dialog(field), text)
+  tab.click("Save")
 }
 
 pub fn choose_backup(tab: BrowserTab, bytes: [u8]) {

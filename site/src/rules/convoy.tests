@@ -1,5 +1,4 @@
-import ./entry { ShortPickup, Withdrawal }
-import ./fixtures { back, camped_at, halt, out, storm }
+import ./fixtures { back, camped_at, halt, out, recovering, storm, taking }
 
 // A convoy that set out with 10,000 L for a station 200 km away.
 fn after_all(entries: [Entry]) -> Convoy {
@@ -10,14 +9,6 @@ fn after_all(entries: [Entry]) -> Convoy {
 
 fn books(convoy: Convoy) -> (Int, Int, Int, Int) {
   (convoy.burned, convoy.delivered, convoy.in_depots(), convoy.aboard)
-}
-
-fn recovering(entry: Entry, laid_on: Int, recovered: Liters) -> Entry {
-  Entry { ..entry, short_pickups: [ShortPickup { laid_on, recovered }] }
-}
-
-fn taking(entry: Entry, laid_on: Int, liters: Liters) -> Entry {
-  Entry { ..entry, withdrawals: [Withdrawal { laid_on, liters }] }
 }
 
 test "a round trip accounts for every liter" {
@@ -49,12 +40,12 @@ test "fuel that isn't recovered stays on the books as left in a depot" {
 }
 
 test "fuel that's dropped on the way home isn't picked up by driving on home" {
-  dropped = Entry { ..back(50, 0), left_in_depot: 400 }
+  dropped = back(50, 0, depot: 400)
   expect books(after_all([out(200, 0), dropped, back(150, 0)])) == (0, 0, 400, 9600)
 }
 
 test "a depot that's laid while backtracking waits once the convoy drives out to it or past it" {
-  backtrack = [out(150, 0), Entry { ..back(50, 0), left_in_depot: 400 }, back(20, 0)]
+  backtrack = [out(150, 0), back(50, 0, depot: 400), back(20, 0)]
   (km, in_depots) = each((19, 400), (20, 0), (21, 0))
   expect after_all(backtrack + [out(km, 0), back(200, 0)]).in_depots() == in_depots
 }
@@ -77,9 +68,7 @@ test "fuel is taken only from a depot that's in the camp already, and hasn't bee
 
   expect after_all(earlier + [taking(halt(0), 1, 1)]) fails :depot_not_in_camp(1)
   expect after_all([laid, taking(out(1, 0), 1, 1)]) fails :depot_not_in_camp(1)
-  expect after_all([taking(Entry { ..halt(0), left_in_depot: 5 }, 1, 1)]) fails :depot_not_in_camp(
-    1
-  )
+  expect after_all([taking(halt(0, depot: 5), 1, 1)]) fails :depot_not_in_camp(1)
 }
 
 test "the convoy stays on the route, and hands fuel over only at the station" {

@@ -1,6 +1,6 @@
 // A plan and entries for the tests to share.
 import time
-import ./entry { Drive, Entry, Surface }
+import ./entry { Drive, Entry, ShortPickup, Surface, Withdrawal }
 import ./plan { CargoTonnes, Guesses, Leg, Plan }
 import ./units { DailyKm, Km, Liters }
 
@@ -42,8 +42,18 @@ pub fn out(km: DailyKm, burned: Liters, surface: Surface = :firm, depot: Liters 
   }
 }
 
-pub fn back(km: DailyKm, burned: Liters, surface: Surface = :firm) -> Entry {
-  Entry { activity: :drive(Drive { km, surface, heading: :homeward }), burned }
+pub fn back(km: DailyKm, burned: Liters, surface: Surface = :firm, depot: Liters = 0) -> Entry {
+  Entry {
+    activity: :drive(Drive { km, surface, heading: :homeward }),
+    burned,
+    left_in_depot: depot,
+  }
+}
+
+pub fn storm(burned: Liters) -> Entry { Entry { activity: :storm, burned } }
+
+pub fn halt(burned: Liters, delivered: Liters = 0, depot: Liters = 0) -> Entry {
+  Entry { activity: :halt, burned, delivered, left_in_depot: depot }
 }
 
 pub fn camped_at(km: Km, entry: Entry) -> Entry {
@@ -51,8 +61,18 @@ pub fn camped_at(km: Km, entry: Entry) -> Entry {
   Entry { ..entry, activity: :drive(Drive { ..drive, camp_km: km }) }
 }
 
-pub fn storm(burned: Liters) -> Entry { Entry { activity: :storm, burned } }
+pub fn recovering(entry: Entry, laid_on: Int, recovered: Liters) -> Entry {
+  Entry { ..entry, short_pickups: [ShortPickup { laid_on, recovered }] }
+}
 
-pub fn halt(burned: Liters, delivered: Liters = 0) -> Entry {
-  Entry { activity: :halt, burned, delivered }
+pub fn taking(entry: Entry, laid_on: Int, liters: Liters) -> Entry {
+  Entry { ..entry, withdrawals: [Withdrawal { laid_on, liters }] }
+}
+
+// These days go just as the small plan says, and the third ends at the station with 35,452 L.
+pub const two_days_out: List<Entry> = [out(100, 5100), out(100, 4845)]
+pub const three_days_out: List<Entry> = two_days_out + [out(100, 4603)]
+
+pub fn three_days_out_leaving(depot: Liters, delivered: Liters = 0) -> List<Entry> {
+  two_days_out + [Entry { ..three_days_out[2], left_in_depot: depot, delivered }]
 }

@@ -1,5 +1,8 @@
 import ./entry { Entry }
-import ./fixtures { back, cargo_plan, halt, out, small_plan, storm, with_empty_figure }
+import ./fixtures {
+  back, cargo_plan, halt, out, small_plan, storm, three_days_out, three_days_out_leaving,
+  two_days_out, with_empty_figure,
+}
 import ./plan { Plan }
 
 fn forecast(entries: [Entry], plan: Plan = small_plan()) -> Forecast {
@@ -7,9 +10,6 @@ fn forecast(entries: [Entry], plan: Plan = small_plan()) -> Forecast {
 }
 
 fn levels(points: [Point]) -> List<Int> { points.map(point => point.on_arrival) }
-
-// Three days that go just as the plan says, and end at the station with 35,452 L.
-const to_plan: List<Entry> = [out(100, 5100), out(100, 4845), out(100, 4603)]
 
 test "before the first entry, the forecast is the plan's" {
   ahead = forecast([])
@@ -60,8 +60,7 @@ test "no more is suggested in a camp whose depot already covers the way home fro
 test "a depot at the station counts toward the storm fuel there, and can still be too little" {
   (depot, outlook) =
     each((10_608, Outlook.sound), (10_607, Outlook.thin), (219, Outlook.dry_homeward(300)))
-  ahead =
-    forecast(to_plan[..2] + [Entry { ..out(100, 4603, depot: depot), delivered: 35_452 - depot }])
+  ahead = forecast(three_days_out_leaving(depot, delivered: 35_452 - depot))
   expect ahead.log.convoy.aboard == 0 and ahead.handover.offer == 0 and ahead.outlook() == outlook
 }
 
@@ -72,21 +71,23 @@ test "a depot that's out of reach doesn't save the convoy" {
 }
 
 test "handing over the offer leaves just the reserve, and one liter more doesn't" {
-  offer = forecast(to_plan + [halt(100)]).handover.offer
-  exact = forecast(to_plan + [halt(100, offer)])
+  offer = forecast(three_days_out + [halt(100)]).handover.offer
+  exact = forecast(three_days_out + [halt(100, offer)])
   expect exact.handover.offer == 0 and exact.outlook() == :sound
-  expect forecast(to_plan + [halt(100, offer + 1)]).outlook() == :thin
+  expect forecast(three_days_out + [halt(100, offer + 1)]).outlook() == :thin
 }
 
 test "no date home is promised if the fuel runs out on the very last stretch" {
-  offer = forecast(to_plan + [halt(100)]).handover.offer
-  ahead = forecast(to_plan + [halt(100, offer + 1000)])
+  offer = forecast(three_days_out + [halt(100)]).handover.offer
+  ahead = forecast(three_days_out + [halt(100, offer + 1000)])
   expect ahead.outlook() == :dry_homeward(0) and ahead.home_day() is none
   expect ahead.gets_back_to(100) and not ahead.gets_back_to(0)
 }
 
 test "the reserve covers what's left of the stay, which a storm doesn't shorten" {
-  stays = [[halt(100)], [storm(200)]].map(it => forecast(to_plan + it).handover.way_home[0].minutes)
+  stays = [[halt(100)], [storm(200)]].map(
+    it => forecast(three_days_out + it).handover.way_home[0].minutes
+  )
   expect stays == [1440, 2880]
 }
 
@@ -98,7 +99,7 @@ test "a convoy that has turned back offers nothing and never arrives" {
 }
 
 test "the margin and the storm days still apply once the convoy heads home" {
-  ahead = forecast([out(100, 5100), out(100, 4845), back(100, 4603)])
+  ahead = forecast(two_days_out + [back(100, 4603)])
 
   // The last day starts with 35,452 L. It should burn 5% of the weight and 115 L, and with the
   // margin that's 5.5% and 127 L.
@@ -108,7 +109,7 @@ test "the margin and the storm days still apply once the convoy heads home" {
 }
 
 test "a convoy that has been to the station hauls the cargo for home, even back out to it" {
-  ahead = forecast(to_plan + [back(100, 3123), out(50, 1533)], cargo_plan())
+  ahead = forecast(three_days_out + [back(100, 3123), out(50, 1533)], cargo_plan())
 
   // 50 km burns 2.5% of 25,000 + 30,796, and at the return's 83 km a day, 60% of a day's 113 L.
   expect levels(ahead.way_out) == [29_333]
@@ -200,11 +201,12 @@ test "days at the station cost their fuel, and a halt uses up the stay, but neit
     (halt(1000), 2, 10_388, 23_064),
   )
 
-  expect reserve_offer_and_tightest(to_plan + List.filled(count, day)) == (reserve, offer, 600)
+  expect reserve_offer_and_tightest(three_days_out + List.filled(count, day))
+    == (reserve, offer, 600)
 }
 
 test "what a storm taught on the trail outlasts storms at the station" {
-  arrival = to_plan[..2] + [storm(400), out(100, 4603)]
+  arrival = two_days_out + [storm(400), out(100, 4603)]
   expect reserve_offer_and_tightest(arrival + List.filled(each(0, 3), storm(0)))
     == (11_089, 23_963, 900)
 }

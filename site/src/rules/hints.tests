@@ -1,5 +1,5 @@
 import ./fixtures { halt, out, small_plan }
-import ./model { made_up_traverse }
+import ./made_up { made_up_traverse }
 
 test "the expected burn allows for the surface and the load" {
   before = Logbook.of(small_plan(), [out(100, 5100, depot: 14_900)])
@@ -30,9 +30,7 @@ test "the day's offer ignores what the entry hands over" {
 
 test "the day's offer leaves out what the same entry puts in a depot" {
   before = Logbook.of(small_plan(), [out(300, 15_100)])
-  offers = [5000, 10_200, 34_500].map(left_in_depot => {
-    offer_on_the_day(before, Entry { ..halt(100), left_in_depot })
-  })
+  offers = [5000, 10_200, 34_500].map(depot => offer_on_the_day(before, halt(100, depot: depot)))
 
   // A depot at the station is within reach, so a small one is just part of the reserve of 10,507 L.
   // But only what's aboard can be offered.

@@ -1,8 +1,6 @@
 import ./entry { Entry }
-import ./fixtures { back, halt, out, small_plan }
+import ./fixtures { back, halt, out, small_plan, three_days_out }
 import ./logbook { Logbook }
-
-const three_days_out: List<Entry> = [out(100, 5100), out(100, 4845), out(100, 4603)]
 
 fn figures_after(entries: [Entry]) -> RoundFigures {
   RoundFigures.of(Forecast.of(Logbook.of(small_plan(), entries)))

@@ -1,6 +1,6 @@
 import test_tabs { css, open_tab }
 import ../rules/fixtures { halt, out }
-import ../testing { books, log_drive, open_log, words_in }
+import ../testing { books, correct, log_drive, open_log, words_in }
 
 with test_tabs
 
@@ -146,9 +146,7 @@ test "a handover that's impossible is refused, and not questioned" {
 
 test "a correction to an earlier day that eats into the reserve gets only the warning" {
   tab = open_log([out(300, 15_100), halt(100, 24_293), halt(100)])
-  tab.click("Correct day 2")
-  tab.type(css("dialog [name=burned]"), "200")
-  tab.click("Save")
+  correct(tab, 2, "burned", "200")
   expect tab.count(css("dialog")) == 0 and books(tab)[0] == "15,400 L"
   expect words_in(tab, "#warning").ends_with("into the fuel that's kept for storms.")
 }

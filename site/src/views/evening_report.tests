@@ -1,13 +1,10 @@
 import test_tabs { BrowserTab, css, open_tab }
 import ../copying { Copying }
-import ../rules/entry { Entry }
-import ../rules/fixtures { back, halt, out, small_plan, storm }
+import ../rules/fixtures { back, halt, out, small_plan, three_days_out }
 import ../rules/plan { Leg, Plan }
 import ../testing { books, log_drive, open_log, words_in }
 
 with test_tabs
-
-const three_days_out: List<Entry> = [out(100, 5100), out(100, 4845), out(100, 4603)]
 
 const at_ridge = "Test run. Day 1, Dec 1: at Ridge, outbound, with 44,000 L aboard. Due at Dome about Dec 4. Can hand over 23,000 L. Home about Dec 10."
 const at_km_180 = "Test run. Day 2, Dec 2: at km 180, outbound, with 40,000 L aboard. Due at Dome about Dec 4. Can hand over 22,000 L. Home about Dec 10."

@@ -1,6 +1,5 @@
 import test_tabs { css }
-import ../rules/entry { Entry, ShortPickup }
-import ../rules/fixtures { back, halt, out, small_plan }
+import ../rules/fixtures { back, halt, out, recovering, small_plan, three_days_out }
 import ../rules/plan { Plan }
 import ../testing { books, open_log, words_in }
 
@@ -68,9 +67,7 @@ test "what's been delivered counts toward the request" {
 }
 
 test "a homeward convoy is warned when it no longer has its margin" {
-  tab = open_log([
-    out(100, 5100), out(100, 4845), out(100, 4603), halt(100, 25_352), back(100, 3100),
-  ])
+  tab = open_log(three_days_out + [halt(100, 25_352), back(100, 3100)])
 
   // Each day burns 5.5% of the weight and 126 L, so 6,900 L falls to 3,644 and then to 567.
   expect words_in(tab, "#tightest .value") == "567 L"
@@ -86,7 +83,7 @@ test "a finished traverse shows what happened" {
 }
 
 test "fuel that's lost in a depot is neither handed over nor brought home" {
-  short = Entry { ..back(300, 9000), short_pickups: [ShortPickup { laid_on: 1, recovered: 700 }] }
+  short = recovering(back(300, 9000), 1, 700)
   tab = open_log([out(300, 15_000, depot: 1000), halt(100, 20_000), short])
   expect tab.texts(css(".figures .value")) == ["Dec 1", "20,000 L", "5,600 L"]
   expect books(tab) == ["24,100 L", "20,000 L", "300 L", "5,600 L"]

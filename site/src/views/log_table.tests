@@ -1,7 +1,7 @@
-import test_tabs { BrowserTab, css, open_tab }
-import ../rules/entry { Entry, ShortPickup }
-import ../rules/fixtures { back, halt, out, storm }
-import ../testing { books, log_drive, open_log, words_in }
+import test_tabs { css, open_tab }
+import ../rules/entry { Entry }
+import ../rules/fixtures { back, halt, out, recovering, storm }
+import ../testing { books, correct, in_dialog, log_drive, open_log, words_in }
 
 with test_tabs
 
@@ -10,11 +10,8 @@ const trip: List<Entry> = [
   Entry { ..storm(300), note: "Whiteout" },
   out(100, 4000),
   halt(100, 20_000),
-  Entry { ..back(150, 4500), short_pickups: [ShortPickup { laid_on: 1, recovered: 5000 }] },
+  recovering(back(150, 4500), 1, 5000),
 ]
-
-// The form behind the dialog has the same labels.
-fn correct(tab: BrowserTab, field: Str, text: Str) { tab.type(css("dialog [name={field}]"), text) }
 
 test "the logbook lists the days, with the latest first" {
   expect open_log(trip).texts(css("#logbook tbody tr:has(button)")) == [
@@ -29,15 +26,14 @@ test "the logbook lists the days, with the latest first" {
 }
 
 test "a day that digs up one depot and leaves another shows both" {
-  tab = open_log([out(100, 5100, depot: 3000), Entry { ..back(20, 1000), left_in_depot: 3000 }])
+  tab = open_log([out(100, 5100, depot: 3000), back(20, 1000, depot: 3000)])
   expect tab.texts(css("#logbook tbody tr:has(button)"))[0]
     == "2 Dec 2 Firm snow, homeward 20 1,000 took 3,000, left 3,000 – 40,900"
 }
 
 test "a row has just the amounts that were taken and left" {
   (took, left) = (each(0, 300, 500), each(0, 300, 500))
-  short = ShortPickup { laid_on: 1, recovered: took }
-  day = Entry { ..back(20, 1000), left_in_depot: left, short_pickups: [short] }
+  day = recovering(back(20, 1000, depot: left), 1, took)
   row = open_log([out(100, 5100, depot: 500), day]).texts(css("#logbook tbody tr:has(button)"))[0]
   for (verb, amount) in [("took", took), ("left", left)] {
     expect if amount > 0 { row.contains("{verb} {amount}") } else { not row.contains(verb) }
@@ -57,9 +53,7 @@ test "saving a day untouched changes nothing" {
 
 test "a correction carries forward, and can be undone and redone" {
   tab = open_log(trip)
-  tab.click("Correct day 2")
-  correct(tab, "burned", "800")
-  tab.click("Save")
+  correct(tab, 2, "burned", "800")
   expect books(tab) == ["19,400 L", "20,000 L", "1,000 L", "9,600 L"]
   tab.click("Undo")
   expect books(tab) == ["18,900 L", "20,000 L", "1,000 L", "10,100 L"]
@@ -69,9 +63,7 @@ test "a correction carries forward, and can be undone and redone" {
 
 test "a correction that breaks a later day is refused" {
   tab = open_log(trip)
-  tab.click("Correct day 2")
-  correct(tab, "burned", "10000")
-  tab.click("Save")
+  correct(tab, 2, "burned", "10000")
   expect words_in(tab, "dialog .preview")
     == "That would make day 4 impossible. The convoy has only 20,000 L within reach."
   tab.click("Cancel")
@@ -81,7 +73,7 @@ test "a correction that breaks a later day is refused" {
 test "shortening a day doesn't forget that its depot was short" {
   tab = open_log(trip)
   tab.click("Correct day 5")
-  correct(tab, "km", "50")
+  tab.type(in_dialog("km"), "50")
   expect words_in(tab, "dialog .preview") == "The depot from day 1 isn't reached on that day."
 }
 

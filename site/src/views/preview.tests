@@ -1,5 +1,4 @@
-import ../rules/entry { ShortPickup }
-import ../rules/fixtures { back, camped_at, out, small_plan, storm }
+import ../rules/fixtures { back, camped_at, out, recovering, small_plan, storm }
 
 type Gap = Int where 1 <= it <= 30
 type Little = Int where 0 <= it <= 300
@@ -31,10 +30,9 @@ test "a day gets a caution just when it burns a depot's fuel before getting ther
   ])
 
   driven = gaps.0 + gaps.1 + gaps.2 - 1
-  short = ShortPickup { laid_on: 2, recovered: found }
   drive = odometer.map(km => camped_at(log.convoy.km - driven, back(km * 3, burned * 3)))
     else back(driven, burned * 3)
-  entry = Entry { ..drive, short_pickups: [short] }
+  entry = recovering(drive, 2, found)
   missed = first_depot_missed(log.with_entry(4, entry).days[3], driven)
 
   expect remarks(log, 4, entry).first_where(it => it.text.contains("ran out before"))?.text

@@ -1,6 +1,6 @@
 import test_tabs { css }
-import ../rules/entry { Entry, ShortPickup }
-import ../rules/fixtures { back, halt, out }
+import ../rules/entry { Entry }
+import ../rules/fixtures { back, halt, out, recovering }
 import ../testing { open_log, words_in }
 
 with test_tabs
@@ -24,7 +24,7 @@ test "no depot is due beyond where the fuel runs out" {
 }
 
 test "a depot that's been passed says what became of it" {
-  short = Entry { ..back(80, 3000), short_pickups: [ShortPickup { laid_on: 1, recovered: 700 }] }
+  short = recovering(back(80, 3000), 1, 700)
   expect depot_rows([out(50, 2500, depot: 1000), out(50, 2500, depot: 2000), short])
     == ["km 50 Day 1 1,000 L 300 L left behind.", "Ridge Day 2 2,000 L Picked up."]
 }

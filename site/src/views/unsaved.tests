@@ -1,6 +1,6 @@
 import test_tabs { BrowserTab, css, open_tab }
 import ../rules/entry { Entry }
-import ../rules/fixtures { back, halt, out }
+import ../rules/fixtures { back, halt, out, three_days_out }
 import ../testing { log_drive, open_log, words_in }
 
 with test_tabs
@@ -94,9 +94,7 @@ test "a long note is kept whole" {
   expect tab.has_text(css("#logbook"), note)
 }
 
-fn after_a_handover() -> BrowserTab {
-  open_log([out(100, 5100), out(100, 4845), out(100, 4603), halt(100, 20_000)])
-}
+fn after_a_handover() -> BrowserTab { open_log(three_days_out + [halt(100, 20_000)]) }
 
 test "Escape asks about a corrected handover or note, and keeps it on request" {
   (label, text) = each(("Handed over (L)", "21000"), ("Note", "Two bladders"))
