@@ -38,27 +38,6 @@ test "after its first visit, the page opens without a network" {
   expect books(open_tab("/")) == ["5,100 L", "0 L", "0 L", "44,900 L"]
 }
 
-test "the page fits a phone" {
-  tab = open_tab("/")
-  tab.resize(360, 740)
-  expect not tab.overflows_horizontally(css("html"))
-  tab.click("Plan")
-  expect not tab.overflows_horizontally(css("dialog"))
-}
-
-test "long place names without spaces fit a phone" {
-  tab = open_tab("/")
-  tab.resize(360, 740)
-  tab.store(:unsent, "traverse", "damaged")
-  tab.reload()
-  expect not tab.overflows_horizontally(css("html"))
-  tab.click("Start your own")
-  tab.type("Base", "W".repeat(60))
-  tab.type("End of leg 6", "W".repeat(60))
-  tab.click("Start the traverse")
-  expect not tab.overflows_horizontally(css("html"))
-}
-
 test "random use never breaks the page" {
   set_time_limit(120s)
   open_tab("/").run_random_steps(150)

@@ -46,3 +46,19 @@ pub fn choose_backup(tab: BrowserTab, bytes: [u8]) {
   tab.add_file("backup.json", "application/json", bytes)
   tab.type(css("input[type=file]"), "backup.json")
 }
+
+pub fn change_plan(tab: BrowserTab, field: Str, text: Str) {
+  tab.click("Plan")
+  tab.type(field, text)
+  tab.click("Save the plan")
+}
+
+pub fn expected_for_100_km(tab: BrowserTab) -> Text {
+  tab.type("Distance (km)", "100")
+  words_in(tab, ".expected").replace("A day like this should burn about ", "")
+}
+
+pub fn expect_reserve_and_offer(tab: BrowserTab, reserve: Str, offer: Str) {
+  expect words_in(tab, "#offer").contains("The return reserve is {reserve} L.")
+  expect words_in(tab, "#offer .value") == "{offer} L"
+}

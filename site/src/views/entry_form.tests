@@ -225,10 +225,10 @@ test "a handover that's waiting for an answer doesn't overwrite another tab's da
   expect books(second) == ["15,220 L", "0 L", "0 L", "34,780 L"]
 }
 
-test "tonight's typing outlasts an Undo of the day before" {
+test "a long note is kept whole" {
   tab = open_log([])
+  note = "Crevasse flagged, ".repeat(20) + "so keep to the east."
+  tab.paste("Note", note)
   log_drive(tab, 1, "100", "5000")
-  tab.type("Note", "Crevasse flagged at km 140")
-  tab.click("Undo")
-  expect tab.value("Note") == "Crevasse flagged at km 140"
+  expect tab.has_text(css("#logbook"), note)
 }

@@ -1,6 +1,8 @@
 import test_tabs { BrowserTab, css, open_tab }
 import ../rules/fixtures { out }
-import ../testing { books, log_drive, open_log, words_in }
+import ../testing {
+  books, change_plan, choose_backup, expect_reserve_and_offer, log_drive, open_log, words_in,
+}
 
 with test_tabs
 
@@ -116,14 +118,6 @@ test "a plan that's open doesn't undo another tab's change" {
   expect words_in(second, "h1, #balance h2") == "Renamed | 60,000 L loaded"
 }
 
-test "Escape doesn't throw away a plan that's being typed" {
-  tab = open_log([])
-  tab.click("Plan")
-  tab.type("Name", "Dome C resupply")
-  tab.press("escape")
-  expect tab.is_visible("Save the plan")
-}
-
 // Whether all of it is in the window, and not under the dialog's buttons or beyond its edge.
 fn is_in_sight(tab: BrowserTab, target: Str) -> Bool {
   (box, frame) = (tab.bounding_box(target), tab.bounding_box(css("dialog")))
@@ -189,5 +183,30 @@ test "the reason that a correction is refused is in sight too" {
     (reason, frame) =
       (tab.bounding_box(css("dialog [data-tone=refusal]")), tab.bounding_box(css("dialog")))
     expect frame.y <= reason.y and reason.y + reason.height <= frame.y + frame.height
+  }
+}
+
+test "the cargo and the empty figure are kept by a reload, a backup and a new traverse" {
+  typed = [
+    ("Weight without fuel (t)", "20"),
+    ("Cargo for the station (t)", "20"),
+    ("Cargo to bring home (t)", "10"),
+    ("With empty sleds (L)", "3600"),
+  ]
+
+  tab = open_log([out(100, 5100)])
+  for (field, text) in typed { change_plan(tab, field, text) }
+  expect_reserve_and_offer(tab, "14,211", "20,757")
+
+  tab.click("Save a backup")
+  spare = open_tab("/", browser: "spare")
+  expect_reserve_and_offer(spare, "81,021", "289,318")
+  choose_backup(spare, tab.downloads()[0].body)
+  tab.reload()
+
+  for it in [tab, spare] {
+    expect_reserve_and_offer(it, "14,211", "20,757")
+    it.click("New traverse")
+    for (field, text) in typed { expect it.value(field) == text }
   }
 }

@@ -1,27 +1,28 @@
-// Every name that the leader can choose is one long word here, on a phone's screen.
+// The page on a phone's screen.
 import json
-import test_tabs { BrowserTab, css }
-import ./rules/entry { Entry }
-import ./rules/fixtures { back, halt, out, small_plan }
+import test_tabs { BrowserTab, css, open_tab }
+import ./rules/fixtures {
+  back, cargo_plan, halt, out, small_plan, three_days_out, with_empty_figure,
+}
 import ./rules/logbook { Logbook }
 import ./rules/plan { Plan }
-import ./testing { choose_backup, open_log }
+import ./testing { choose_backup, open_log, open_stored }
 
 with test_tabs
 
 const phone_width = 360
 const word = "W".repeat(60)
 
+fn on_phone(tab: BrowserTab) -> BrowserTab {
+  tab.resize(phone_width, 740)
+  tab
+}
+
+// Every name that the leader can choose is one long word here.
 fn wordy_plan() -> Plan {
   var plan = Plan { ..small_plan(), name: word, base: word }
   for edit leg in plan.route { leg.to = word }
   plan
-}
-
-fn open_on_phone(entries: [Entry]) -> BrowserTab {
-  tab = open_log(entries, wordy_plan())
-  tab.resize(phone_width, 740)
-  tab
 }
 
 fn expect_on_screen(tab: BrowserTab, selector: Str) {
@@ -29,6 +30,33 @@ fn expect_on_screen(tab: BrowserTab, selector: Str) {
   boxes = tab.bounding_boxes(css(selector))
   expect not boxes.is_empty()
   expect boxes.all(box => box.x >= 0.0 and box.x + box.width <= F64(phone_width))
+}
+
+test "the page fits a phone" {
+  tab = on_phone(open_tab("/"))
+  expect not tab.overflows_horizontally(css("html"))
+  tab.click("Plan")
+  expect not tab.overflows_horizontally(css("dialog"))
+}
+
+test "long place names without spaces fit a phone" {
+  tab = on_phone(open_stored("damaged"))
+  expect not tab.overflows_horizontally(css("html"))
+  tab.click("Start your own")
+  tab.type("Base", word)
+  tab.type("End of leg 6", word)
+  tab.click("Start the traverse")
+  expect not tab.overflows_horizontally(css("html"))
+}
+
+test "both trips' rates, and a plan with cargo and an empty figure, fit a phone" {
+  plan = with_empty_figure(3600, cargo_plan(home_cargo_tonnes: 10_000))
+  tab = on_phone(open_log(three_days_out + [back(100, 9000)], plan))
+  expect not tab.overflows_horizontally(css("html"))
+  tab.click("Plan")
+  tab.type("With empty sleds (L)", "5101")
+  tab.click("Save the plan")
+  expect not tab.overflows_horizontally(css("dialog"))
 }
 
 test "no stage of a traverse runs off the screen" {
@@ -39,7 +67,7 @@ test "no stage of a traverse runs off the screen" {
     ([out(100, 5100, depot: 3000), out(200, 9300), halt(100, 32_000)].list(), "Drove back"),
   )
 
-  tab = open_on_phone(entries)
+  tab = on_phone(open_log(entries, wordy_plan()))
   tab.click(kind)
   if kind == "Drove back" { tab.type("Distance (km)", "200") }
   tab.type("Fuel drawn (L)", "6000")
@@ -58,7 +86,7 @@ test "no stage of a traverse runs off the screen" {
 test "no reading of a chart runs off the screen" {
   set_time_limit(120s)
 
-  tab = open_on_phone([out(100, 5100, depot: 3000)])
+  tab = on_phone(open_log([out(100, 5100, depot: 3000)], wordy_plan()))
   for chart in ["#way-out", "#way-home"] {
     tab.focus(css("{chart} .frame"))
     for _ in 0..5 {
@@ -71,7 +99,9 @@ test "no reading of a chart runs off the screen" {
 test "no tooltip, dialog or toast runs off the screen" {
   set_time_limit(120s)
 
-  tab = open_on_phone([out(100, 5100, depot: 3000), out(200, 9300), back(10, 500)])
+  tab = on_phone(
+    open_log([out(100, 5100, depot: 3000), out(200, 9300), back(10, 500)], wordy_plan())
+  )
   tab.hover(css(".sights .depot"))
   test_tabs.wait(2s)
   expect_on_screen(tab, "[role=tooltip]")
