@@ -1,10 +1,28 @@
 import test_tabs { css, open_tab }
-import ./testing { books, log_drive, open_log, words_in }
+import ./testing { books, expect_reserve_and_offer, log_drive, open_log, words_in }
 
 with test_tabs
 
 test "the first visit shows the sample" {
   expect books(open_tab("/")) == ["112,310 L", "0 L", "63,000 L", "464,690 L"]
+}
+
+// README.md walks a newcomer through this.
+test "an evening that's logged on the sample moves the offer, the reserve and the report" {
+  tab = open_tab("/")
+  expect words_in(tab, "#offer .value") == "289,318 L"
+  tab.type("Distance (km)", "80")
+  tab.type("Fuel drawn (L)", "8200")
+  expect tab.is_checked("Drove on") and tab.is_checked("Firm snow")
+  expect words_in(tab, ".expected") == "A day like this should burn about 7,801 L."
+  expect tab.texts(css(".preview p"))
+    == ["The day ends at km 936 with 456,490 L aboard.", "The offer falls by 269 L, to 289,049 L."]
+
+  tab.click("Log day 16")
+  expect_reserve_and_offer(tab, "81,031", "289,049")
+  expect words_in(tab, "#tightest dd").starts_with("6,800 L | On reaching the depot at km 787,")
+  expect words_in(tab, "#report p").contains("with 456,000 L aboard.")
+  expect words_in(tab, "#report p").contains("Can hand over 289,000 L.")
 }
 
 test "a leader who follows the page's advice gets home with fuel in hand" {

@@ -1,6 +1,6 @@
 import test_tabs { css, open_tab }
 import ./rules/entry { Entry }
-import ./rules/fixtures { back, halt, out, recovering }
+import ./rules/fixtures { back, halt, out, recovering, three_days_out }
 import ./testing { books, choose_backup, open_log, open_stored, saved_text, words_in }
 
 with test_tabs
@@ -32,6 +32,16 @@ test "a real log is replaced only after asking, and never by a bad file" {
   choose_backup(tab, backup)
   tab.click("Replace it")
   expect books(tab)[0] == "5,100 L"
+}
+
+test "the files are named for the last day, and the spreadsheet starts with its headings" {
+  tab = open_log(three_days_out + [halt(100, 20_000)])
+  tab.click("Save a backup")
+  tab.click("Save as CSV")
+  expect tab.downloads().map(file => file.name) == ["traverse-day-4.json", "traverse-day-4.csv"]
+  expect tab.downloads()[1].body.starts_with(
+    "\u{feff}Day,Date,Conditions,Driven (km),Camp (km),Burned (L),Left in depot (L),Picked up (L),Delivered (L),Aboard (L),Note\r\n"
+  )
 }
 
 test "the spreadsheet has a row for each day" {

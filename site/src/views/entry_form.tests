@@ -1,5 +1,5 @@
 import test_tabs { css, open_tab }
-import ../rules/fixtures { halt, out }
+import ../rules/fixtures { halt, out, two_days_out }
 import ../testing { books, correct, log_drive, open_log, words_in }
 
 with test_tabs
@@ -55,6 +55,38 @@ test "likely slips are pointed out" {
     "That's under half the expected burn. Check the figures.",
     "That's 20 km more than the route has left, which will count as detours. If the route is really longer, lengthen the plan.",
   ]
+}
+
+test "a burn gets a caution just when it's over twice or under half the expected one" {
+  tab = open_log([])
+  tab.type("Distance (km)", "100")
+  for (burned, caution) in [
+    ("10200", ""),
+    ("10201", "That's over twice the expected burn. Check the figures."),
+    ("2550", ""),
+    ("2549", "That's under half the expected burn. Check the figures."),
+  ] {
+    tab.type("Fuel drawn (L)", burned)
+    expect words_in(tab, "[data-tone=caution]") == caution
+  }
+}
+
+test "a drive back from the base is refused" {
+  tab = open_log([])
+  tab.click("Drove back")
+  log_drive(tab, 1, "10", "500")
+  expect words_in(tab, ".preview") == "The convoy hasn't left the base."
+  expect tab.is_visible("Log day 1")
+}
+
+test "leaving fuel on the way home gets a caution" {
+  tab = open_log(two_days_out)
+  tab.click("Drove back")
+  tab.type("Distance (km)", "20")
+  tab.type("Fuel drawn (L)", "1000")
+  tab.type("Left in a depot (L)", "3000")
+  expect words_in(tab, "[data-tone=caution]")
+    == "Fuel that's left on the way home won't be picked up again, unless the convoy drives back out to it."
 }
 
 test "a distance past the station prices the way home as the route's own length does" {

@@ -1,6 +1,6 @@
 import test_tabs { css }
 import ../rules/fixtures { back, halt, out, recovering, small_plan, three_days_out }
-import ../rules/plan { Plan }
+import ../rules/plan { Guesses, Plan }
 import ../testing { books, open_log, words_in }
 
 with test_tabs
@@ -64,6 +64,45 @@ test "what's been delivered counts toward the request" {
     "14,293 L",
     "10,000 L delivered so far. The total is 4,293 L above the request. The return reserve is 10,507 L.",
   ]
+}
+
+test "the line under the offer compares it with the request, if there is one" {
+  (requested, line) = each(
+    (24_844, "The total is just what was asked for. The return reserve is 10,608 L."),
+    (0, "The return reserve is 10,608 L."),
+  )
+
+  tab = open_log(three_days_out, Plan { ..small_plan(), requested })
+  expect tab.texts(css("#offer > :not(.note)")) == ["Can hand over", "24,844 L", line]
+}
+
+test "nothing is offered if no load would cover the return" {
+  plan = Plan { ..small_plan(), loaded: 20_000, dry_tonnes: 1, home_cargo_tonnes: 10_000 }
+  tab = open_log([], plan)
+  expect words_in(tab, "#offer .value") == "0 L"
+  expect words_in(tab, "#offer").ends_with("No load would cover the return.")
+}
+
+test "a convoy that has turned back early has no arrival, and has handed nothing over" {
+  tab = open_log([out(100, 5100), back(40, 2000)])
+  expect tab.texts(css("#arrival > *")) == ["Arrival at Dome", "Turned back", "Home about Dec 3."]
+  expect tab.texts(css("#offer > *"))
+    == ["Handed over", "0 L", "The total is 20,000 L short of the request."]
+  expect tab.texts(css("#tightest dd"))
+    == ["39,737 L", "On reaching Coast, about Dec 3. That's 198.7 storm days."]
+}
+
+test "if the way home burns nothing, it's tightest in the camp where it begins" {
+  guesses = Guesses {
+    drive_km: 100,
+    drive_liters: 5100,
+    empty_liters: 1,
+    camp_liters: 0,
+    storm_liters: 0,
+  }
+
+  tab = open_log([out(10, 500), back(9, 450, depot: 49_050)], Plan { ..small_plan(), guesses })
+  expect tab.texts(css("#tightest dd")) == ["0 L", "Before leaving km 1, about Dec 2."]
 }
 
 test "a homeward convoy is warned when it no longer has its margin" {

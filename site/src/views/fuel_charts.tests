@@ -1,5 +1,5 @@
 import test_tabs { BrowserTab, css }
-import ../rules/fixtures { back, halt, out }
+import ../rules/fixtures { back, halt, out, three_days_out_leaving }
 import ../testing { open_log, words_in }
 
 with test_tabs
@@ -54,4 +54,16 @@ test "the way home stops at a depot that's out of reach, and no date home is pro
   // The scale runs from -4,000 to 4,000.
   expect tab.attribute(css("#way-home .frame svg"), "viewBox") == "0 -4000 300 8000"
   expect (tab.attribute(css("#way-home .pin"), "style") else "").contains("bottom: 9.975%")
+}
+
+test "the way home's heading says whether it starts with a depot in camp" {
+  (depot, heading) = each(
+    (
+      35_400,
+      "Liters aboard after the handover, with the depot in camp. Each step up is another depot.",
+    ),
+    (0, "Liters aboard after the handover. Each step up is a depot."),
+  )
+
+  expect words_in(open_log(three_days_out_leaving(depot)), "#way-home hgroup p") == heading
 }

@@ -1,6 +1,6 @@
 import test_tabs { css, open_tab }
 import ../rules/entry { Entry }
-import ../rules/fixtures { back, halt, out, recovering, storm }
+import ../rules/fixtures { back, halt, out, recovering, storm, three_days_out }
 import ../testing { books, correct, in_dialog, log_drive, open_log, words_in }
 
 with test_tabs
@@ -68,6 +68,15 @@ test "a correction that breaks a later day is refused" {
     == "That would make day 4 impossible. The convoy has only 20,000 L within reach."
   tab.click("Cancel")
   expect books(tab)[3] == "10,100 L"
+}
+
+test "a correction can't move a handover off the station, and Cancel drops it without asking" {
+  tab = open_log(three_days_out + [halt(100, 20_000)])
+  correct(tab, 3, "km", "90")
+  expect words_in(tab, "dialog .preview")
+    == "That would make day 4 impossible. Fuel can only be handed over at the station."
+  tab.click("Cancel")
+  expect tab.count(css("dialog")) == 0 and books(tab)[3] == "15,352 L"
 }
 
 test "shortening a day doesn't forget that its depot was short" {

@@ -23,6 +23,11 @@ test "no depot is due beyond where the fuel runs out" {
   ]
 }
 
+test "an outbound convoy's depot goes by way of the station, even in tonight's camp" {
+  expect depot_rows([out(100, 5100, depot: 44_500)])
+    == ["Ridge Day 1 44,500 L Not counted yet, and the fuel runs out before it."]
+}
+
 test "a depot that's been passed says what became of it" {
   short = recovering(back(80, 3000), 1, 700)
   expect depot_rows([out(50, 2500, depot: 1000), out(50, 2500, depot: 2000), short])
