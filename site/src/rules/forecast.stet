@@ -1,8 +1,9 @@
 // Projects the rest of the traverse from the log so far.
 import ./convoy { Depot, Trip }
-import ./course { Trail, fuel_waiting, ground, minutes_per_day, rounded, same_ground }
+import ./course { Trail, ground, minutes_per_day, rounded, same_ground }
 import ./entry { Entry }
 import ./handover { Handover }
+import ./homeward_start { HomewardStart }
 import ./learning {
   a_day_at_the_station_teaches_nothing, cargo_to_come_teaches_nothing, dry_weight,
   handover_teaches_nothing, learn,
@@ -13,8 +14,7 @@ import ./logbook {
 }
 import ./plan { Plan }
 import ./reserve {
-  Amount, Point, Stretch, are_on_course, follow, least_aboard, least_needed, lighter_needs_no_more,
-  same_fuel_at,
+  Amount, Point, Stretch, are_on_course, follow, least_needed, lighter_needs_no_more, same_fuel_at,
 }
 import ./units { Km }
 
@@ -124,9 +124,9 @@ pub fn Forecast.of(log: Logbook) -> Forecast {
   claim if log.convoy.heading == :outbound and log.convoy.km < log.convoy.station_km {
     result.way_out.last() is some(end)
       and end.km == log.convoy.station_km
-      and result.handover.available == end.on_arrival
+      and result.handover.start.aboard == end.on_arrival
   } else {
-    result.handover.available == log.convoy.aboard
+    result.handover.start.aboard == log.convoy.aboard
   }
 
   // Whichever way the convoy is heading, the reserve is the least that covers the log's way home,
@@ -143,14 +143,14 @@ pub fn Forecast.of(log: Logbook) -> Forecast {
   // The offer is all that's above the reserve, and the way home starts from what it leaves and
   // what's in the first camp's depots.
   claim if log.convoy.heading == :outbound and result.handover.reserve is some(needed) {
-    result.handover.offer == max(result.handover.available - needed, 0)
+    result.handover.offer == max(result.handover.start.aboard - needed, 0)
   }
 
   claim are_on_course(
     result.handover.way_home,
     course_home(log),
     weight_home(log),
-    result.handover.available - result.handover.offer + in_first_camp(log),
+    result.handover.start.aboard - result.handover.offer + in_first_camp(log),
   )
 
   // No depot is counted twice, or anywhere but where the log has it.
@@ -172,7 +172,7 @@ pub fn Forecast.of(log: Logbook) -> Forecast {
       result.handover.way_home,
       course_home(log),
       weight_home(log),
-      result.handover.available - result.handover.offer + in_first_camp(log),
+      result.handover.start.aboard - result.handover.offer + in_first_camp(log),
       in_first_camp(log),
       log.convoy.depots,
     )
@@ -180,7 +180,7 @@ pub fn Forecast.of(log: Logbook) -> Forecast {
 
   // There's a warning just when the convoy is short of its reserve.
   claim if result.handover.reserve is some(needed) and not log.convoy.is_home() {
-    (result.outlook() == :sound) == (result.handover.available >= needed)
+    (result.outlook() == :sound) == (result.handover.start.aboard >= needed)
   }
 
   // Nothing is offered while there's anything to warn of.
@@ -196,33 +196,16 @@ pub fn Forecast.of(log: Logbook) -> Forecast {
     []
   }
 
-  available = way_out.last()?.on_arrival else convoy.aboard
-  prove every point in way_out { point.on_arrival >= available }
+  start = HomewardStart.as_headed(log, way_out.last()?.on_arrival else convoy.aboard)
+  prove every point in way_out { point.on_arrival >= start.aboard }
 
-  (turn_km, stay) = if is_outbound { (convoy.station_km, stay_left(log)) } else { (convoy.km, 0) }
-  trail_home = Trail { ..trail, trip: if is_outbound { :return_trip } else { convoy.trip } }
-  weight = dry_weight(plan, trail_home.trip)
-  course = with_margin(trail_home, log).homeward(turn_km, stay, convoy.depots)
   floor = rounded(trail.rates.storm_liters * F64(plan.storm_days_in_hand))
+  handover = Handover(start, start.course(trail, log, plan.margin_percent), floor, is_outbound)
 
-  // No depot waits beyond the convoy, so this is none unless the way home begins in tonight's camp.
-  in_camp = fuel_waiting(convoy.depots, turn_km)
-  handover = Handover(course, weight, floor, available, in_camp, is_outbound)
-
-  kept = available + in_camp - handover.offer
-  var if_all_goes_well = follow(trail_home.homeward(turn_km, stay, convoy.depots), weight, kept)
+  hopeful = start.course(trail, log, margin_percent: 0)
+  var if_all_goes_well = follow(hopeful, start.dry_weight, start.fuel_after(handover.offer))
   if_all_goes_well.truncate(handover.way_home.size)
   Forecast { log, trail, way_out, handover, if_all_goes_well }
-}
-
-fn with_margin(trail: Trail, log: Logbook) -> Trail {
-  Trail { ..trail, margin_percent: log.plan.margin_percent }
-}
-
-// A storm gets no unloading done, so only halts use up the planned stay.
-fn stay_left(log: Logbook) -> Amount {
-  spent = log.days.count(day => day.entry.activity == :halt and day.evening.is_at_station())
-  max(log.plan.station_days - spent, 0)
 }
 
 // What's been handed over, and what still can be.
@@ -280,14 +263,8 @@ pub fn Forecast.gets_back_to(self, km: Km) -> Bool {
   @handover.way_home.all(point => point.km < km or point.on_arrival >= 0)
 }
 
-fn Forecast.reserve_from(self, km: Km, trip: Trip) -> Amount? {
-  course = with_margin(Trail { ..@trail, trip }, @log).homeward(km, 0, @log.convoy.depots)
-  least_aboard(
-    course,
-    dry_weight(@log.plan, trip),
-    @handover.floor,
-    fuel_waiting(@log.convoy.depots, km),
-  )
+fn Forecast.reserve_from(self, start: HomewardStart) -> Amount? {
+  start.reserve(start.course(@trail, @log, @log.plan.margin_percent), @handover.floor)
 }
 
 // The farthest camp up to which an outbound convoy could still turn back with its reserve whole.
@@ -303,15 +280,14 @@ pub fn Forecast.last_safe_km(self) -> Km? {
 }
 
 fn Forecast.can_turn_back(self, km: Km, aboard: Int) -> Bool {
-  trip = if km == @log.convoy.station_km { Trip.return_trip } else { @log.convoy.trip }
-  @reserve_from(km, trip) is some(needed) and aboard >= needed
+  @reserve_from(HomewardStart.turning_at(@log, km, aboard)) is some(needed) and aboard >= needed
 }
 
 // The fuel that would otherwise be hauled to the station and back to this camp, unburned.
 pub fn Forecast.worth_leaving(self) -> Amount {
   convoy = @log.convoy
   if convoy.heading == :homeward or convoy.is_at_station() or @outlook() != :sound { return 0 }
-  needed = @reserve_from(convoy.km, :return_trip) else return 0
+  needed = @reserve_from(HomewardStart(@log, convoy.km, :return_trip, convoy.aboard)) else return 0
 
   // The storm fuel comes back aboard, even if this camp's depots already cover the rest and more.
   max(needed - @handover.floor, 0)

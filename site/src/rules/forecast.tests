@@ -29,7 +29,7 @@ test "an empty figure prices the light sleds, and the margin is on all of it" {
   )
 
   handover = forecast([], with_empty_figure(empty)).handover
-  expect (handover.available, handover.reserve, handover.offer) == (arrival, reserve, offer)
+  expect (handover.start.aboard, handover.reserve, handover.offer) == (arrival, reserve, offer)
 }
 
 test "a storm delays the arrival and shrinks the offer" {

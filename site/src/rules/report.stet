@@ -25,7 +25,7 @@ pub fn RoundFigures.of(ahead: Forecast) -> RoundFigures {
 
   // A station that takes all that the report offers leaves the convoy its return reserve.
   claim if result.offer is some(offer) and offer > 0 {
-    ahead.handover.reserve is some(kept) and ahead.handover.available - offer >= kept
+    ahead.handover.reserve is some(needed) and ahead.handover.start.aboard - offer >= needed
   }
 
   convoy = ahead.log.convoy

@@ -153,16 +153,6 @@ pub fn least_needed(course: [Stretch], dry_weight: Amount, floor: Amount) -> Amo
   needed
 }
 
-// How much of that has to be aboard, if there's `in_camp` in depots where the course starts.
-pub fn least_aboard(
-  course: [Stretch],
-  dry_weight: Amount,
-  floor: Amount,
-  in_camp: Amount,
-) -> Amount? {
-  least_needed(course, dry_weight, floor).map(needed => max(needed - in_camp, 0))
-}
-
 // If no load would do for the course from stretch `stuck` on, none would from an earlier one.
 proof fn never_enough(
   course: [Stretch],

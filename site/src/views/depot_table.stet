@@ -47,7 +47,7 @@ fn status(ahead: Forecast, depot: Depot) -> Text {
   if depot.remaining() == 0 { return "Picked up." }
   if not depot.is_waiting() { return "{liters(depot.remaining())} left behind." }
   rest = if depot.recovered > 0 { "{liters(depot.remaining())} remains. " } else { "" }
-  if depot.km == ahead.handover.way_home[0].km {
+  if depot.km == ahead.handover.start.km {
     return "{rest}In tonight's camp, and counted for the way home."
   }
 

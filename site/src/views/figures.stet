@@ -61,13 +61,13 @@ fn offer(ahead: Forecast) -> Figure {
   }
 
   so_far = if convoy.delivered > 0 { "{liters(convoy.delivered)} delivered so far. " } else { "" }
-  kept = handover.reserve.map(reserve => "The return reserve is {liters(reserve)}.")
+  reserve = handover.reserve.map(needed => "The return reserve is {liters(needed)}.")
     else "No load would cover the return."
 
   Figure {
     label: if convoy.delivered > 0 { "Can still hand over" } else { "Can hand over" },
     value: liters(handover.offer),
-    detail: "{so_far}{request} {kept}",
+    detail: "{so_far}{request} {reserve}",
   }
 }
 
@@ -88,7 +88,7 @@ fn tightest(ahead: Forecast) -> Figure {
   label = "Tightest point going home"
   point = ahead.handover.tightest
   depot = if point.pickup > 0 { "the depot at " } else { "" }
-  moment = if point.km == ahead.handover.way_home[0].km {
+  moment = if point.km == ahead.handover.start.km {
     "Before leaving "
   } else {
     "On reaching {depot}"
@@ -96,10 +96,10 @@ fn tightest(ahead: Forecast) -> Figure {
 
   when = "{moment}{place(plan, point.km)}, about {date(plan, ahead.homeward_day(point))}."
   if point.on_arrival < 0 {
-    detail = if ahead.handover.way_home.has(point) {
-      when
-    } else {
+    detail = if ahead.handover.is_stranded_before_tightest() {
       "{when} That's even if every depot is reached."
+    } else {
+      when
     }
 
     return Figure { label, value: "{liters(-point.on_arrival)} short", detail }

@@ -23,7 +23,7 @@ pub view FuelCharts(ahead: Forecast) {
       <hgroup>
         <h2>"The way home"</h2>
         <p>
-          if ahead.handover.in_camp > 0 {
+          if ahead.handover.start.has_depot() {
             "Liters aboard after the handover, with the depot in camp. Each step up is another depot."
           } else {
             "Liters aboard after the handover. Each step up is a depot."
@@ -56,12 +56,10 @@ fn on_arrival(ahead: Forecast) -> Callout? {
 fn tightest(ahead: Forecast) -> Callout? {
   if ahead.log.convoy.is_home() { return none }
   handover = ahead.handover
-
-  // The line ends at a depot that's out of reach, which may come before the tightest point.
-  (point, words) = if handover.way_home.has(handover.tightest) {
-    (handover.tightest, "Tightest")
-  } else {
+  (point, words) = if handover.is_stranded_before_tightest() {
     (try handover.way_home.last(), "Depot out of reach")
+  } else {
+    (handover.tightest, "Tightest")
   }
 
   Callout { km: point.km, liters: point.on_arrival, words }

@@ -57,8 +57,8 @@ pub proof fn handover_against_offer(after: Logbook, before: Logbook, liters: Int
 
   handover_leaves_the_reserve(after, before)
   prove before.convoy.heading == :outbound and after.convoy.heading == :outbound
-  prove Forecast.of(before).handover.available == before.convoy.aboard
-  prove Forecast.of(after).handover.available == after.convoy.aboard
+  prove Forecast.of(before).handover.start.aboard == before.convoy.aboard
+  prove Forecast.of(after).handover.start.aboard == after.convoy.aboard
 }
 
 proof fn handover_leaves_the_reserve(a: Logbook, b: Logbook) {
@@ -122,7 +122,7 @@ proof fn cargo_to_come_leaves_the_way_out(a: Logbook, b: Logbook) {
   require Forecast.of(a) returns _ and Forecast.of(b) returns _
   require course_out(a) == course_out(b)
 
-  claim Forecast.of(a).handover.available == Forecast.of(b).handover.available
+  claim Forecast.of(a).handover.start.aboard == Forecast.of(b).handover.start.aboard
 
   if a.convoy.heading == :outbound and a.convoy.km < a.convoy.station_km {
     still_at_the_station(a, a.days.size)
