@@ -158,7 +158,7 @@ fn Trail.drive(self, surface: Surface, km: Int, to_km: Km) -> Stretch {
   Stretch {
     to_km,
     minutes: rounded((camp_days + storm_days) * F64(minutes_per_day)),
-    // A stretch that would burn all the weight that it hauls can't be driven with any load.
+    // A stretch that would burn all that's weighed can't be driven with any load.
     share: min(@with_margin(rate.burn * F64(km * million)), million - 1),
     upkeep: @with_margin(
       camp_days * @rates.camp_liters + storm_days * @rates.storm_liters + rate.fixed * F64(km)

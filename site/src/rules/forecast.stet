@@ -5,8 +5,8 @@ import ./entry { Entry }
 import ./handover { Handover }
 import ./homeward_start { HomewardStart }
 import ./learning {
-  a_day_at_the_station_teaches_nothing, cargo_to_come_teaches_nothing, dry_weight,
-  handover_teaches_nothing, learn,
+  a_day_at_the_station_teaches_nothing, cargo_to_come_teaches_nothing, handover_teaches_nothing,
+  learn, weighed_besides_fuel,
 }
 import ./logbook {
   Day, Logbook, are_days_alike, differ_only_in_cargo_to_come, differ_only_in_handover,
@@ -32,7 +32,7 @@ pub type Forecast {
 
 // These say what the log calls for. Keep them apart from the code of `Forecast.of`, which they
 // check.
-spec fn weight_hauled(log: Logbook, trip: Trip) -> Amount {
+spec fn besides_fuel_on(log: Logbook, trip: Trip) -> Amount {
   cargo = match trip {
     :way_out => log.plan.station_cargo_tonnes
     :return_trip => log.plan.home_cargo_tonnes
@@ -43,8 +43,8 @@ spec fn weight_hauled(log: Logbook, trip: Trip) -> Amount {
   (fleet + cargo) * 1000 * 10 / 8
 }
 
-spec fn weight_out(log: Logbook) -> Amount { weight_hauled(log, trip_now(log)) }
-spec fn weight_home(log: Logbook) -> Amount { weight_hauled(log, trip_home(log)) }
+spec fn besides_fuel_out(log: Logbook) -> Amount { besides_fuel_on(log, trip_now(log)) }
+spec fn besides_fuel_home(log: Logbook) -> Amount { besides_fuel_on(log, trip_home(log)) }
 
 spec fn trip_now(log: Logbook) -> Trip {
   if log.days.any(day => day.evening.km == log.convoy.station_km) { :return_trip } else { :way_out }
@@ -120,7 +120,7 @@ pub fn Forecast.of(log: Logbook) -> Forecast {
 
   // The way out starts with tonight's fuel, and the station's share comes from what it leaves.
   claim result.way_out.size == course_out(log).size
-  claim are_on_course(result.way_out, course_out(log), weight_out(log), log.convoy.aboard)
+  claim are_on_course(result.way_out, course_out(log), besides_fuel_out(log), log.convoy.aboard)
   claim if log.convoy.heading == :outbound and log.convoy.km < log.convoy.station_km {
     result.way_out.last() is some(end)
       and end.km == log.convoy.station_km
@@ -133,7 +133,7 @@ pub fn Forecast.of(log: Logbook) -> Forecast {
   // with the plan's margin and storm days, and the cargo that will be hauled on it. What's in the
   // first camp's depots doesn't have to be aboard.
   claim result.handover.floor == rounded(learn(log).storm_liters * F64(log.plan.storm_days_in_hand))
-  claim match least_needed(course_home(log), weight_home(log), result.handover.floor) {
+  claim match least_needed(course_home(log), besides_fuel_home(log), result.handover.floor) {
     some(needed) => result.handover.reserve == max(needed - in_first_camp(log), 0)
     none => result.handover.reserve is none
   }
@@ -149,7 +149,7 @@ pub fn Forecast.of(log: Logbook) -> Forecast {
   claim are_on_course(
     result.handover.way_home,
     course_home(log),
-    weight_home(log),
+    besides_fuel_home(log),
     result.handover.start.aboard - result.handover.offer + in_first_camp(log),
   )
 
@@ -171,7 +171,7 @@ pub fn Forecast.of(log: Logbook) -> Forecast {
     no_fuel_appears(
       result.handover.way_home,
       course_home(log),
-      weight_home(log),
+      besides_fuel_home(log),
       result.handover.start.aboard - result.handover.offer + in_first_camp(log),
       in_first_camp(log),
       log.convoy.depots,
@@ -191,7 +191,7 @@ pub fn Forecast.of(log: Logbook) -> Forecast {
   trail = Trail { ground: ground(log), rates: learn(log), trip: convoy.trip }
 
   way_out = if is_outbound {
-    follow(trail.outward(convoy.km), dry_weight(plan, convoy.trip), convoy.aboard)
+    follow(trail.outward(convoy.km), weighed_besides_fuel(plan, convoy.trip), convoy.aboard)
   } else {
     []
   }
@@ -203,7 +203,7 @@ pub fn Forecast.of(log: Logbook) -> Forecast {
   handover = Handover(start, start.course(trail, log, plan.margin_percent), floor, is_outbound)
 
   hopeful = start.course(trail, log, margin_percent: 0)
-  var if_all_goes_well = follow(hopeful, start.dry_weight, start.fuel_after(handover.offer))
+  var if_all_goes_well = follow(hopeful, start.besides_fuel, start.fuel_after(handover.offer))
   if_all_goes_well.truncate(handover.way_home.size)
   Forecast { log, trail, way_out, handover, if_all_goes_well }
 }

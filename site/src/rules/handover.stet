@@ -44,17 +44,17 @@ pub fn Handover.new(
 
   // The way home starts from what's left once the offer has been taken.
   spec left = start.aboard + start.in_depots - result.offer
-  claim are_on_course(result.way_home, course, start.dry_weight, left)
+  claim are_on_course(result.way_home, course, start.besides_fuel, left)
 
   claim result.start == start and result.floor == floor
-  claim match least_needed(course, start.dry_weight, floor) {
+  claim match least_needed(course, start.besides_fuel, floor) {
     some(needed) => result.reserve == max(needed - start.in_depots, 0)
     none => result.reserve is none
   }
 
   // What's left is enough for the whole course, and all of that is shown.
   claim if result.offer > 0 {
-    is_enough(course, 0, start.dry_weight, floor, left) and result.way_home.size == course.size
+    is_enough(course, 0, start.besides_fuel, floor, left) and result.way_home.size == course.size
   }
 
   // The way home is cut short only where the fuel has run out.
@@ -65,14 +65,14 @@ pub fn Handover.new(
   // aboard.
   claim if can_deliver and result.reserve is not none {
     (start.in_depots > 0 and result.offer == start.aboard)
-      or not is_enough(course, 0, start.dry_weight, floor, left - 1)
+      or not is_enough(course, 0, start.besides_fuel, floor, left - 1)
   }
 
   claim can_deliver or result.offer == 0
 
   // The fuel gets as low as the tightest point says, and no lower anywhere on the whole course.
   claim every level: Int {
-    is_enough(course, 0, start.dry_weight, level, left) == (level <= result.tightest.on_arrival)
+    is_enough(course, 0, start.besides_fuel, level, left) == (level <= result.tightest.on_arrival)
   }
 
   least = start.reserve(course, floor)
@@ -82,7 +82,7 @@ pub fn Handover.new(
     0
   }
 
-  points = follow(course, start.dry_weight, start.fuel_after(offer))
+  points = follow(course, start.besides_fuel, start.fuel_after(offer))
   tightest = points.min_by(point => point.on_arrival) else panic("the way home has a start")
   Handover { start, floor, reserve: least, offer, way_home: until_stranded(points), tightest }
 }

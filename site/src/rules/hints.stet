@@ -2,7 +2,7 @@
 import ./course { ground, rounded }
 import ./entry { Activity, Entry, Heading, Surface }
 import ./forecast { Forecast, handover_against_offer }
-import ./learning { dry_weight, learn }
+import ./learning { learn, weighed_besides_fuel }
 import ./logbook { Day, Logbook, last_handover_changes_nothing_else }
 import ./units { Km, Liters }
 
@@ -16,12 +16,12 @@ pub fn surface_ahead(before: Logbook, heading: Heading) -> Surface {
 pub fn expected_burn(before: Logbook, activity: Activity) -> Int {
   rates = learn(before)
   trip = before.convoy.trip
-  weight = dry_weight(before.plan, trip) + before.convoy.aboard
+  weighed = weighed_besides_fuel(before.plan, trip) + before.convoy.aboard
 
   rounded(match activity {
     :drive(drive) => {
       rate = rates.on(trip, drive.surface)
-      rates.camp_liters + rate.fixed * F64(drive.km) + rate.burn * F64(drive.km * weight)
+      rates.camp_liters + rate.fixed * F64(drive.km) + rate.burn * F64(drive.km * weighed)
     }
     :storm => rates.storm_liters
     :halt => rates.camp_liters

@@ -1,19 +1,20 @@
 // Where a way home begins, and what the convoy has there.
 import ./convoy { Trip }
 import ./course { Trail, fuel_waiting }
-import ./learning { dry_weight }
+import ./learning { weighed_besides_fuel }
 import ./logbook { Logbook }
 import ./reserve { Amount, Stretch, least_needed }
 import ./units { Km }
 
-// The convoy stays `stay_days` in the camp at `km`, and then drives home with the rates and the
-// cargo of `trip`. `aboard` is its fuel before any handover, and is negative if that ran out on the
-// way there. `in_depots` is waiting in the same camp, so it's within reach from the start.
+// The convoy stays `stay_days` in the camp at `km`, and then drives home at the rates of `trip`.
+// `besides_fuel` is what's weighed of its fleet and cargo. `aboard` is its fuel before any
+// handover, and is negative if that ran out on the way there. `in_depots` is waiting in the same
+// camp, so it's within reach from the start.
 pub data HomewardStart {
   km: Km,
   stay_days: Amount,
   trip: Trip,
-  dry_weight: Amount,
+  besides_fuel: Amount,
   aboard: Int,
   in_depots: Amount,
 }
@@ -29,7 +30,7 @@ pub fn HomewardStart.new(
     km,
     stay_days,
     trip,
-    dry_weight: dry_weight(log.plan, trip),
+    besides_fuel: weighed_besides_fuel(log.plan, trip),
     aboard,
     // No depot waits beyond the convoy, so there's none unless this is tonight's camp.
     in_depots: fuel_waiting(log.convoy.depots, km),
@@ -71,5 +72,5 @@ pub fn HomewardStart.course(
 
 // The least that has to be aboard, for the fuel never to fall below `floor` along the course.
 pub fn HomewardStart.reserve(self, course: [Stretch], floor: Amount) -> Amount? {
-  least_needed(course, @dry_weight, floor).map(needed => max(needed - @in_depots, 0))
+  least_needed(course, @besides_fuel, floor).map(needed => max(needed - @in_depots, 0))
 }

@@ -24,10 +24,12 @@ pub const liters_per_tonne = 1250
 // Until the log says otherwise, one storm day is expected for this many days of driving.
 const drives_per_storm = 10.0
 
-// A kilometer's hauling takes `fixed` liters, and `burn` more for each liter's weight.
+// A kilometer's hauling takes `fixed` liters, and `burn` more for each liter that's weighed.
 pub data SurfaceRate { fixed: F64, burn: F64, km_per_day: F64, days_logged: Int }
 
-pub fn SurfaceRate.hauling(self, km: F64, weight: F64) -> F64 { @fixed * km + @burn * km * weight }
+pub fn SurfaceRate.hauling(self, km: F64, weighed: F64) -> F64 {
+  @fixed * km + @burn * km * weighed
+}
 
 pub data Rates {
   way_out: List<SurfaceRate>,
@@ -45,41 +47,42 @@ pub fn Rates.on(self, trip: Trip, surface: Surface) -> SurfaceRate {
   }
 }
 
-// One day's drive. `weight` is the mean over its distance, and `liters` leaves out the camp's
+// One day's drive. `weighed` is the mean over its distance, and `liters` leaves out the camp's
 // share.
 pub data Haul {
   day: Int,
   trip: Trip,
   surface: Surface,
   km: F64,
-  weight: F64,
+  weighed: F64,
   liters: F64,
   is_full_day: Bool,
 }
 
-// Every weight here is what `burn` is charged on. If the plan has an empty figure, then `fixed`
-// pays for the tractors and sleds, and only the fuel and cargo are weighed.
-pub fn empty_weight(plan: Plan) -> Int {
+// What's weighed is what `burn` is charged on. That's always the fuel and the cargo. The tractors
+// and sleds are weighed too, unless the plan has an empty figure, when `fixed` pays for them.
+pub fn weighed_fleet(plan: Plan) -> Int {
   if plan.guesses.empty_liters is none { plan.dry_tonnes * liters_per_tonne } else { 0 }
 }
 
-// All that a trip hauls but its fuel.
-pub fn dry_weight(plan: Plan, trip: Trip) -> Int {
+pub fn weighed_besides_fuel(plan: Plan, trip: Trip) -> Int {
   cargo = if trip == :way_out { plan.station_cargo_tonnes } else { plan.home_cargo_tonnes }
-  empty_weight(plan) + cargo * liters_per_tonne
+  weighed_fleet(plan) + cargo * liters_per_tonne
 }
 
-pub fn full_weight(plan: Plan) -> Int { dry_weight(plan, :way_out) + plan.loaded }
+pub fn weighed_at_departure(plan: Plan) -> Int {
+  weighed_besides_fuel(plan, :way_out) + plan.loaded
+}
 
 pub fn learn(log: Logbook) -> Rates {
   camp_liters = mean_burn(log, :halt, log.plan.guesses.camp_liters)
   logged = hauls(log, camp_liters)
-  full = F64(full_weight(log.plan))
-  way_out = learn_trip(planned_rates(log.plan), full, part_of(logged, :way_out))
+  at_departure = F64(weighed_at_departure(log.plan))
+  way_out = learn_trip(planned_rates(log.plan), at_departure, part_of(logged, :way_out))
 
   Rates {
     way_out,
-    return_trip: learn_trip(way_out, full, part_of(logged, :return_trip)),
+    return_trip: learn_trip(way_out, at_departure, part_of(logged, :return_trip)),
     storm_liters: mean_burn(log, :storm, log.plan.guesses.storm_liters),
     camp_liters,
     storms_per_drive: (1.0 + days_lost(log, :storm)) / (drives_per_storm + F64(logged.size)),
@@ -124,7 +127,8 @@ fn haul_on(plan: Plan, day: Day, camp_liters: F64) -> Haul? {
     trip: day.morning.trip,
     surface: drive.surface,
     km: F64(day.km_gained()),
-    weight: F64(dry_weight(plan, day.morning.trip) + day.morning.aboard) + weight_picked_up(day),
+    weighed: F64(weighed_besides_fuel(plan, day.morning.trip) + day.morning.aboard)
+      + weight_picked_up(day),
     liters: max(F64(day.entry.burned) - camp_liters, 0.0),
     is_full_day: not day.evening.is_at_station() and not day.evening.is_home(),
   }
@@ -142,13 +146,15 @@ fn planned_rates(plan: Plan) -> List<SurfaceRate> {
 
 pub fn planned_rate(plan: Plan, surface: Surface) -> SurfaceRate {
   guesses = plan.guesses
-  weightless = guesses.empty_liters else guesses.camp_liters
-  fixed_per_km = F64(weightless - guesses.camp_liters) / F64(guesses.drive_km)
-  weight_per_km = F64(guesses.drive_liters - weightless) / F64(guesses.drive_km)
+
+  // What a day's drive would burn if nothing were weighed.
+  bare_liters = guesses.empty_liters else guesses.camp_liters
+  fixed_liters_per_km = F64(bare_liters - guesses.camp_liters) / F64(guesses.drive_km)
+  load_liters_per_km = F64(guesses.drive_liters - bare_liters) / F64(guesses.drive_km)
 
   SurfaceRate {
-    fixed: fixed_per_km * surface.drag,
-    burn: weight_per_km * surface.drag / F64(full_weight(plan)),
+    fixed: fixed_liters_per_km * surface.drag,
+    burn: load_liters_per_km * surface.drag / F64(weighed_at_departure(plan)),
     km_per_day: F64(guesses.drive_km) * surface.pace,
     days_logged: 0,
   }
@@ -158,9 +164,9 @@ pub fn planned_rate(plan: Plan, surface: Surface) -> SurfaceRate {
 // an ordinary day at those rates, with the full load.
 data Sample { surface: Surface, actual: F64, planned: F64 }
 
-fn fuel_sample(rate: SurfaceRate, full: F64, haul: Haul) -> Sample {
-  one_day = rate.hauling(rate.km_per_day, full)
-  planned = rate.hauling(haul.km, haul.weight)
+fn fuel_sample(rate: SurfaceRate, at_departure: F64, haul: Haul) -> Sample {
+  one_day = rate.hauling(rate.km_per_day, at_departure)
+  planned = rate.hauling(haul.km, haul.weighed)
   Sample { surface: haul.surface, actual: haul.liters / one_day, planned: planned / one_day }
 }
 
@@ -168,9 +174,10 @@ fn pace_sample(rate: SurfaceRate, haul: Haul) -> Sample {
   Sample { surface: haul.surface, actual: haul.km / rate.km_per_day, planned: 1.0 }
 }
 
-// Corrects each surface's rate in `start` by one trip's drives. `full` is the full load's weight.
-fn learn_trip(start: [SurfaceRate], full: F64, logged: [Haul]) -> List<SurfaceRate> {
-  fuel = logged.map(haul => fuel_sample(start[Int(haul.surface)], full, haul))
+// Corrects each surface's rate in `start` by one trip's drives. `at_departure` is what's weighed of
+// the full load.
+fn learn_trip(start: [SurfaceRate], at_departure: F64, logged: [Haul]) -> List<SurfaceRate> {
+  fuel = logged.map(haul => fuel_sample(start[Int(haul.surface)], at_departure, haul))
 
   // A day that ended early because the convoy had arrived would make it look slow.
   pace =

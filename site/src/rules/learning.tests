@@ -51,7 +51,7 @@ test "arriving early and staying at the station don't count as delays" {
 
 test "a depot weighs on the sleds from where it's picked up" {
   log = Logbook.of(small_plan(), [out(100, 0, depot: 20_000), out(75, 0), back(100, 0)])
-  expect hauls(log, 0.0).map(haul => haul.weight) == [100_000.0, 80_000.0, 85_000.0]
+  expect hauls(log, 0.0).map(haul => haul.weighed) == [100_000.0, 80_000.0, 85_000.0]
 }
 
 test "with enough days, a wrong plan hardly matters" {

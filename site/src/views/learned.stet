@@ -6,7 +6,8 @@ import ../rules/course { rounded }
 import ../rules/entry { Surface }
 import ../rules/forecast { Forecast }
 import ../rules/learning {
-  Haul, Rates, dry_weight, empty_weight, full_weight, hauls, liters_per_tonne, planned_rate,
+  Haul, Rates, hauls, liters_per_tonne, planned_rate, weighed_at_departure, weighed_besides_fuel,
+  weighed_fleet,
 }
 import ../words { liters }
 import ./plot { Plot, Reading, Scale }
@@ -42,7 +43,7 @@ Row is fields.Fields
 
 fn row_of(ahead: Forecast, trip: Trip, surface: Surface) -> Row {
   (plan, rate) = (ahead.log.plan, ahead.trail.rates.on(trip, surface))
-  weight = dry_weight(plan, ahead.log.convoy.trip) + ahead.log.convoy.aboard
+  weighed = weighed_besides_fuel(plan, ahead.log.convoy.trip) + ahead.log.convoy.aboard
 
   // Learning scales the whole line, so any drive gives the same ratio.
   against = rate.hauling(1.0, 1.0) / planned_rate(plan, surface).hauling(1.0, 1.0)
@@ -50,7 +51,7 @@ fn row_of(ahead: Forecast, trip: Trip, surface: Surface) -> Row {
   Row {
     surface,
     days: rate.days_logged,
-    liters_per_km: rate.hauling(1.0, F64(weight)),
+    liters_per_km: rate.hauling(1.0, F64(weighed)),
     percent_of_plan: rounded(against * 100.0),
     km_per_day: rate.km_per_day,
   }
@@ -110,13 +111,13 @@ view Lightening(ahead: Forecast, trips: [Trip]) {
   drives = hauls(ahead.log, rates.camp_liters)
 
   // The cargo for home can make the return heavier than the full load.
-  (full, empty) = (full_weight(plan), empty_weight(plan))
-  heaviest = max(full, drives.map(haul => rounded(haul.weight)).max() else full)
+  (at_departure, fleet) = (weighed_at_departure(plan), weighed_fleet(plan))
+  heaviest = max(at_departure, drives.map(haul => rounded(haul.weighed)).max() else at_departure)
   levels = drives.map(haul => haul.liters / haul.km)
     + (rates.way_out + rates.return_trip).map(rate => rate.hauling(1.0, F64(heaviest)))
-  scale = Scale.around(heaviest - empty, 0, rounded((levels.max() else 0.0).ceil()))
+  scale = Scale.around(heaviest - fleet, 0, rounded((levels.max() else 0.0).ceil()))
   readings = drives.map(haul => Reading {
-    x: heaviest - rounded(haul.weight),
+    x: heaviest - rounded(haul.weighed),
     y: haul.liters / haul.km,
     label: summary(haul),
   })
@@ -129,7 +130,7 @@ view Lightening(ahead: Forecast, trips: [Trip]) {
     <Plot
       scale={scale}
       label="Consumption against weight"
-      from="{if heaviest > full { "Heaviest" } else { "Full" }}, {plan.dry_tonnes + scale.span / liters_per_tonne} t"
+      from="{if heaviest > at_departure { "Heaviest" } else { "Full" }}, {plan.dry_tonnes + scale.span / liters_per_tonne} t"
       to="Empty, {plan.dry_tonnes} t"
       readings={readings}
     >
@@ -137,7 +138,7 @@ view Lightening(ahead: Forecast, trips: [Trip]) {
         for trip in trips {
           for surface in Surface.all {
             rate = rates.on(trip, surface)
-            (left, right) = (rate.hauling(1.0, F64(heaviest)), rate.hauling(1.0, F64(empty)))
+            (left, right) = (rate.hauling(1.0, F64(heaviest)), rate.hauling(1.0, F64(fleet)))
             ends = "0,{left.to_fixed(2)} {scale.span},{right.to_fixed(2)}"
             <polyline
               data-trip={trip}

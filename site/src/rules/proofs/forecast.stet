@@ -4,7 +4,7 @@ part of forecast
 spec fn has_been_priced(log: Logbook, floor: Amount) -> Bool {
   opaque
 
-  least_needed(course_home(log), weight_home(log), floor) returns _
+  least_needed(course_home(log), besides_fuel_home(log), floor) returns _
 }
 
 // Along the way home, only the depots that have been passed can add to the fuel. `in_camp` is
@@ -12,13 +12,13 @@ spec fn has_been_priced(log: Logbook, floor: Amount) -> Bool {
 proof fn no_fuel_appears(
   points: [Point],
   course: [Stretch],
-  weight: Amount,
+  besides_fuel: Amount,
   start: Int,
   in_camp: Int,
   depots: [Depot],
 ) {
   require every depot in depots { depot.recovered <= depot.left }
-  require are_on_course(points, course, weight, start)
+  require are_on_course(points, course, besides_fuel, start)
   require every i in 1..points.size { points[i].km < points[i - 1].km }
   require every i, point in points {
     point.pickup == if i == 0 { 0 } else { waiting_at(depots, point.km) }
@@ -33,7 +33,7 @@ proof fn no_fuel_appears(
 
   if points.size > 1 {
     last = points.size - 1
-    no_fuel_appears(points[..last], course, weight, start, in_camp, depots)
+    no_fuel_appears(points[..last], course, besides_fuel, start, in_camp, depots)
     passing_adds(depots, points[last - 1].km, points[last].km)
   }
 }
@@ -102,7 +102,12 @@ pub proof fn more_cargo_for_home_never_raises_the_offer(light: Logbook, heavy: L
     cargo_to_come_leaves_the_way_out(light, heavy)
     floor = Forecast.of(light).handover.floor
     prove has_been_priced(light, floor) and has_been_priced(heavy, floor)
-    lighter_needs_no_more(course_home(light), weight_home(light), weight_home(heavy), floor)
+    lighter_needs_no_more(
+      course_home(light),
+      besides_fuel_home(light),
+      besides_fuel_home(heavy),
+      floor,
+    )
   }
 }
 
@@ -127,9 +132,16 @@ proof fn cargo_to_come_leaves_the_way_out(a: Logbook, b: Logbook) {
   if a.convoy.heading == :outbound and a.convoy.km < a.convoy.station_km {
     still_at_the_station(a, a.days.size)
     prove a.convoy.trip == :way_out
-    prove weight_out(a) == weight_out(b)
+    prove besides_fuel_out(a) == besides_fuel_out(b)
     (points, others) = (Forecast.of(a).way_out, Forecast.of(b).way_out)
-    same_fuel_at(points, others, course_out(a), weight_out(a), a.convoy.aboard, points.size - 1)
+    same_fuel_at(
+      points,
+      others,
+      course_out(a),
+      besides_fuel_out(a),
+      a.convoy.aboard,
+      points.size - 1,
+    )
   }
 }
 

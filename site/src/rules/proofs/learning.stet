@@ -141,14 +141,15 @@ pub proof fn cargo_to_come_teaches_nothing(a: Logbook, b: Logbook) {
   prove are_hauls_of(hauls(b, camp), b.plan, b.days, camp)
   same_hauls_out(a.plan, b.plan, a.days, camp)
   prove identical(hauls(a, camp), hauls(b, camp))
-  prove full_weight(a.plan) == full_weight(b.plan)
+  prove weighed_at_departure(a.plan) == weighed_at_departure(b.plan)
   prove identical(planned_rates(a.plan), planned_rates(b.plan))
   prove identical(learn(a).way_out, learn(b).way_out)
   prove identical(learn(a).return_trip, learn(b).return_trip)
 }
 
 proof fn same_hauls_out(a: Plan, b: Plan, days: [Day], camp_liters: F64) {
-  require dry_weight(a, :way_out) == dry_weight(b, :way_out) and has_no_return_drive(days)
+  require weighed_besides_fuel(a, :way_out) == weighed_besides_fuel(b, :way_out)
+    and has_no_return_drive(days)
   require every day in days { haul_on(a, day, camp_liters) returns _ }
   require every day in days { haul_on(b, day, camp_liters) returns _ }
 

@@ -60,14 +60,15 @@ pub proof fn same_fuel_at(
   a: [Point],
   b: [Point],
   course: [Stretch],
-  weight: Amount,
+  besides_fuel: Amount,
   start: Int,
   i: Size,
 ) {
-  require are_on_course(a, course, weight, start) and are_on_course(b, course, weight, start)
+  require are_on_course(a, course, besides_fuel, start)
+    and are_on_course(b, course, besides_fuel, start)
   require i < a.size and i < b.size
 
   claim a[i].on_arrival == b[i].on_arrival
 
-  if i > 0 { same_fuel_at(a, b, course, weight, start, i - 1) }
+  if i > 0 { same_fuel_at(a, b, course, besides_fuel, start, i - 1) }
 }
