@@ -1,16 +1,15 @@
 // The form for one day's entry, whether it's new or being corrected.
-import editing { Draft }
 import widgets/dialog
 import ../rules/convoy { Depot }
 import ../rules/entry { Entry }
 import ../rules/hints
 import ../rules/logbook { Logbook }
-import ../rules/units { Liters }
 import ../store
 import ../words { liters, place }
 import ./choices { KindChoice, SurfaceChoice }
 import ./preview { Preview }
-import ./typing { Typing, is_mistyped, is_typed }
+import ./typed_number { TypedNumber }
+import ./typing { Typing }
 
 // `children` are the form's buttons.
 pub view EntryForm(
@@ -46,7 +45,7 @@ pub view EntryForm(
   )
 
   live ends_at = @activity.map(activity => @before.convoy.km_after(activity))
-  live shows_handover = is_typed(@typing.delivered) or @ends_at == log.convoy.station_km
+  live shows_handover = @typing.delivered.is_typed() or @ends_at == log.convoy.station_km
 
   // Advice for an earlier day would ignore what's been done since.
   live advised_on = if day >= log.days.size { @typing.rough_entry(@before) } else { none }
@@ -75,18 +74,9 @@ pub view EntryForm(
     }
     <div class="amounts">
       if @kind.heading is not none {
-        <label>
-          "Distance (km)"
-          <input
-            inputmode="numeric"
-            required
-            name="km"
-            aria-invalid={@typing.is_km_mistyped()}
-            value={edit @typing.km}
-          />
-        </label>
+        <NumberField label="Distance (km)" required name="km" number={edit @typing.km}/>
       }
-      <AmountField label="Fuel drawn (L)" required name="burned" amount={edit @typing.burned}/>
+      <NumberField label="Fuel drawn (L)" required name="burned" number={edit @typing.burned}/>
       <small class="expected">
         if @activity is some(activity) {
           "A day like this should burn about {liters(hints.expected_burn(@before, activity))}."
@@ -96,16 +86,12 @@ pub view EntryForm(
       </small>
     </div>
     if @kind.heading is not none {
-      <label>
-        "Camp (km from the base)"
-        <input
-          inputmode="numeric"
-          name="camp"
-          placeholder="Follows from the distance"
-          aria-invalid={@typing.is_camp_mistyped()}
-          value={edit @typing.camp_km}
-        />
-      </label>
+      <NumberField
+        label="Camp (km from the base)"
+        name="camp"
+        placeholder="Follows from the distance"
+        number={edit @typing.camp_km}
+      />
     } else if @typing.has_distance_or_camp() {
       <small class="unused">
         "A day in camp has no distance or position, so what's typed for those won't be logged."
@@ -131,24 +117,24 @@ pub view EntryForm(
     }
     if @shows_handover {
       <div class="amounts">
-        <AmountField label="Handed over (L)" placeholder="None" amount={edit @typing.delivered}/>
+        <NumberField label="Handed over (L)" placeholder="None" number={edit @typing.delivered}/>
         if @advised_on is some(entry)
             and hints.offer_on_the_day(@before, entry) is some(offer)
             and offer > 0 {
-          <Suggestion button="Hand that over" on.accept={@typing.delivered.set(offer)}>
+          <Suggestion button="Hand that over" on.accept={@typing.delivered.draft.set(offer)}>
             "You can spare {liters(offer)}."
           </Suggestion>
         }
       </div>
     }
     <div class="amounts">
-      <AmountField
+      <NumberField
         label="Left in a depot (L)"
         placeholder="None"
-        amount={edit @typing.left_in_depot}
+        number={edit @typing.left_in_depot}
       />
       if @advised_on is some(entry) and hints.depot_idea(@before, entry) is some(idea) {
-        <Suggestion button="Leave that" on.accept={@typing.left_in_depot.set(idea.liters)}>
+        <Suggestion button="Leave that" on.accept={@typing.left_in_depot.draft.set(idea.liters)}>
           "Leaving {liters(idea.liters)} here adds {liters(idea.gain)} to the offer."
         </Suggestion>
       }
@@ -161,30 +147,30 @@ pub view EntryForm(
 
 // The depots that get a field, by the day that each was laid. One that has an amount keeps its
 // field even if a change to the log has taken the depot away.
-fn depot_fields(typed: Map<Int, Draft<Liters?>>, at_hand: [Depot]) -> List<Int> {
+fn depot_fields(typed: Map<Int, TypedNumber>, at_hand: [Depot]) -> List<Int> {
   untyped = at_hand.filter(depot => depot.remaining() > 0 and not typed.has(depot.laid_on))
   (typed.keys() + untyped.map(depot => depot.laid_on)).sorted()
 }
 
-view AmountField(label: Str, edit amount: Draft<Liters?>, ...input) {
+view NumberField(label: Str, edit number: TypedNumber, ...input) {
   <label>
     {label} <input
       inputmode="numeric"
-      aria-invalid={is_mistyped(@amount)}
-      value={edit @amount}
+      aria-invalid={@number.is_mistyped()}
+      value={edit @number.draft}
       ...
     />
   </label>
 }
 
-view DepotField(label: Str, laid_on: Int, edit amounts: Map<Int, Draft<Liters?>>, ...input) {
-  var amount = @amounts.get(laid_on) else Draft<Liters?>.blank()
+view DepotField(label: Str, laid_on: Int, edit amounts: Map<Int, TypedNumber>, ...input) {
+  var amount = @amounts.get(laid_on) else TypedNumber(:fuel, none)
 
   fn keep() {
-    if is_typed(@amount) { @amounts[laid_on] = @amount } else { _ = @amounts.swap_remove(laid_on) }
+    if @amount.is_typed() { @amounts[laid_on] = @amount } else { _ = @amounts.swap_remove(laid_on) }
   }
 
-  <AmountField label={label} amount={edit @amount} on.input={keep()} .../>
+  <NumberField label={label} number={edit @amount} on.input={keep()} .../>
 }
 
 view Suggestion(button: Str, children: view(), on.accept) {

@@ -1,25 +1,21 @@
 // All that's been typed or chosen in an entry's form, whether or not it makes an entry yet.
-import editing { Draft }
 import ../rules/entry { Activity, Drive, Entry, ShortPickup, Surface, Withdrawal }
 import ../rules/hints
 import ../rules/logbook { Logbook }
-import ../rules/units { DailyKm, Km, Liters }
 import ./choices { Kind, kind_of, likely_kind }
+import ./typed_number { TypedNumber }
 
-// Each number is a draft, which keeps text that doesn't read. A plain var would take that for a
-// blank, and lose it as soon as its field wasn't drawn.
-//
 // `recovered` and `taken` go by the day that a depot was laid, and have no blanks.
 pub data Typing {
   chosen_kind: Kind?,
   chosen_surface: Surface?,
-  km: Draft<DailyKm?>,
-  camp_km: Draft<Km?>,
-  burned: Draft<Liters?>,
-  left_in_depot: Draft<Liters?>,
-  delivered: Draft<Liters?>,
-  recovered: Map<Int, Draft<Liters?>>,
-  taken: Map<Int, Draft<Liters?>>,
+  km: TypedNumber,
+  camp_km: TypedNumber,
+  burned: TypedNumber,
+  left_in_depot: TypedNumber,
+  delivered: TypedNumber,
+  recovered: Map<Int, TypedNumber>,
+  taken: Map<Int, TypedNumber>,
   note: Text,
 }
 
@@ -29,35 +25,25 @@ pub fn Typing.of(written: Entry?) -> Typing {
   Typing {
     chosen_kind: written.map(entry => kind_of(entry.activity)),
     chosen_surface: drive?.surface,
-    km: Draft.of(drive?.km),
-    camp_km: Draft.of(drive?.camp_km),
-    burned: Draft.of(written?.burned),
-    left_in_depot: Draft.of(blank_if_zero(written?.left_in_depot)),
-    delivered: Draft.of(blank_if_zero(written?.delivered)),
+    km: TypedNumber(:distance, drive?.km),
+    camp_km: TypedNumber(:position, drive?.camp_km),
+    burned: TypedNumber(:fuel, written?.burned),
+    left_in_depot: TypedNumber(:fuel, blank_if_zero(written?.left_in_depot)),
+    delivered: TypedNumber(:fuel, blank_if_zero(written?.delivered)),
     recovered: Map.of(
       written?.short_pickups else [],
-      it => (it.laid_on, Draft.of(some(it.recovered))),
+      it => (it.laid_on, TypedNumber(:fuel, it.recovered)),
     ),
-    taken: Map.of(written?.withdrawals else [], it => (it.laid_on, Draft.of(some(it.liters)))),
+    taken: Map.of(written?.withdrawals else [], it => (it.laid_on, TypedNumber(:fuel, it.liters))),
     note: written?.note else "",
   }
 }
 
-fn blank_if_zero(amount: Liters?) -> Liters? {
+fn blank_if_zero(amount: Int?) -> Int? {
   if amount == 0 { none } else { amount }
 }
 
-pub fn is_typed(amount: Draft<Liters?>) -> Bool { not amount.text().is_blank() }
-pub fn is_mistyped(amount: Draft<Liters?>) -> Bool { is_typed(amount) and amount.value() is none }
-pub fn Typing.is_km_mistyped(self) -> Bool { not @km.text().is_blank() and @km.value() is none }
-
-pub fn Typing.is_camp_mistyped(self) -> Bool {
-  not @camp_km.text().is_blank() and @camp_km.value() is none
-}
-
-pub fn Typing.has_distance_or_camp(self) -> Bool {
-  not @km.text().is_blank() or not @camp_km.text().is_blank()
-}
+pub fn Typing.has_distance_or_camp(self) -> Bool { @km.is_typed() or @camp_km.is_typed() }
 
 // In each of these, `before` is the log up to the previous evening.
 pub fn Typing.kind(self, before: Logbook) -> Kind { @chosen_kind else likely_kind(before.convoy) }
@@ -110,16 +96,7 @@ pub fn Typing.entry(self, before: Logbook) -> Entry? {
 
 // What's wrong with the first number that the day needs and that doesn't read.
 pub fn Typing.mistake(self, before: Logbook) -> Text? {
-  if @kind(before).heading is not none {
-    if @is_km_mistyped() { return unreadable(@km.text(), "kilometers from 1 to 500") }
-    if @is_camp_mistyped() {
-      return unreadable(@camp_km.text(), "kilometers from 0 to 5,000")
-    }
-  }
-
+  of_drive: List<TypedNumber> = if @kind(before).heading is none { [] } else { [@km, @camp_km] }
   amounts = [@burned, @delivered, @left_in_depot] + @recovered.values() + @taken.values()
-  wrong = try amounts.first_where(amount => is_mistyped(amount))
-  unreadable(wrong.text(), "liters from 0 to 10,000,000")
+  (of_drive + amounts).first_where(number => number.is_mistyped())?.why_mistyped()
 }
-
-fn unreadable(text: Str, wanted: Str) -> Text { "“{text}” isn't a whole number of {wanted}." }
