@@ -6,7 +6,6 @@ import widgets/tooltips
 import ./copying { BrowserClipboard, Copying }
 import ./store
 import ./views/balance { Balance }
-import ./views/entry_form { confirm_handover }
 import ./views/evening_report { EveningReport }
 import ./views/figures { Figures }
 import ./views/fuel_charts { FuelCharts }
@@ -16,6 +15,7 @@ import ./views/masthead { Masthead }
 import ./views/notices { Notices }
 import ./views/plan_form { PlanForm, Purpose }
 import ./views/records { Records }
+import ./views/saving { confirm_handover }
 import ./views/tonight { Tonight }
 import ./views/toolbar { Toolbar }
 

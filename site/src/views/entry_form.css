@@ -4,6 +4,4 @@ footer { margin: 0; padding: 0; border: 0 }
 .amounts { display: flex; flex-wrap: wrap; gap: 0.3rem 0.6rem }
 .amounts label { flex: 1 1 6rem; min-width: 0 }
 .amounts input { width: 100% }
-.amounts small { flex-basis: 100%; color: var(--muted-foreground) }
 .unused { color: var(--warning) }
-.link { font-size: inherit }

@@ -48,6 +48,8 @@ pub fn Typing.has_distance_or_camp(self) -> Bool { @km.is_typed() or @camp_km.is
 // In each of these, `before` is the log up to the previous evening.
 pub fn Typing.kind(self, before: Logbook) -> Kind { @chosen_kind else likely_kind(before.convoy) }
 
+pub fn Typing.is_drive(self, before: Logbook) -> Bool { @kind(before).heading is not none }
+
 pub fn Typing.surface(self, before: Logbook) -> Surface {
   @chosen_surface else hints.surface_ahead(before, @kind(before).heading else :outbound)
 }
@@ -96,7 +98,7 @@ pub fn Typing.entry(self, before: Logbook) -> Entry? {
 
 // What's wrong with the first number that the day needs and that doesn't read.
 pub fn Typing.mistake(self, before: Logbook) -> Text? {
-  of_drive: List<TypedNumber> = if @kind(before).heading is none { [] } else { [@km, @camp_km] }
+  of_drive: List<TypedNumber> = if @is_drive(before) { [@km, @camp_km] } else { [] }
   amounts = [@burned, @delivered, @left_in_depot] + @recovered.values() + @taken.values()
   (of_drive + amounts).first_where(number => number.is_mistyped())?.why_mistyped()
 }
