@@ -211,10 +211,17 @@ pub fn Forecast.of(log: Logbook) -> Forecast {
 // What's been handed over, and what still can be.
 pub fn Forecast.for_station(self) -> Int { @log.convoy.delivered + @handover.offer }
 
-// The day on which the convoy reached the station or should do. It's none if it turned back first.
-pub fn Forecast.arrival_day(self) -> Int? {
-  if @way_out.last() is some(station) { return @day_after(station.minutes) }
-  @log.days.first_where(day => day.evening.is_at_station())?.evening.day
+// A convoy that heads out to the station a second time is due there again, or out of range.
+pub type Arrival = due(day: Int) | out_of_range | arrived(day: Int) | turned_back
+
+pub fn Forecast.arrival(self) -> Arrival {
+  if @way_out.last() is some(station) {
+    if @outlook() is :dry_outbound(_) { return :out_of_range }
+    return :due(@day_after(station.minutes))
+  }
+
+  first = @log.days.first_where(day => day.evening.is_at_station()) else return :turned_back
+  :arrived(first.evening.day)
 }
 
 pub fn Forecast.day_after(self, minutes: Int) -> Int {

@@ -18,7 +18,7 @@ test "before the first entry, the forecast is the plan's" {
   expect levels(ahead.way_out) == [44_880, 40_016, 35_395]
   expect levels(ahead.handover.way_home) == [10_405, 6950, 3685, 600]
   expect (ahead.handover.reserve, ahead.handover.offer) == (10_625, 24_770)
-  expect (ahead.arrival_day(), ahead.home_day(), ahead.outlook()) == (4, 10, :sound)
+  expect (ahead.arrival(), ahead.home_day(), ahead.outlook()) == (:due(4), 10, :sound)
 }
 
 test "an empty figure prices the light sleds, and the margin is on all of it" {
@@ -33,7 +33,7 @@ test "an empty figure prices the light sleds, and the margin is on all of it" {
 }
 
 test "a storm delays the arrival and shrinks the offer" {
-  expect forecast([storm(200)]).arrival_day() == 5
+  expect forecast([storm(200)]).arrival() == :due(5)
   expect forecast([storm(200)]).handover.offer < forecast([]).handover.offer - 200
 }
 
@@ -93,7 +93,7 @@ test "the reserve covers what's left of the stay, which a storm doesn't shorten"
 
 test "a convoy that has turned back offers nothing and never arrives" {
   ahead = forecast([out(100, 5100), back(40, 2000)])
-  expect ahead.handover.offer == 0 and ahead.arrival_day() is none
+  expect ahead.handover.offer == 0 and ahead.arrival() == :turned_back
   expect ahead.handover.way_home.map(point => point.km) == [60, 0]
   expect forecast([out(100, 5100), back(100, 2000)]).outlook() == :finished
 }

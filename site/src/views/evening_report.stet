@@ -5,9 +5,8 @@ import widgets/toasts
 import ../copying { Copying }
 import ../rules/forecast { Forecast }
 import ../rules/report { RoundFigures }
+import ../sentences { homecoming, position, warning }
 import ../words { date, liters }
-import ./figures { homecoming, warning }
-import ./masthead { position }
 
 pub view EveningReport(ahead: Forecast) {
   if ahead.log.days.is_empty() { return }
@@ -49,8 +48,7 @@ fn report_text(ahead: Forecast) -> Text {
     "{position(ahead.log)}, with {liters(round.aboard)} aboard",
   ]
 
-  is_due = not ahead.way_out.is_empty() and ahead.outlook() is not :dry_outbound(_)
-  if is_due and ahead.arrival_day() is some(day) {
+  if ahead.arrival() is :due(day) {
     sentences.push("Due at {plan.station()} about {date(plan, day)}")
   }
 

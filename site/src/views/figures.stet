@@ -1,5 +1,6 @@
-// The three answers that the leader wants each evening, and a warning if the fuel won't do.
+// The three answers that the leader wants each evening.
 import ../rules/forecast { Forecast }
+import ../sentences { homecoming, warning }
 import ../words { date, days, kilometers, liters, place }
 
 data Figure { label: Text, value: Text, detail: Text }
@@ -33,24 +34,21 @@ view Tile(figure: Figure, children: view(), ...div) {
 fn arrival(ahead: Forecast) -> Figure {
   (plan, convoy) = (ahead.log.plan, ahead.log.convoy)
   label = "Arrival at {plan.station()}"
-  home = homecoming(ahead)
-  day = ahead.arrival_day() else return Figure { label, value: "Turned back", detail: home }
-  if ahead.way_out.is_empty() {
-    return Figure { label: "Arrived at {plan.station()}", value: date(plan, day), detail: home }
+  (distance, home) = (kilometers(convoy.station_km - convoy.km), homecoming(ahead))
+
+  match ahead.arrival() {
+    :due(day) => {
+      detail = "{distance} and {days(day - convoy.day)} to go, allowing for storms. {home}"
+      Figure { label, value: date(plan, day), detail }
+    }
+    :out_of_range => Figure { label, value: "Out of range", detail: "{distance} to go." }
+    :arrived(day) => Figure {
+      label: "Arrived at {plan.station()}",
+      value: date(plan, day),
+      detail: home,
+    }
+    :turned_back => Figure { label, value: "Turned back", detail: home }
   }
-
-  distance = kilometers(convoy.station_km - convoy.km)
-  if ahead.outlook() is :dry_outbound(_) {
-    return Figure { label, value: "Out of range", detail: "{distance} to go." }
-  }
-
-  detail = "{distance} and {days(day - convoy.day)} to go, allowing for storms. {home}"
-  Figure { label, value: date(plan, day), detail }
-}
-
-pub fn homecoming(ahead: Forecast) -> Text {
-  day = ahead.home_day() else return "There isn't the fuel to get home."
-  "Home {if ahead.log.convoy.is_home() { "on" } else { "about" }} {date(ahead.log.plan, day)}."
 }
 
 fn offer(ahead: Forecast) -> Figure {
@@ -116,23 +114,4 @@ fn endurance(ahead: Forecast, aboard: Int) -> Text {
   storm_liters = ahead.trail.rates.storm_liters
   if storm_liters == 0.0 { return "" }
   "That's {(F64(aboard) / storm_liters).to_fixed(1)} storm days."
-}
-
-pub fn warning(ahead: Forecast) -> Text? {
-  (plan, handover) = (ahead.log.plan, ahead.handover)
-  trouble = match ahead.outlook() {
-    :finished | :sound => return none
-    :thin => "The way home dips {liters(handover.floor - handover.tightest.on_arrival)} into the fuel that's kept for storms."
-    :dry_homeward(km) => "The fuel runs out on the way home, by {place(plan, km)}."
-    :dry_outbound(km) => "The fuel runs out on the way out, by {place(plan, km)}."
-  }
-
-  if ahead.way_out.is_empty() { trouble } else { "{trouble} {advice(ahead)}" }
-}
-
-fn advice(ahead: Forecast) -> Text {
-  if ahead.log.convoy.km == 0 { return "Load more fuel before setting out." }
-  km = ahead.last_safe_km() else return "Even turning back now would eat into the reserve."
-  if km == ahead.log.convoy.km { return "To keep the reserve, turn back from this camp." }
-  "To keep the reserve, turn back by {place(ahead.log.plan, km)}."
 }

@@ -1,7 +1,6 @@
 // The top of the page: the traverse's name, over a picture of its progress.
-import ../rules/logbook { Logbook }
+import ../sentences { position }
 import ../store
-import ../words { date, place }
 import ./drawings { Backdrop }
 import ./rewind { Rewind }
 import ./route { Route }
@@ -21,11 +20,4 @@ pub view Masthead(children: view()) {
       <Route ahead={store.shown}/>
     </div>
   </header>
-}
-
-pub fn position(log: Logbook) -> Text {
-  (plan, convoy) = (log.plan, log.convoy)
-  if convoy.day == 0 { return "Leaving {plan.base} on {date(plan, 1)}" }
-  camp = "Day {convoy.day}, {date(plan, convoy.day)}: at {place(plan, convoy.km)}"
-  if convoy.is_home() or convoy.is_at_station() { camp } else { "{camp}, {convoy.heading.name}" }
 }

@@ -1,7 +1,7 @@
 // What a reader has to know before trusting the figures below.
 import ../files
+import ../sentences { warning }
 import ../store
-import ./figures { warning }
 
 pub view Notices(on.start) {
   if store.is_unreadable {

@@ -4,8 +4,8 @@ import ../rules/forecast { Forecast }
 import ../rules/hints { depot_out_of_range, expected_burn }
 import ../rules/logbook { Day, Logbook }
 import ../rules/plan { Plan }
+import ../sentences { warning }
 import ../words { explain, kilometers, lengthen_the_plan, liters, place }
-import ./figures { warning }
 
 type Tone = plain | caution | refusal
 data Remark { text: Text, tone: Tone = :plain }
