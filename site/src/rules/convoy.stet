@@ -162,38 +162,68 @@ spec fn Convoy.is_possible(self, entry: Entry) -> Bool {
     and entry.burned + entry.left_in_depot + entry.delivered <= @aboard + found
 }
 
+spec fn Convoy.moves_as_told(self, entry: Entry, evening: Convoy) -> Bool {
+  // The convoy moves only by driving. It camps where the entry says, and otherwise goes as far as
+  // the distance or the route's end.
+  camps_right = (evening.km, evening.heading) == match entry.activity {
+    :drive(drive) if drive.camp_km is some(camp) => (camp, drive.heading)
+    :drive(drive) if drive.heading == :outbound =>
+      (min(@km + drive.km, @station_km), Heading.outbound)
+    :drive(drive) => (max(@km - drive.km, 0), Heading.homeward)
+    :storm | :halt => (@km, @heading)
+  }
+
+  // Every drive gains ground in its own direction.
+  gains_ground = match entry.activity {
+    :drive(drive) => if drive.heading == :outbound { evening.km > @km } else { evening.km < @km }
+    :storm | :halt => true
+  }
+
+  // The return begins once the station has been reached, and nothing ends it.
+  is_on_the_return = @trip == :return_trip or evening.km == @station_km
+
+  camps_right and gains_ground and (evening.trip == :return_trip) == is_on_the_return
+}
+
+// Whether `later` is what the day makes of one of the morning's depots.
+spec fn Convoy.is_depot_after(
+  self,
+  depot: Depot,
+  later: Depot,
+  entry: Entry,
+  evening: Convoy,
+) -> Bool {
+  // A waiting depot that the convoy comes back to gives what the entry says was found, or else all
+  // that it still holds. One that it stays beside gives what the entry takes.
+  given = if depot.is_waiting() and evening.heading == :homeward and evening.km <= depot.km {
+    found_in(depot, entry)
+  } else {
+    if @stays_beside(depot, entry) { taken_from(depot, entry) } else { 0 }
+  }
+
+  // Driving homeward over a waiting depot digs it up for good, and a dropped one waits once the
+  // convoy is back out to it. Nothing else about a depot changes.
+  state = match (depot.state, evening.heading) {
+    (:waiting, :homeward) if evening.km <= depot.km => DepotState.dug_up
+    (:dropped, :outbound) if evening.km >= depot.km => DepotState.waiting
+    else => depot.state
+  }
+
+  later.recovered - depot.recovered == given
+    and later == Depot { ..depot, recovered: later.recovered, state }
+}
+
 // The convoy on the evening of the day that `entry` describes.
 pub fn Convoy.after(self, entry: Entry) -> Convoy fails Refusal {
+  // SPEC.md: "Fuel loaded always equals fuel burned, delivered, left in depots and still aboard."
+  //
+  // Convoy's own claim has the sum. A day adds to those accounts just what its entry says.
   claim if succeeds {
     result.loaded == @loaded
       and result.station_km == @station_km
       and result.day == @day + 1
       and result.burned == @burned + entry.burned
       and result.delivered == @delivered + entry.delivered
-  }
-
-  claim if succeeds and entry.delivered > 0 { result.km == @station_km }
-
-  // The convoy moves only by driving. It camps where the entry says, and otherwise goes as far as
-  // the distance or the route's end.
-  claim if succeeds {
-    (result.km, result.heading) == match entry.activity {
-      :drive(drive) if drive.camp_km is some(camp) => (camp, drive.heading)
-      :drive(drive) if drive.heading == :outbound =>
-        (min(@km + drive.km, @station_km), Heading.outbound)
-      :drive(drive) => (max(@km - drive.km, 0), Heading.homeward)
-      :storm | :halt => (@km, @heading)
-    }
-  }
-
-  // The return begins once the station has been reached, and nothing ends it.
-  claim if succeeds {
-    (result.trip == :return_trip) == (@trip == :return_trip or result.km == @station_km)
-  }
-
-  // Every drive gains ground in its own direction.
-  claim if succeeds and entry.activity is :drive(drive) {
-    if drive.heading == :outbound { result.km > @km } else { result.km < @km }
   }
 
   // What the entry leaves is one new depot at the evening's camp, and there's no other.
@@ -210,8 +240,10 @@ pub fn Convoy.after(self, entry: Entry) -> Convoy fails Refusal {
     }
   }
 
-  // A depot's fuel counts only once the convoy has reached it. No depot gives any unless the day
-  // passed over it on the way home or was spent beside it, and none does once it's been dug up.
+  // SPEC.md: "A depot's fuel counts only once the convoy has reached it."
+  //
+  // No depot gives any unless the day passed over it on the way home or was spent beside it, and
+  // none does once it's been dug up.
   claim if succeeds {
     every i, depot in @depots {
       result.depots[i].remaining() == depot.remaining()
@@ -227,34 +259,14 @@ pub fn Convoy.after(self, entry: Entry) -> Convoy fails Refusal {
       })
   }
 
-  // A waiting depot that it comes back to gives what the entry says was found, or else all that it
-  // still holds. One that it stays beside gives what the entry takes.
+  // The rest are README.md's rules for a day. It does what its entry says, hands over only at the
+  // station, and is refused only if it couldn't have happened.
+  claim if succeeds { @moves_as_told(entry, result) }
   claim if succeeds {
-    every i, depot in @depots {
-      result.depots[i].recovered - depot.recovered
-        == if depot.is_waiting() and result.heading == :homeward and result.km <= depot.km {
-          found_in(depot, entry)
-        } else {
-          if @stays_beside(depot, entry) { taken_from(depot, entry) } else { 0 }
-        }
-    }
+    every i, depot in @depots { @is_depot_after(depot, result.depots[i], entry, result) }
   }
 
-  // Driving homeward over a waiting depot digs it up for good, and a dropped one waits once the
-  // convoy is back out to it. Nothing else about a depot changes.
-  claim if succeeds {
-    every i, depot in @depots {
-      state = match (depot.state, result.heading) {
-        (:waiting, :homeward) if result.km <= depot.km => DepotState.dug_up
-        (:dropped, :outbound) if result.km >= depot.km => DepotState.waiting
-        else => depot.state
-      }
-
-      result.depots[i] == Depot { ..depot, recovered: result.depots[i].recovered, state }
-    }
-  }
-
-  // A day is refused only if it couldn't have happened.
+  claim if succeeds and entry.delivered > 0 { result.km == @station_km }
   claim succeeds == @is_possible(entry)
 
   @check_travel(entry.activity)

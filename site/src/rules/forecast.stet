@@ -104,31 +104,30 @@ spec fn waiting_beyond(depots: [Depot], km: Km) -> Int {
   })
 }
 
-pub fn Forecast.of(log: Logbook) -> Forecast {
-  // Fuel that's waiting in a depot is never offered, and nothing is once the convoy has turned
-  // back.
-  claim result.handover.offer <= log.convoy.aboard
-  claim if log.convoy.heading == :homeward { result.handover.offer == 0 }
-
-  // An offer rests on a projection that runs from the station right back to the base.
-  claim if result.handover.offer > 0 {
-    way_home = result.handover.way_home
-    way_home[0].km == log.convoy.station_km and way_home[way_home.size - 1].km == 0
-  }
-
-  claim identical(result.log, log)
-
-  // The way out starts with tonight's fuel, and the station's share comes from what it leaves.
-  claim result.way_out.size == course_out(log).size
-  claim are_on_course(result.way_out, course_out(log), besides_fuel_out(log), log.convoy.aboard)
-  claim if log.convoy.heading == :outbound and log.convoy.km < log.convoy.station_km {
-    result.way_out.last() is some(end)
-      and end.km == log.convoy.station_km
-      and result.handover.start.aboard == end.on_arrival
+// The way out starts with tonight's fuel, and the station's share comes from what it leaves.
+spec fn is_the_way_out(points: [Point], log: Logbook, aboard_at_end: Int) -> Bool {
+  convoy = log.convoy
+  ends_right = if convoy.heading == :outbound and convoy.km < convoy.station_km {
+    points.last() is some(end) and end.km == convoy.station_km and aboard_at_end == end.on_arrival
   } else {
-    result.handover.start.aboard == log.convoy.aboard
+    aboard_at_end == convoy.aboard
   }
 
+  points.size == course_out(log).size
+    and are_on_course(points, course_out(log), besides_fuel_out(log), convoy.aboard)
+    and ends_right
+}
+
+pub fn Forecast.of(log: Logbook) -> Forecast {
+  // The way home starts from what the offer leaves, and what's in the first camp's depots.
+  spec left = result.handover.start.aboard - result.handover.offer + in_first_camp(log)
+
+  // What's projected is the trip that the log calls for. SPEC.md's rules, below, are about that.
+  claim is_the_way_out(result.way_out, log, result.handover.start.aboard)
+  claim are_on_course(result.handover.way_home, course_home(log), besides_fuel_home(log), left)
+
+  // SPEC.md: "The amount offered to the station never eats into the projected return reserve."
+  //
   // Whichever way the convoy is heading, the reserve is the least that covers the log's way home,
   // with the plan's margin and storm days, and the cargo that will be hauled on it. What's in the
   // first camp's depots doesn't have to be aboard.
@@ -138,20 +137,30 @@ pub fn Forecast.of(log: Logbook) -> Forecast {
     none => result.handover.reserve is none
   }
 
-  claim has_been_priced(log, result.handover.floor)
-
-  // The offer is all that's above the reserve, and the way home starts from what it leaves and
-  // what's in the first camp's depots.
+  // The offer is all that's above the reserve, and is nothing once the convoy has turned back.
   claim if log.convoy.heading == :outbound and result.handover.reserve is some(needed) {
     result.handover.offer == max(result.handover.start.aboard - needed, 0)
   }
 
-  claim are_on_course(
-    result.handover.way_home,
-    course_home(log),
-    besides_fuel_home(log),
-    result.handover.start.aboard - result.handover.offer + in_first_camp(log),
-  )
+  claim if log.convoy.heading == :homeward { result.handover.offer == 0 }
+
+  // An offer rests on a projection that runs from the station right back to the base.
+  claim if result.handover.offer > 0 {
+    way_home = result.handover.way_home
+    way_home[0].km == log.convoy.station_km and way_home[way_home.size - 1].km == 0
+  }
+
+  // There's a warning just when the convoy is short of its reserve, and nothing is offered then.
+  claim if result.handover.reserve is some(needed) and not log.convoy.is_home() {
+    (result.outlook() == :sound) == (result.handover.start.aboard >= needed)
+  }
+
+  claim result.handover.offer == 0 or result.outlook() == :sound
+
+  // SPEC.md: "A depot's fuel counts only once the convoy has reached it."
+  //
+  // Fuel that's waiting in a depot is never offered.
+  claim result.handover.offer <= log.convoy.aboard
 
   // No depot is counted twice, or anywhere but where the log has it.
   claim every point in result.way_out { point.pickup == 0 }
@@ -172,19 +181,20 @@ pub fn Forecast.of(log: Logbook) -> Forecast {
       result.handover.way_home,
       course_home(log),
       besides_fuel_home(log),
-      result.handover.start.aboard - result.handover.offer + in_first_camp(log),
+      left,
       in_first_camp(log),
       log.convoy.depots,
     )
   }
 
-  // There's a warning just when the convoy is short of its reserve.
-  claim if result.handover.reserve is some(needed) and not log.convoy.is_home() {
-    (result.outlook() == :sound) == (result.handover.start.aboard >= needed)
-  }
+  // These two only serve other proofs.
+  //
+  // Callers speak of the log through the forecast's copy of it.
+  claim identical(result.log, log)
 
-  // Nothing is offered while there's anything to warn of.
-  claim result.handover.offer == 0 or result.outlook() == :sound
+  // A proof can only speak of a call that's known to return. This says that `least_needed` did, so
+  // that `more_cargo_for_home_never_raises_the_offer` can compare two reserves.
+  claim has_been_priced(log, result.handover.floor)
 
   (plan, convoy) = (log.plan, log.convoy)
   is_outbound = convoy.heading == :outbound

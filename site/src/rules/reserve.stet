@@ -45,7 +45,8 @@ pub spec fn is_enough(
   left >= floor and is_enough(course, from + 1, besides_fuel, floor, left + course[from].pickup)
 }
 
-// Whether the points show the fuel along the course, or along its first part.
+// Whether the points show the fuel along the course, or along its first part. The fuel on arrival
+// has the depots before that point in it, and no others.
 pub spec fn are_on_course(
   points: [Point],
   course: [Stretch],
@@ -63,15 +64,7 @@ pub spec fn are_on_course(
 
 pub fn follow(course: [Stretch], besides_fuel: Amount, start: Int) -> List<Point> {
   claim result.size == course.size
-  claim every i, point in result {
-    point.km == course[i].to_km and point.pickup == course[i].pickup
-  }
-
-  // The fuel on arrival has the depots before that point in it, and no others.
-  claim every i, point in result {
-    before = if i == 0 { start } else { result[i - 1].on_arrival + result[i - 1].pickup }
-    point.on_arrival == left_after(course[i], besides_fuel, before)
-  }
+  claim are_on_course(result, course, besides_fuel, start)
 
   claim every floor: Int {
     if is_enough(course, 0, besides_fuel, floor, start) {
